@@ -1,0 +1,66 @@
+// A pasture is what the player lays out: fences and companions, and the one sheep being studied.
+import ./board { Field, Square, Tile }
+
+pub type Pasture { pub readonly field: Field, pub readonly sheep: Square }
+  claim @field[@sheep] == :grass
+
+// Whatever was on the sheep's square is taken away.
+pub fn Pasture.new(take field: Field, sheep: Square) -> Pasture {
+  claim result.sheep == sheep
+  claim every square in 0..board.square_count {
+    square == sheep or result.field[square] == (old field)[square]
+  }
+
+  field[sheep] = :grass
+  Pasture { field, sheep }
+}
+
+pub fn Pasture.empty() -> Pasture { Pasture(board.empty_field(), board.center) }
+
+// Nothing can be put where the sheep stands.
+pub fn Pasture.put(edit self, square: Square, tile: Tile) {
+  if square != @sheep { @field[square] = tile }
+}
+
+// The sheep only stands on grass.
+pub fn Pasture.move_sheep(edit self, square: Square) {
+  if @field[square] == :grass { @sheep = square }
+}
+
+// How many fences and companions there are.
+pub fn Pasture.clutter(self) -> Int { @field.count(tile => tile != :grass) }
+
+// A map has one symbol for each square, and any white space between them is ignored.
+pub fn symbols_in(map: Str) -> List<Char> {
+  var symbols = List<Char>()
+  for symbol in map.chars {
+    if not symbol.is_space() { symbols.push(symbol) }
+  }
+
+  symbols
+}
+
+// Any symbol that isn't a fence's or a companion's marks something that's on grass.
+pub fn field_from(symbols: [Char]) -> Field? {
+  Field.of(symbols.map(symbol => Tile.all.first_where(tile => tile.symbol == symbol) else :grass))
+}
+
+pub fn squares_marked(symbols: [Char], mark: Char) -> List<Square> {
+  board.all_squares().filter(square => symbols.get(square) == mark)
+}
+
+// Reads a map in which `S` is the sheep.
+pub fn Pasture.from_map(map: Str) -> Pasture? {
+  symbols = symbols_in(map)
+  [sheep] = squares_marked(symbols, 'S') else return none
+  Pasture(try field_from(symbols), sheep)
+}
+
+pub fn Pasture.to_map(self) -> Text {
+  var map = ""
+  for square, tile in @field {
+    map.push_char(if square == @sheep { 'S' } else { tile.symbol })
+  }
+
+  map
+}
