@@ -1,0 +1,63 @@
+// Finds a field in which one route is open and some others are all blocked. There are 3^49 fields,
+// but the search only looks at squares that a route cares about, and it's proved to miss none.
+import ./board { Field, Square, Tile }
+import ./routes { Ban, Route, obeys }
+
+// The field that obeys the bans with the most grass, if any field obeys them.
+fn plainest_field(bans: [Ban]) -> Field? {
+  claim if result is some(field) { obeys(field, bans) }
+  claim if result is none {
+    every field: Field { not obeys(field, bans) }
+  }
+
+  var field = board.empty_field()
+  for at, ban in bans {
+    invariant every other in bans { other.tile == :grass or field[other.square] != other.tile }
+    invariant obeys(field, bans[..at])
+
+    if ban.tile == :grass { field[ban.square] = try obstacle_for(ban.square, bans) }
+  }
+
+  field
+}
+
+fn obstacle_for(square: Square, bans: [Ban]) -> Tile? {
+  if not bans.has(Ban { square, tile: :fence }) { return :fence }
+  if not bans.has(Ban { square, tile: :companion }) { return :companion }
+  none
+}
+
+// Returns a field that obeys the bans and blocks every rival, or none if there's no such field.
+pub fn field_blocking(rivals: [Route], bans: [Ban]) -> Field? {
+  claim if result is some(field) {
+    obeys(field, bans) and rivals.all(it => not it.is_open(field))
+  }
+
+  claim if result is none {
+    every field: Field {
+      not obeys(field, bans) or rivals.any(it => it.is_open(field))
+    }
+  }
+
+  field = try plainest_field(bans)
+
+  // Any open rival would do, but the one with the fewest weak points makes the search shortest.
+  open = rivals.filter(rival => rival.is_open(field))
+  rival = open.min_by(it => it.bans.count(ban => not bans.has(ban))) else return field
+
+  // To block a route is to break one of its bans, so each is tried in turn.
+  for at, broken in rival.bans {
+    invariant every other: Field {
+      not obeys(other, bans)
+        or obeys(other, rival.bans[..at])
+        or rivals.any(it => it.is_open(other))
+    }
+
+    if bans.has(broken) { continue }
+    if field_blocking(rivals, bans + routes.only(broken.square, broken.tile)) is some(found) {
+      return found
+    }
+  }
+
+  none
+}
