@@ -1,0 +1,57 @@
+// Several sheep of one breed, in a field. Each is a companion to the others.
+import ./board { Field, Square, Tile }
+import ./moves
+import ./parts { Rule }
+import ./pasture { Pasture }
+
+pub data Move { from: Square, to: Square }
+
+// Each sheep keeps its place in `squares` as it moves.
+pub type Flock { pub readonly field: Field, pub readonly squares: List<Square> }
+  // Every sheep has a square of grass to itself.
+  claim every square in @squares { @field[square] == :grass }
+  claim every later in 0..@squares.size {
+    every earlier in 0..later { @squares[earlier] != @squares[later] }
+  }
+
+pub fn Flock.new(take field: Field, take squares: List<Square>) -> Flock? {
+  for at, square in squares {
+    if field[square] != :grass or squares[..at].has(square) { return none }
+  }
+
+  Flock { field, squares }
+}
+
+// The field as one of the sheep sees it.
+pub fn Flock.around(self, sheep: Square) -> Pasture {
+  claim result.sheep == sheep
+  claim every square: Square {
+    square == sheep
+      or result.field[square] == if @squares.has(square) { Tile.companion } else { @field[square] }
+  }
+
+  var field = @field
+  for square in @squares { field[square] = :companion }
+  Pasture(field, sheep)
+}
+
+pub fn Flock.allows(self, rule: Rule, move: Move) -> Bool {
+  @squares.has(move.from) and moves.can_reach(rule, @around(move.from), move.to)
+}
+
+// Returns false, and moves nobody, if the rule doesn't allow the move.
+pub fn Flock.make(edit self, rule: Rule, move: Move) -> Bool {
+  claim result == (old self).allows(rule, move)
+  claim @field == old @field and @squares.size == old @squares.size
+  claim every at, square in old @squares {
+    @squares[at] == if result and square == move.from { move.to } else { square }
+  }
+
+  if not @allows(rule, move) { return false }
+  @squares = @squares.map(square => if square == move.from { move.to } else { square })
+  true
+}
+
+pub fn Flock.count_in(self, fold: [Square]) -> Int { @squares.count(square => fold.has(square)) }
+
+pub fn Flock.is_in(self, fold: [Square]) -> Bool { @squares.all(square => fold.has(square)) }

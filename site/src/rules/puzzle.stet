@@ -1,0 +1,41 @@
+// A homecoming puzzle: a flock to bring into its fold. No puzzle can exist without a solution.
+import ./board { Square }
+import ./flock { Flock, Move }
+import ./parts { Rule }
+import ./pasture
+import ./solver
+
+pub type Puzzle {
+  pub readonly rule: Rule,
+  pub readonly start: Flock,
+  pub readonly fold: List<Square>,
+  pub readonly solution: List<Move>,
+}
+  claim brings_home(@solution, @rule, @start, @fold)
+
+// Plays the moves in turn, just as a player's are played.
+fn brings_home(solution: [Move], rule: Rule, take flock: Flock, fold: [Square]) -> Bool {
+  for move in solution {
+    if not flock.make(rule, move) { return false }
+  }
+
+  flock.is_in(fold)
+}
+
+// Returns none if the flock can't get home.
+pub fn Puzzle.new(rule: Rule, take start: Flock, take fold: List<Square>) -> Puzzle? {
+  claim if result is some(it) {
+    it.rule == rule and it.start == old start and it.fold == old fold
+  }
+
+  solution = try solver.shortest_way(rule, start, fold)
+  if not brings_home(solution, rule, start, fold) { return none }
+  Puzzle { rule, start, fold, solution }
+}
+
+// Reads a map in which each `S` is a sheep, and each `H` is a square of the fold.
+pub fn Puzzle.from_map(rule: Rule, map: Str) -> Puzzle? {
+  symbols = pasture.symbols_in(map)
+  start = try Flock(try pasture.field_from(symbols), pasture.squares_marked(symbols, 'S'))
+  Puzzle(rule, start, pasture.squares_marked(symbols, 'H'))
+}
