@@ -4,6 +4,7 @@ import random { Rng }
 import ./board { Field, Square, Tile }
 import ./parts { Bend, Gait, Heading, Jump, Leg, Rule, Turn, Way }
 import ./pasture { Pasture }
+import ./puzzle { Puzzle }
 
 // Steps as (across, down).
 fn first_steps(heading: Heading) -> List<(Int, Int)> {
@@ -95,3 +96,18 @@ pub fn turning(heading: Heading, first: Leg, turn: Turn, second: Leg) -> Rule {
 }
 
 pub fn either(a: Rule, b: Rule) -> Rule { Rule { first: a.first, second: b.first } }
+
+// Plays a puzzle's solution without the help of flock.stet.
+pub fn expect_walks_home(puzzle: Puzzle) {
+  var field = copy puzzle.start.field, sheep = copy puzzle.start.squares
+  for square in sheep { field[square] = :companion }
+  for move in puzzle.solution {
+    expect walk(puzzle.rule, Pasture(field, move.from)).has(move.to)
+    mover = sheep.find(move.from) else panic("no sheep is there")
+    sheep[mover] = move.to
+    field[move.from] = :grass
+    field[move.to] = :companion
+  }
+
+  expect sheep.sorted() == puzzle.fold.sorted()
+}

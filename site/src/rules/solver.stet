@@ -18,7 +18,7 @@ pub fn explore(rule: Rule, start: Flock, is_goal: fn([Square]) -> Bool) -> List<
 
   while at < visits.size {
     Visit { squares, moves_taken, .. } = copy visits[at]
-    for move in open_moves(routes_at, start.field, squares) {
+    for move in open_moves(routes_at, copy start.field, squares) {
       next = squares.map(square => if square == move.from { move.to } else { square }).sorted()
       if seen.has(next) { continue }
       seen.add(next)
