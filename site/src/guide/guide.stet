@@ -1,0 +1,54 @@
+// The first screen, which explains the game and lists the breeds.
+import ../art/figures { Portrait }
+import ../art/hillside { Hillside }
+import ../rules/breed { Breed, Region }
+import ../rules/breeds
+
+pub view Guide() at "/" {
+  <title>"How These Sheep Jump"</title>
+  <header class="hero">
+    <h1>"How These Sheep Jump"</h1>
+    <p>
+      "Every breed moves like a piece from a game that nobody knows. Find out how, by counting."
+    </p>
+    <Hillside/>
+  </header>
+  <main>
+    <HowToPlay/>
+    for region in Region.all {
+      <section>
+        <hgroup><h2>{region.title}</h2><p>{region.summary}</p></hgroup>
+        <ul class="breeds">
+          for breed in breeds.all if breed.region == region key breed.id {
+            <li><BreedCard breed={breed}/></li>
+          }
+        </ul>
+      </section>
+    }
+  </main>
+}
+
+view HowToPlay() {
+  <ol class="how-to-play">
+    <li>
+      <strong>"Count"</strong>
+      "Lay out fences and companions. You're told only how many squares the sheep could reach in one move."
+    </li>
+    <li>
+      <strong>"Work it out"</strong>
+      "Assemble a theory from movement parts. If it's wrong, you're shown a pasture that proves it."
+    </li>
+    <li>
+      <strong>"Bring them home"</strong>
+      "Use the rule that you've found to get the whole flock into its fold."
+    </li>
+  </ol>
+}
+
+view BreedCard(breed: Breed) {
+  <div class="breed">
+    <div class="picture"><Portrait coat={breed.coat}/></div>
+    <h3>{breed.name}</h3>
+    <p>{breed.rumor}</p>
+  </div>
+}
