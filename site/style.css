@@ -6,6 +6,7 @@
   --background: light-dark(#f8f4e8, #181d22);
   --card: light-dark(#fffdf7, #222930);
   --border: light-dark(#e0d8c2, #39424b);
+  --chosen: light-dark(#e8f3dc, #2c4230);
   --font-size: 16px;
   --font-heading: "Iowan Old Style", "Palatino Linotype", Palatino, Georgia, serif;
   --radius: 10px;

@@ -11,7 +11,7 @@ test "the field guide lists four breeds in each region" {
 }
 
 test "an unknown address leads back to the guide" {
-  tab = open_tab("/nowhere")
+  tab = open_tab(each("/nowhere", "/sheep/goat"))
   tab.click("Back to the field guide")
   expect tab.is_visible("The Meadow")
 }

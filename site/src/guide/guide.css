@@ -59,7 +59,10 @@ hgroup p { margin: 0; color: var(--muted-foreground) }
   color: inherit;
   background: var(--card);
   text-decoration: none;
+  transition: translate 150ms, box-shadow 150ms;
 }
+
+.breed:hover { translate: 0 -3px; box-shadow: 0 8px 18px -10px #0007 }
 
 .picture {
   padding: 0.7rem calc(50% - 3.6rem) 0.3rem;

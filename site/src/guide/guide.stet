@@ -46,9 +46,9 @@ view HowToPlay() {
 }
 
 view BreedCard(breed: Breed) {
-  <div class="breed">
+  <a class="breed" href="/sheep/{breed.id}">
     <div class="picture"><Portrait coat={breed.coat}/></div>
     <h3>{breed.name}</h3>
     <p>{breed.rumor}</p>
-  </div>
+  </a>
 }

@@ -1,0 +1,23 @@
+.game { max-width: 74rem; margin: 0 auto; padding: 0 1rem 3rem }
+header { display: flex; gap: 0.5rem 0.7rem; align-items: center; padding: 0.7rem 0 0.9rem }
+.picture { flex: none; width: 3.6rem; padding: 0.15rem; border-radius: 50%; background: var(--grass) }
+hgroup { flex: 1; min-width: 0 }
+.game h1 { font-size: 1.65rem; line-height: 1.15 }
+hgroup p { margin: 0; font-size: 0.92rem; font-style: italic; line-height: 1.3; color: var(--muted-foreground) }
+
+/* The board is as large as it can be while its buttons stay in the window. */
+.game main {
+  display: grid;
+  grid-template-columns: clamp(26rem, min(100dvh - 16.5rem, 48vw), 38rem) minmax(0, 1fr);
+  gap: 1.2rem 1.8rem;
+  align-items: start;
+}
+
+.game :global(.board-side) { position: sticky; top: 0.5rem; display: grid; gap: 0.55rem }
+.game :global(.paper-side) { display: grid; grid-template-columns: minmax(0, 1fr); gap: 1.2rem }
+
+@media (width < 56rem) {
+  .game { max-width: 36rem; padding-inline: 0.7rem }
+  .game main { grid-template-columns: minmax(0, 1fr) }
+  .game :global(.board-side) { position: static }
+}

@@ -1,0 +1,71 @@
+// The board that both halves of the game are played on: a drawing, under a button for each square.
+import ../art/ground { Grass, Tufts }
+import ../rules/board { Direction, Square }
+
+table arrow(key: Str) -> Direction? {
+  "ArrowUp"    => :north
+  "ArrowRight" => :east
+  "ArrowDown"  => :south
+  "ArrowLeft"  => :west
+  else         => none
+}
+
+// `contents` says what's on each square, for someone who can't see the drawing. `on.press` and
+// `on.enter` are the start and the course of a drag.
+pub view Grid(
+  contents: [Text],
+  on.pick: Square,
+  on.press: Square,
+  on.enter: Square,
+  children: view(),
+) {
+  // Tab stops at just this square, and the arrow keys go on from it.
+  var cursor: Square = board.center
+
+  // A drag that ends where it began is followed by a click, which isn't meant as one.
+  var has_wandered = false
+
+  fn move_cursor(event: KeyEvent) {
+    direction = arrow(event.key) else return
+    event.prevent_default()
+    if board.neighbor(@cursor, direction) is some(next) {
+      Window.focus("square-{board.name_of(next)}")
+    }
+  }
+
+  <div class="board">
+    <div class="rows" aria-hidden="true">
+      for row in 0..board.side { <span>{board.row_name(row)}</span> }
+    </div>
+    <div class="field">
+      <svg viewBox="0 0 {ground.width} {ground.width}" aria-hidden="true">
+        <Grass/>
+        <Tufts/>
+        children()
+      </svg>
+      <div class="squares" role="group" aria-label="Pasture" on.keydown={move_cursor(event)}>
+        for square in board.all_squares() {
+          <button
+            id="square-{board.name_of(square)}"
+            class="plain"
+            aria-label="{board.name_of(square)}, {contents[square]}"
+            tabindex={if square == @cursor { 0 } else { -1 }}
+            on.focus={@cursor = square}
+            on.click={if event.click_count == 0 or not @has_wandered { on.pick(square) }}
+            on.pointerdown={
+              @has_wandered = false
+              if event.button == 0 and not event.ctrl { on.press(square) }
+            }
+            on.pointerenter={
+              @has_wandered = true
+              on.enter(square)
+            }
+          ></button>
+        }
+      </div>
+    </div>
+    <div class="files" aria-hidden="true">
+      for column in 0..board.side { <span>{board.column_name(column)}</span> }
+    </div>
+  </div>
+}

@@ -1,0 +1,23 @@
+// What a player does and sees, for the page tests to share.
+import test_tabs { BrowserTab, css }
+
+pub fn square(name: Str) -> Text { css("#square-{name}") }
+
+// `names` is a list of squares, such as "c5 e3".
+pub fn pick(tab: BrowserTab, names: Str) {
+  for name in names.split(' ') { tab.click(square(name)) }
+}
+
+// The squares of the board on which something of this class is drawn.
+pub fn drawn(tab: BrowserTab, class: Str) -> Text {
+  var names = List<Text>()
+  for column in "abcdefg".chars {
+    for row in 1..=7 {
+      if tab.count(css(".board .{class}[data-square={column}{row}]")) > 0 {
+        names.push("{column}{row}")
+      }
+    }
+  }
+
+  names.join(" ")
+}

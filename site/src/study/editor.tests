@@ -1,0 +1,72 @@
+import test_tabs { BrowserTab, open_tab }
+import ../player { drawn, pick, square }
+
+with test_tabs
+
+fn drag_through(tab: BrowserTab, names: Str) {
+  for at, name in names.split(' ').list() {
+    tab.hover(square(name))
+    if at == 0 { tab.pointer_down() }
+  }
+
+  tab.pointer_up()
+}
+
+test "a tool adds its piece, takes it away again, and replaces the other kind" {
+  tab = open_tab("/sheep/catercorner")
+  pick(tab, "a1 b2 c3 b2")
+  tab.click("Companion")
+  pick(tab, "c3 g7")
+  expect drawn(tab, "fence") == "a1"
+  expect drawn(tab, "companion") == "c3 g7"
+  expect tab.name_of(square("g7")) == "g7, companion"
+}
+
+test "the sheep is picked up by a click, and won't stand on a fence" {
+  tab = open_tab("/sheep/catercorner")
+  pick(tab, "a1 d4 a1")
+  expect tab.name_of(square("d4")) == "d4, the sheep"
+  pick(tab, "b6")
+  expect tab.name_of(square("b6")) == "b6, the sheep"
+  expect drawn(tab, "fence") == "a1"
+}
+
+test "a drag lays a row of fences round the sheep, and is undone as one step" {
+  tab = open_tab("/sheep/catercorner")
+  pick(tab, "a1")
+  drag_through(tab, "b4 c4 d4 e4")
+  tab.hover(square("f4"))
+  expect drawn(tab, "fence") == "a1 b4 c4 e4"
+  tab.click("Undo")
+  expect drawn(tab, "fence") == "a1"
+}
+
+test "a drag that comes back to its first square isn't also a click" {
+  tab = open_tab("/sheep/catercorner")
+  drag_through(tab, "a1 a2 a1")
+  expect drawn(tab, "fence") == "a1 a2"
+}
+
+test "the sheep can be dragged with any tool" {
+  tab = open_tab("/sheep/catercorner")
+  drag_through(tab, "d4 d5 d6")
+  expect tab.name_of(square("d6")) == "d6, the sheep"
+  expect drawn(tab, "fence") == ""
+}
+
+test "clearing the pasture can be undone" {
+  tab = open_tab("/sheep/catercorner")
+  expect tab.is_disabled("Undo") and tab.is_disabled("Clear the pasture")
+  pick(tab, "a1 g2")
+  tab.click("Clear the pasture")
+  expect drawn(tab, "fence") == ""
+  tab.click("Undo")
+  expect drawn(tab, "fence") == "a1 g2"
+}
+
+test "the arrow keys cross the board, and stop at its edge" {
+  tab = open_tab("/sheep/catercorner")
+  tab.focus(square("f6"))
+  for key in ["right", "right", "up", "enter", "down", "left", "space"] { tab.press(key) }
+  expect drawn(tab, "fence") == "f6 g7"
+}
