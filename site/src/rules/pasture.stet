@@ -64,3 +64,10 @@ pub fn Pasture.to_map(self) -> Text {
 
   map
 }
+
+// A pasture is saved as its map.
+pub Pasture is StandIn {
+  fn stand_in(self) -> Text { @to_map() }
+
+  fn from_stand_in(take map: Text) -> Pasture? { Pasture.from_map(map) }
+}

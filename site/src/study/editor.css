@@ -11,7 +11,13 @@
 }
 
 .subject { transition: translate 120ms ease-out }
-.advice { margin: 0; font-size: 0.85rem; text-align: center; color: var(--muted-foreground) }
+.bubble { animation: pop 300ms cubic-bezier(0.3, 1.6, 0.6, 1) }
+.bubble path { fill: #fff6c9; stroke: #3a312b; stroke-width: 2.5; stroke-linejoin: round }
+.bubble text { font: 700 29px var(--font-sans); text-anchor: middle; fill: #2c2522 }
+
+@keyframes pop {
+  from { scale: 0 }
+}
 
 @media (width < 30rem) {
   .tools button { flex: 1; flex-direction: column; gap: 0; height: auto; padding: 0.2rem; font-size: 0.8rem }

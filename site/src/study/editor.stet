@@ -8,7 +8,8 @@ import ../rules/coat { Coat }
 import ../rules/pasture { Pasture }
 import ./workbench { Tool, Workbench }
 
-pub view Editor(edit bench: Workbench, coat: Coat) {
+// `count` is what the sheep says, once it has been asked.
+pub view Editor(edit bench: Workbench, coat: Coat, count: Int?) {
   live pasture = @bench.pasture
   live contents = board.all_squares().map(square => {
     if square == @pasture.sheep { "the sheep" } else { "{@pasture.field[square].name}" }
@@ -36,16 +37,30 @@ pub view Editor(edit bench: Workbench, coat: Coat) {
     >
       <Shadow/>
       <Sheep coat={coat}/>
+      if count is some(squares) { <Bubble count={squares}/> }
     </g>
   </Grid>
-  <p class="advice">{@bench.tool.advice}</p>
+}
+
+// It keeps to the corner of the sheep's own square, so that it hides nothing on the others.
+view Bubble(count: Int) {
+  <g transform="translate(-28 -36)">
+    <g class="bubble">
+      <path d="M 23 5 L 35 17 L 16 17 A 23.5 23.5 0 1 1 23 5 Z"/>
+      <text y="10">{count}</text>
+    </g>
+  </g>
 }
 
 view Toolbar(edit bench: Workbench, coat: Coat) {
   <div class="toolbar">
     <div class="tools" role="group" aria-label="Tool">
       for tool in Tool.all {
-        <button aria-pressed={@bench.tool == tool} on.click={@bench.tool = tool}>
+        <button
+          aria-pressed={@bench.tool == tool}
+          data-tip={tool.advice}
+          on.click={@bench.tool = tool}
+        >
           <svg viewBox="-50 -45 100 90" aria-hidden="true">
             match tool {
               :fence => <Fence/>

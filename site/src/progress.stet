@@ -1,0 +1,20 @@
+// The player's studies, which are saved in the browser and shared by its tabs.
+import json { Json }
+import storage
+import ./rules/breed { Breed }
+import ./rules/pasture { Pasture }
+import ./rules/study { Study }
+
+// The keys are the breeds' ids.
+data Saved { studies: Map<Text, Study> = Map() }
+Saved is Json
+
+live saved = storage.slot("sheep", Saved {})
+
+fn Saved.study(edit self, breed: Breed) -> edit Study { @studies.get_or_insert(breed.id, Study {}) }
+
+pub fn study_of(breed: Breed) -> Study { @saved.value.studies.get(breed.id) else Study {} }
+
+pub fn count(breed: Breed, pasture: Pasture) {
+  @saved.change(it => _ = it.study(breed).note_down(pasture))
+}

@@ -1,0 +1,47 @@
+h2 { margin-bottom: 0.5rem; font-size: 1.25rem }
+
+.blank {
+  margin: 0;
+  padding: 1.3rem;
+  border: 2px dashed var(--border);
+  border-radius: 14px;
+  text-align: center;
+  color: var(--muted-foreground);
+}
+
+ol {
+  display: grid;
+  grid-template-columns: repeat(auto-fill, minmax(6rem, 1fr));
+  gap: 0.6rem;
+  margin: 0;
+  padding: 0;
+  list-style: none;
+}
+
+li { display: grid; margin: 0 }
+
+.note {
+  position: relative;
+  display: flex;
+  flex-wrap: wrap;
+  gap: 0.15rem 0;
+  align-items: center;
+  justify-content: space-between;
+  padding: 0.35rem 0.35rem 0.15rem;
+  border: 1px solid var(--border);
+  border-radius: 10px;
+  background: var(--card);
+  animation: pin 250ms ease-out;
+}
+
+.note[aria-current="true"] { border-color: var(--primary); box-shadow: 0 0 0 2px var(--primary) }
+svg { width: 100%; height: auto; border-radius: 6px }
+.count { padding-left: 0.2rem; font: 700 1.3rem/1.3 var(--font-heading) }
+
+.fence { fill: #8a5526 }
+.companion { fill: #6b6259; stroke: #e6dac8; stroke-width: 12 }
+.sheep { fill: white; stroke: #2c2522; stroke-width: 16 }
+
+@keyframes pin {
+  from { scale: 0.7; opacity: 0 }
+}

@@ -1,0 +1,71 @@
+import test_tabs { css, open_tab }
+import ../player { drawn, pick }
+
+with test_tabs
+
+test "the count is hidden until it's asked for, and again when the pasture changes" {
+  tab = open_tab("/sheep/catercorner")
+  expect tab.is_visible("How many squares can the sheep reach?")
+  tab.click("Count")
+  expect tab.is_visible("The sheep can reach 12 squares.")
+  expect tab.texts(css(".bubble")) == ["12"]
+
+  pick(tab, "f6")
+  expect tab.is_visible("How many squares can the sheep reach?")
+  expect tab.count(css(".bubble")) == 0
+  tab.click("Count")
+  expect tab.is_visible("The sheep can reach 10 squares.")
+  expect tab.texts(css(".note .count")) == ["10", "12"]
+}
+
+test "a pasture that's counted twice gets one note" {
+  tab = open_tab("/sheep/clingwool")
+  tab.double_click("Count")
+  pick(tab, "a1 a1")
+  expect tab.is_visible("The sheep can reach 0 squares.")
+  expect tab.texts(css(".note .count")) == ["0"]
+}
+
+test "a note sketches its pasture, and puts it back on the board" {
+  tab = open_tab("/sheep/clingwool")
+  pick(tab, "b7")
+  tab.click("Companion")
+  pick(tab, "f4")
+  tab.click("Count")
+  expect tab.is_visible("The sheep can reach 1 square.")
+  expect tab.attribute(css(".note .companion"), "cx") == "550"
+  expect tab.attribute(css(".note .companion"), "cy") == "350"
+  expect tab.attribute(css(".note .fence"), "x") == "108"
+
+  tab.click("Clear the pasture")
+  tab.click(css(".note"))
+  expect (drawn(tab, "fence"), drawn(tab, "companion")) == ("b7", "f4")
+}
+
+test "notes outlast a reload, and each breed has its own" {
+  tab = open_tab("/sheep/catercorner")
+  pick(tab, "c3")
+  tab.click("Count")
+  tab.reload()
+  expect tab.is_visible("The sheep can reach 9 squares.")
+  expect drawn(tab, "fence") == "c3"
+  tab.click("Field guide")
+  tab.click(css(".breed", showing: "Butterfoot"))
+  expect tab.count(css(".note")) == 0 and drawn(tab, "fence") == ""
+}
+
+test "two tabs add to the same notebook" {
+  (first, second) = (open_tab("/sheep/catercorner"), open_tab("/sheep/catercorner"))
+  pick(first, "c3")
+  second.click("Count")
+  first.click("Count")
+  expect second.texts(css(".note .count")) == ["9", "12"]
+}
+
+test "saved text that can't be read gives a fresh notebook" {
+  tab = open_tab("/")
+  tab.store(:local, "sheep", `{"studies": {"catercorner": {"notes": [{"pasture": "SS"}]}}}`)
+  tab.visit("/sheep/catercorner")
+  tab.click("Count")
+  expect tab.texts(css(".note .count")) == ["12"]
+}
