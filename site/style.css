@@ -7,6 +7,9 @@
   --card: light-dark(#fffdf7, #222930);
   --border: light-dark(#e0d8c2, #39424b);
   --chosen: light-dark(#e8f3dc, #2c4230);
+  --theory: light-dark(#3554b8, #a3b8ff);
+  --theory-wash: light-dark(#e8edfb, #29334e);
+  --wrong: light-dark(#b3361f, #ff9c88);
   --font-size: 16px;
   --font-heading: "Iowan Old Style", "Palatino Linotype", Palatino, Georgia, serif;
   --radius: 10px;
@@ -17,6 +20,20 @@
 }
 
 h1, h2, h3 { font-family: var(--font-heading); font-weight: 700; letter-spacing: 0 }
+
+/* A sheet of paper beside the board. */
+.sheet {
+  display: grid;
+  grid-template-columns: minmax(0, 1fr);
+  gap: 0.7rem;
+  padding: 0.9rem 1rem 1rem;
+  border: 1px solid var(--border);
+  border-radius: 16px;
+  background: var(--card);
+}
+
+.sheet h2 { margin: 0; font-size: 1.25rem }
+.sheet > p { margin: 0 }
 
 @media (prefers-reduced-motion: reduce) {
   *, ::before, ::after { animation: none !important; transition: none !important }

@@ -21,3 +21,10 @@ pub fn drawn(tab: BrowserTab, class: Str) -> Text {
 
   names.join(" ")
 }
+
+// Opens one of the theory's slots, and puts a part in it.
+pub fn fit(tab: BrowserTab, place: Str, part: Str, in_second_way: Bool = false) {
+  way = if in_second_way { ".second-way" } else { ":not(.second-way)" }
+  tab.click(css("[role=tab]:has(.slot{way}[data-place={place}])"))
+  tab.click(css(".tray button", text: part))
+}

@@ -2,6 +2,7 @@
 import json { Json }
 import storage
 import ./rules/breed { Breed }
+import ./rules/parts { Rule }
 import ./rules/pasture { Pasture }
 import ./rules/study { Study }
 
@@ -17,4 +18,8 @@ pub fn study_of(breed: Breed) -> Study { @saved.value.studies.get(breed.id) else
 
 pub fn count(breed: Breed, pasture: Pasture) {
   @saved.change(it => _ = it.study(breed).note_down(pasture))
+}
+
+pub fn set_theory(breed: Breed, theory: Rule) {
+  @saved.change(it => it.study(breed).theory = theory)
 }

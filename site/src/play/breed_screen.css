@@ -8,7 +8,7 @@ hgroup p { margin: 0; font-size: 0.92rem; font-style: italic; line-height: 1.3; 
 /* The board is as large as it can be while its buttons stay in the window. */
 .game main {
   display: grid;
-  grid-template-columns: clamp(26rem, min(100dvh - 16.5rem, 48vw), 38rem) minmax(0, 1fr);
+  grid-template-columns: clamp(26rem, min(100dvh - 13.8rem, 48vw), 38rem) minmax(0, 1fr);
   gap: 1.2rem 1.8rem;
   align-items: start;
 }

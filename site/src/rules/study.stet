@@ -1,11 +1,12 @@
 // What a player has learned about one breed.
+import ./parts { Rule }
 import ./pasture { Pasture }
 
 // A pasture whose count the player has been told. The count isn't stored, but worked out from the
 // true rule whenever it's shown.
 pub data Note { pasture: Pasture }
 
-pub data Study { notes: List<Note> = [] }
+pub data Study { notes: List<Note> = [], theory: Rule = Rule {} }
 
 pub fn Study.note_on(self, pasture: Pasture) -> Size? {
   @notes.find_where(note => note.pasture == pasture)

@@ -2,17 +2,21 @@
 import icons { Icon }
 import ../art/figures { Companion, Fence, Shadow, Sheep }
 import ../art/ground { Pieces }
+import ../art/tracks { Tracks }
 import ../play/grid { Grid }
 import ../rules/board
 import ../rules/coat { Coat }
 import ../rules/pasture { Pasture }
+import ../rules/routes { Route }
 import ./workbench { Tool, Workbench }
 
-// `count` is what the sheep says, once it has been asked.
-pub view Editor(edit bench: Workbench, coat: Coat, count: Int?) {
+// `count` is what the sheep says, once it has been asked. `predicted` has the theory's moves.
+pub view Editor(edit bench: Workbench, coat: Coat, count: Int?, predicted: [Route]) {
   live pasture = @bench.pasture
   live contents = board.all_squares().map(square => {
-    if square == @pasture.sheep { "the sheep" } else { "{@pasture.field[square].name}" }
+    if square == @pasture.sheep { return "the sheep" }
+    if predicted.any(route => route.to == square) { return "grass, in your theory's reach" }
+    "{@pasture.field[square].name}"
   })
 
   // The pointer may be let go anywhere.
@@ -30,6 +34,7 @@ pub view Editor(edit bench: Workbench, coat: Coat, count: Int?) {
     on.press={@bench.press(value)}
     on.enter={@bench.enter(value)}
   >
+    <Tracks from={@pasture.sheep} moves={predicted}/>
     <Pieces field={@pasture.field}/>
     <g
       class="subject"

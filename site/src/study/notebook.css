@@ -37,6 +37,8 @@ li { display: grid; margin: 0 }
 .note[aria-current="true"] { border-color: var(--primary); box-shadow: 0 0 0 2px var(--primary) }
 svg { width: 100%; height: auto; border-radius: 6px }
 .count { padding-left: 0.2rem; font: 700 1.3rem/1.3 var(--font-heading) }
+.fit { display: flex; gap: 0.1rem; align-items: center; font-size: 0.8rem; color: var(--primary-text) }
+.fit.wrong { font-weight: 600; color: var(--wrong) }
 
 .fence { fill: #8a5526 }
 .companion { fill: #6b6259; stroke: #e6dac8; stroke-width: 12 }

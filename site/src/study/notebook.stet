@@ -1,8 +1,10 @@
 // Every pasture that has been counted, newest first.
+import icons { Icon }
 import ../art/ground { Grass }
 import ../rules/board
 import ../rules/breed { Breed }
 import ../rules/moves
+import ../rules/parts { Rule }
 import ../rules/pasture { Pasture }
 import ../rules/study { Note, Study }
 
@@ -21,7 +23,8 @@ pub view Notebook(breed: Breed, study: Study, shown: Pasture, on.open: Pasture) 
           <NoteCard
             number={at + 1}
             note={note}
-            breed={breed}
+            truth={breed.rule()}
+            theory={study.theory}
             is_shown={note.pasture == shown}
             on.open={on.open(note.pasture)}
           />
@@ -31,13 +34,19 @@ pub view Notebook(breed: Breed, study: Study, shown: Pasture, on.open: Pasture) 
   </section>
 }
 
-view NoteCard(number: Int, note: Note, breed: Breed, is_shown: Bool, on.open) {
-  live count = moves.count(breed.rule(), note.pasture)
+view NoteCard(number: Int, note: Note, truth: Rule, theory: Rule, is_shown: Bool, on.open) {
+  live count = moves.count(truth, note.pasture)
+  live predicted = moves.count(theory, note.pasture)
 
   <button class="plain note" aria-current={is_shown} on.click={on.open()}>
     <span class="sr-only">"Note {number}: "</span>
     <Sketch note={note}/>
     <span class="count">{@count}</span>
+    if @predicted == @count {
+      <span class="fit"><Icon name={icons.check}/>"fits"</span>
+    } else {
+      <span class="fit wrong"><Icon name={icons.x}/>"not {@predicted}"</span>
+    }
   </button>
 }
 

@@ -8,5 +8,19 @@
   background: var(--card);
 }
 
-.counter p { flex: 1; margin: 0; line-height: 1.35 }
+.counter > div { flex: 1 }
+.counter p { margin: 0; line-height: 1.35 }
+.prediction { font-size: 0.92rem; color: var(--theory) }
+
+/* This ring is the key to the ones on the board. */
+.prediction::before {
+  content: "";
+  display: inline-block;
+  width: 0.75em;
+  height: 0.75em;
+  margin-right: 0.35em;
+  border: 2px solid;
+  border-radius: 50%;
+}
+
 .counter button { height: 2.8rem; padding-inline: 1.6rem; font-size: 1.1rem; font-weight: 700 }
