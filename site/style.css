@@ -35,6 +35,14 @@ h1, h2, h3 { font-family: var(--font-heading); font-weight: 700; letter-spacing:
 .sheet h2 { margin: 0; font-size: 1.25rem }
 .sheet > p { margin: 0 }
 
+/* A rule in words. */
+.sentence { font: italic 1.12rem/1.35 var(--font-heading); color: var(--theory) }
+
+/* The inside of a dialog that gives good or bad news. */
+.verdict { display: grid; gap: 0.7rem; justify-items: center; text-align: center }
+.verdict > h2 { margin: 0; font-size: 1.6rem }
+.verdict > p { margin: 0 }
+
 @media (prefers-reduced-motion: reduce) {
   *, ::before, ::after { animation: none !important; transition: none !important }
 }

@@ -2,6 +2,7 @@
 import json { Json }
 import storage
 import ./rules/breed { Breed }
+import ./rules/judge { Verdict }
 import ./rules/parts { Rule }
 import ./rules/pasture { Pasture }
 import ./rules/study { Study }
@@ -12,14 +13,16 @@ Saved is Json
 
 live saved = storage.slot("sheep", Saved {})
 
-fn Saved.study(edit self, breed: Breed) -> edit Study { @studies.get_or_insert(breed.id, Study {}) }
+fn Saved.study(edit self, breed: Breed) -> edit Study { @studies.get_or_insert(breed.id, Study()) }
 
-pub fn study_of(breed: Breed) -> Study { @saved.value.studies.get(breed.id) else Study {} }
+pub fn study_of(breed: Breed) -> Study { @saved.value.studies.get(breed.id) else Study() }
 
 pub fn count(breed: Breed, pasture: Pasture) {
   @saved.change(it => _ = it.study(breed).note_down(pasture))
 }
 
 pub fn set_theory(breed: Breed, theory: Rule) {
-  @saved.change(it => it.study(breed).theory = theory)
+  @saved.change(it => it.study(breed).set_theory(theory))
 }
+
+pub fn submit(breed: Breed) -> Verdict { @saved.change(it => it.study(breed).submit(breed.rule())) }

@@ -20,3 +20,17 @@ pub view Tracks(from: Square, moves: [Route]) {
     />
   }
 }
+
+// A square that a theory got wrong, marked with the truth about it.
+pub view Ruling(square: Square, can_reach: Bool) {
+  <g
+    class={if can_reach { "reached" } else { "refused" }}
+    data-square={board.name_of(square)}
+    transform={ground.place(square)}
+  >
+    <circle r="31"/>
+    <path
+      d={if can_reach { "M -14 1 l 10 10 l 18 -21" } else { "M -12 -12 l 24 24 m 0 -24 l -24 24" }}
+    />
+  </g>
+}

@@ -2,16 +2,18 @@
 import icons { Icon }
 import ../art/figures { Companion, Fence, Shadow, Sheep }
 import ../art/ground { Pieces }
-import ../art/tracks { Tracks }
+import ../art/tracks { Ruling, Tracks }
 import ../play/grid { Grid }
 import ../rules/board
 import ../rules/coat { Coat }
 import ../rules/pasture { Pasture }
 import ../rules/routes { Route }
+import ../rules/study { Answer }
 import ./workbench { Tool, Workbench }
 
-// `count` is what the sheep says, once it has been asked. `predicted` has the theory's moves.
-pub view Editor(edit bench: Workbench, coat: Coat, count: Int?, predicted: [Route]) {
+// `answer` is what the player has been told about this pasture, and `predicted` has the theory's
+// moves in it.
+pub view Editor(edit bench: Workbench, coat: Coat, answer: Answer?, predicted: [Route]) {
   live pasture = @bench.pasture
   live contents = board.all_squares().map(square => {
     if square == @pasture.sheep { return "the sheep" }
@@ -42,8 +44,13 @@ pub view Editor(edit bench: Workbench, coat: Coat, count: Int?, predicted: [Rout
     >
       <Shadow/>
       <Sheep coat={coat}/>
-      if count is some(squares) { <Bubble count={squares}/> }
+      if answer is some(told) { <Bubble count={told.count}/> }
     </g>
+    if answer is some(told) {
+      for (square, can_reach) in told.rulings key square {
+        <Ruling square={square} can_reach={can_reach}/>
+      }
+    }
   </Grid>
 }
 

@@ -1,12 +1,12 @@
 // Every pasture that has been counted, newest first.
 import icons { Icon }
 import ../art/ground { Grass }
+import ../art/tracks { Ruling }
 import ../rules/board
 import ../rules/breed { Breed }
-import ../rules/moves
 import ../rules/parts { Rule }
 import ../rules/pasture { Pasture }
-import ../rules/study { Note, Study }
+import ../rules/study { Answer, Note, Study }
 
 // `shown` is the pasture that's on the board.
 pub view Notebook(breed: Breed, study: Study, shown: Pasture, on.open: Pasture) {
@@ -35,35 +35,42 @@ pub view Notebook(breed: Breed, study: Study, shown: Pasture, on.open: Pasture) 
 }
 
 view NoteCard(number: Int, note: Note, truth: Rule, theory: Rule, is_shown: Bool, on.open) {
-  live count = moves.count(truth, note.pasture)
-  live predicted = moves.count(theory, note.pasture)
+  live told = note.answer(truth)
 
   <button class="plain note" aria-current={is_shown} on.click={on.open()}>
     <span class="sr-only">"Note {number}: "</span>
-    <Sketch note={note}/>
-    <span class="count">{@count}</span>
-    if @predicted == @count {
-      <span class="fit"><Icon name={icons.check}/>"fits"</span>
+    <Sketch pasture={note.pasture} told={@told}/>
+    <span class="count">{@told.count}</span>
+    if objection(@told, note.answer(theory)) is some(words) {
+      <span class="fit wrong"><Icon name={icons.x}/>{words}</span>
     } else {
-      <span class="fit wrong"><Icon name={icons.x}/>"not {@predicted}"</span>
+      <span class="fit"><Icon name={icons.check}/>"fits"</span>
     }
   </button>
 }
 
-// The figures would be smudges at this size, so a sketch uses plain shapes.
-view Sketch(note: Note) {
-  live pasture = note.pasture
+// The first thing that the theory has wrong, if there is one.
+fn objection(told: Answer, predicted: Answer) -> Text? {
+  if predicted.count != told.count { return "not {predicted.count}" }
+  (square, can_reach) = try told.rulings.first_where(ruling => not predicted.rulings.has(ruling))
+  "{if can_reach { "also" } else { "not" }} {board.name_of(square)}"
+}
 
+// The figures would be smudges at this size, so a sketch uses plain shapes.
+view Sketch(pasture: Pasture, told: Answer) {
   <svg viewBox="0 0 {ground.width} {ground.width}" aria-hidden="true">
     <Grass/>
     for square in board.all_squares() {
       (x, y) = (ground.x_of(square), ground.y_of(square))
-      match @pasture.field[square] {
+      match pasture.field[square] {
         :grass => {}
         :fence => <rect class="fence" x={x - 42} y={y - 42} width="84" height="84" rx="12"/>
         :companion => <circle class="companion" cx={x} cy={y} r="38"/>
       }
     }
-    <circle class="sheep" transform={ground.place(@pasture.sheep)} r="40"/>
+    <circle class="sheep" transform={ground.place(pasture.sheep)} r="40"/>
+    for (square, can_reach) in told.rulings key square {
+      <Ruling square={square} can_reach={can_reach}/>
+    }
   </svg>
 }

@@ -1,12 +1,17 @@
 // The first half of the game, in which a breed's rule is worked out.
 import ../progress
+import ../rules/board
 import ../rules/breed { Breed }
+import ../rules/judge { Verdict }
 import ../rules/moves
+import ../rules/parts { Rule }
 import ../rules/pasture { Pasture }
 import ../rules/routes { Route }
+import ../rules/study { Answer }
 import ./editor { Editor }
 import ./notebook { Notebook }
 import ./theory_card { TheoryCard }
+import ./verdict { Acceptance, Rejection }
 import ./workbench { Workbench }
 
 pub view StudyScreen(breed: Breed) {
@@ -14,38 +19,69 @@ pub view StudyScreen(breed: Breed) {
   var bench = Workbench(@study.notes.last()?.pasture else Pasture.empty())
   var shows_tracks = true
 
+  // The theory is kept with its verdict, since another tab may change it while that's showing.
+  var judged: (Rule, Verdict)? = none
+
   // The count is a secret until it's asked for.
-  live count = @study.note_on(@bench.pasture).map(_ => moves.count(breed.rule(), @bench.pasture))
+  live answer = @study.note_on(@bench.pasture).map(at => @study.notes[at].answer(breed.rule()))
   live predicted = moves.moves(@study.theory, @bench.pasture)
   live tracks: List<Route> = if @shows_tracks { @predicted } else { [] }
 
+  fn submit() {
+    verdict = progress.submit(breed)
+    if verdict is :rejected(dispute) { @bench.lay_out(dispute.pasture) }
+    @judged = (@study.theory, verdict)
+  }
+
   <section class="board-side" aria-label="Lay out a pasture">
-    <Editor bench={edit @bench} coat={breed.coat} count={@count} predicted={@tracks}/>
+    <Editor bench={edit @bench} coat={breed.coat} answer={@answer} predicted={@tracks}/>
     <Counter
-      count={@count}
+      answer={@answer}
       predicted={@predicted.size}
       on.count={progress.count(breed, @bench.pasture)}
     />
   </section>
   <div class="paper-side">
-    <TheoryCard breed={breed} study={@study} shows_tracks={edit @shows_tracks}/>
+    <TheoryCard
+      breed={breed}
+      study={@study}
+      shows_tracks={edit @shows_tracks}
+      on.submit={submit()}
+    />
     <Notebook breed={breed} study={@study} shown={@bench.pasture} on.open={@bench.lay_out(value)}/>
   </div>
+  match @judged {
+    none => {}
+    some((theory, :accepted)) => <Acceptance
+      breed={breed}
+      theory={theory}
+      on.close={@judged = none}
+    />
+    some((theory, :rejected(dispute))) => <Rejection
+      breed={breed}
+      theory={theory}
+      dispute={dispute}
+      on.close={@judged = none}
+    />
+  }
 }
 
 // The button is never disabled, since that would drop the keyboard's focus as it's pressed.
-view Counter(count: Int?, predicted: Int, on.count) {
+view Counter(answer: Answer?, predicted: Int, on.count) {
   <div class="counter">
     <div>
       <p role="status">
-        if count is some(squares) {
-          "The sheep can reach " <strong>{squares.with_noun("square", "squares")}</strong> "."
+        if answer is some(told) {
+          "The sheep can reach " <strong>{told.count.with_noun("square", "squares")}</strong> "."
+          for (square, can_reach) in told.rulings key square {
+            " It {if can_reach { "can" } else { "can't" }} reach {board.name_of(square)}."
+          }
         } else {
           "How many squares can the sheep reach?"
         }
       </p>
       <p class="prediction">"Your theory says " <strong>{predicted}</strong> "."</p>
     </div>
-    <button class.primary={count is none} on.click={on.count()}>"Count"</button>
+    <button class.primary={answer is none} on.click={on.count()}>"Count"</button>
   </div>
 }

@@ -1,3 +1,14 @@
-header { display: flex; flex-wrap: wrap; gap: 0.2rem 1rem; align-items: center; justify-content: space-between }
+header, footer {
+  display: flex;
+  flex-wrap: wrap;
+  gap: 0.4rem 1rem;
+  align-items: center;
+  justify-content: space-between;
+  margin: 0;
+}
+
 header label { margin: 0; font-size: 0.88rem }
-.sentence { margin: 0; font: italic 1.12rem/1.35 var(--font-heading); color: var(--theory) }
+.agreement { flex: 1 1 9rem; margin: 0; font-size: 0.92rem; color: var(--muted-foreground) }
+.agreement.wrong { color: var(--wrong) }
+.submit { height: 2.6rem; font-weight: 700; color: white; background: #3554b8 }
+.submit:hover { background: #2a459c }

@@ -1,0 +1,66 @@
+// What the player is shown when a theory has been judged.
+import widgets/dialog
+import ../art/figures { Portrait, Sheep }
+import ../art/ground { Grass, Pieces }
+import ../art/tracks { Ruling, Tracks }
+import ../rules/board
+import ../rules/breed { Breed }
+import ../rules/judge { Dispute }
+import ../rules/moves
+import ../rules/parts { Rule }
+import ../rules/wording
+
+pub view Rejection(breed: Breed, theory: Rule, dispute: Dispute, on.close) {
+  live pasture = dispute.pasture
+  live square = board.name_of(dispute.square)
+  live can_reach = moves.can_reach(breed.rule(), @pasture, dispute.square)
+  live count = moves.count(breed.rule(), @pasture)
+  live predicted = moves.moves(theory, @pasture)
+
+  <dialog.Dialog aria-label="Not quite" on.close={on.close()}>
+    <div class="verdict">
+      <h2>"Not quite"</h2>
+      <svg class="evidence" viewBox="0 0 {ground.width} {ground.width}" aria-hidden="true">
+        <Grass/>
+        <Tracks from={@pasture.sheep} moves={@predicted}/>
+        <Pieces field={@pasture.field}/>
+        <g transform={ground.place(@pasture.sheep)}><Sheep coat={breed.coat}/></g>
+        <Ruling square={dispute.square} can_reach={@can_reach}/>
+      </svg>
+      <p class="finding">
+        if @can_reach {
+          "Here the sheep can reach {@square}, but your theory says that it can't."
+        } else {
+          "Here your theory lets the sheep reach {@square}, but it can't."
+        }
+      </p>
+      <p class="muted">
+        if @count == @predicted.size {
+          "The count is {@count} either way, but the squares are different."
+        } else {
+          "The count is {@count}, and your theory says {@predicted.size}."
+        }
+        " This pasture is in your notebook."
+      </p>
+      <button class="primary" on.click={on.close()}>"Think again"</button>
+    </div>
+  </dialog.Dialog>
+}
+
+pub view Acceptance(breed: Breed, theory: Rule, on.close) {
+  live own_words = wording.describe(theory, breed.region)
+  live guide_words = wording.describe(breed.rule(), breed.region)
+
+  <dialog.Dialog aria-label="That's how it moves" on.close={on.close()}>
+    <div class="verdict">
+      <div class="delighted"><Portrait coat={breed.coat}/></div>
+      <h2>"That's how it moves!"</h2>
+      <p class="sentence">{@guide_words}</p>
+      if @own_words != @guide_words {
+        <p>"You put it differently, but your theory gives the same moves in every pasture."</p>
+      }
+      <p class="muted">{breed.lore}</p>
+      <button class="primary" on.click={on.close()}>"Close"</button>
+    </div>
+  </dialog.Dialog>
+}
