@@ -25,4 +25,4 @@ pub fn set_theory(breed: Breed, theory: Rule) {
   @saved.change(it => it.study(breed).set_theory(theory))
 }
 
-pub fn submit(breed: Breed) -> Verdict { @saved.change(it => it.study(breed).submit(breed.rule())) }
+pub fn submit(breed: Breed) -> Verdict { @saved.change(it => it.study(breed).submit(breed.rule)) }

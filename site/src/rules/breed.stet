@@ -20,7 +20,7 @@ pub fn Region.has_parts_for(self, rule: Rule) -> Bool {
 }
 
 // `id` names the breed in its address and in what's saved. `rumor` is told before its rule is
-// known, and `lore` afterward.
+// known, and `lore` afterward. `map` lays out its homecoming.
 pub data Breed {
   id: Text,
   name: Text,
@@ -28,8 +28,13 @@ pub data Breed {
   coat: Coat,
   rumor: Text,
   lore: Text,
-  puzzle: Puzzle,
+  rule: Rule,
+  map: Text,
 }
 
-// The true rule is kept only in the puzzle, so the one that's studied is the one that was checked.
-pub fn Breed.rule(self) -> Rule { @puzzle.rule }
+// Solves the map and checks the solution, so a puzzle that had none could never be shown.
+pub fn Breed.homecoming(self) -> Puzzle {
+  claim result.rule == @rule
+
+  Puzzle.from_map(@rule, @map) else panic("this flock can't get home")
+}

@@ -1,15 +1,9 @@
-// The field guide's breeds. Their puzzles are solved as the page is built, so a map that had no
-// solution would stop the build.
+// The field guide's breeds, from the easiest to the hardest.
 import ./breed { Breed }
 import ./coat { Coat }
 import ./parts { Bend, Leg, Rule, Way }
-import ./puzzle { Puzzle }
 
 pub fn find(id: Str) -> Breed? { all.first_where(breed => breed.id == id) }
-
-fn homecoming(rule: Rule, map: Str) -> Puzzle {
-  Puzzle.from_map(rule, map) else panic("this flock can't get home")
-}
 
 pub const all: List<Breed> = [
   Breed {
@@ -19,7 +13,8 @@ pub const all: List<Breed> = [
     coat: Coat { wool: :snow, face: :black },
     rumor: "A mild sort, and a good one to begin with. It has never been seen to walk straight up to anybody.",
     lore: "Chess players know this sheep as the bishop. It spends its whole life on one shade of grass.",
-    puzzle: homecoming(Rule { first: Way { heading: :diagonal, leg: Leg { gait: :roam } } }, """
+    rule: Rule { first: Way { heading: :diagonal, leg: Leg { gait: :roam } } },
+    map: """
       . . . . . . #
       H . . # . . .
       H . . . . . .
@@ -27,7 +22,7 @@ pub const all: List<Breed> = [
       . . o . . # S
       # . S . # . #
       . . . . . . .
-      """),
+      """,
   },
   Breed {
     id: "butterfoot",
@@ -36,7 +31,8 @@ pub const all: List<Breed> = [
     coat: Coat { wool: :honey, face: :brown },
     rumor: "It sets off with great confidence. Stopping is another matter.",
     lore: "It moves like a crate on an icy floor. A Butterfoot's best friend is something to bump into.",
-    puzzle: homecoming(Rule { first: Way { heading: :straight, leg: Leg { gait: :slide } } }, """
+    rule: Rule { first: Way { heading: :straight, leg: Leg { gait: :slide } } },
+    map: """
       . H H # . . .
       . . . . # . .
       . . . . . . .
@@ -44,7 +40,7 @@ pub const all: List<Breed> = [
       . . . . # S o
       . . . . S . .
       # . . . . . .
-      """),
+      """,
   },
   Breed {
     id: "clingwool",
@@ -53,7 +49,8 @@ pub const all: List<Breed> = [
     coat: Coat { wool: :rose, face: :pale },
     rumor: "Left by itself, it stands quite still and looks hopeful.",
     lore: "This is the grasshopper of fairy chess, which T. R. Dawson invented over a century ago.",
-    puzzle: homecoming(Rule { first: Way { heading: :any_way, leg: Leg { gait: :hop } } }, """
+    rule: Rule { first: Way { heading: :any_way, leg: Leg { gait: :hop } } },
+    map: """
       . # . . . . .
       . H o . . . .
       . H . . . # .
@@ -61,7 +58,7 @@ pub const all: List<Breed> = [
       . . o . o . S
       . . . . . S .
       . . . . . . .
-      """),
+      """,
   },
   Breed {
     id: "summit-shag",
@@ -70,7 +67,8 @@ pub const all: List<Breed> = [
     coat: Coat { wool: :slate, face: :pale, horns: :curled },
     rumor: "It has its eye on something. Try standing it in different places.",
     lore: "Like the lance in shogi, it never goes back. Shepherds carry them down each autumn.",
-    puzzle: homecoming(Rule { first: Way { heading: :uphill, leg: Leg { gait: :roam } } }, """
+    rule: Rule { first: Way { heading: :uphill, leg: Leg { gait: :roam } } },
+    map: """
       H H H . . . .
       . # . . . # .
       # . . . . . .
@@ -78,7 +76,7 @@ pub const all: List<Breed> = [
       . S # . . . #
       S . . # # o .
       # . S # o . #
-      """),
+      """,
   },
   Breed {
     id: "bedtime-blue",
@@ -87,18 +85,16 @@ pub const all: List<Breed> = [
     coat: Coat { wool: :blue, face: :black },
     rumor: "This is the one that people count when they can't sleep.",
     lore: "It's a cousin of the alibaba in fairy chess, but far too polite to jump over a friend.",
-    puzzle: homecoming(
-      Rule { first: Way { heading: :any_way, leg: Leg { gait: :two, jump: :fences } } },
-      """
-        H H . . . . .
-        . o # H . . .
-        . . . . . # #
-        . # . . . # o
-        o . . S o # .
-        o S # . . # .
-        . . . . o . S
-        """,
-    ),
+    rule: Rule { first: Way { heading: :any_way, leg: Leg { gait: :two, jump: :fences } } },
+    map: """
+      H H . . . . .
+      . o # H . . .
+      . . . . . # #
+      . # . . . # o
+      o . . S o # .
+      o S # . . # .
+      . . . . o . S
+      """,
   },
   Breed {
     id: "crookback",
@@ -107,20 +103,18 @@ pub const all: List<Breed> = [
     coat: Coat { wool: :russet, face: :black, horns: :curled },
     rumor: "It never ends up quite where it was heading.",
     lore: "Its tracks are the shape of a shepherd's crook, and they always hook the same way.",
-    puzzle: homecoming(
-      Rule {
-        first: Way { heading: :straight, leg: Leg { gait: :roam }, bend: Bend { turn: :right } },
-      },
-      """
-        # # H H . . #
-        . . . H # . .
-        . . . # o . .
-        . . . . . # .
-        . . S # . . .
-        . # . . o S S
-        . . . . . . .
-        """,
-    ),
+    rule: Rule {
+      first: Way { heading: :straight, leg: Leg { gait: :roam }, bend: Bend { turn: :right } },
+    },
+    map: """
+      # # H H . . #
+      . . . H # . .
+      . . . # o . .
+      . . . . . # .
+      . . S # . . .
+      . # . . o S S
+      . . . . . . .
+      """,
   },
   Breed {
     id: "paladin",
@@ -129,24 +123,22 @@ pub const all: List<Breed> = [
     coat: Coat { wool: :snow, face: :pale, horns: :tall, marking: :saddle },
     rumor: "An old and noble breed, which thinks that it's a horse.",
     lore: "It's nearly a knight, except that it has to put its feet down to turn.",
-    puzzle: homecoming(
-      Rule {
-        first: Way {
-          heading: :straight,
-          leg: Leg { gait: :two, jump: :anything },
-          bend: Bend { turn: :corner },
-        },
+    rule: Rule {
+      first: Way {
+        heading: :straight,
+        leg: Leg { gait: :two, jump: :anything },
+        bend: Bend { turn: :corner },
       },
-      """
-        . . . H H # .
-        o o # . H . .
-        # . # . . . .
-        . . . . . . .
-        S . S # . . #
-        S . . . . . .
-        . . # # . . #
-        """,
-    ),
+    },
+    map: """
+      . . . H H # .
+      o o # . H . .
+      # . # . . . .
+      . . . . . . .
+      S . S # . . #
+      S . . . . . .
+      . . # # . . #
+      """,
   },
   Breed {
     id: "faintheart",
@@ -155,24 +147,22 @@ pub const all: List<Breed> = [
     coat: Coat { wool: :cream, face: :brown, marking: :spots },
     rumor: "It starts out ever so brave.",
     lore: "It clears a fence without a thought, turns the corner, and has second thoughts about all the rest.",
-    puzzle: homecoming(
-      Rule {
-        first: Way {
-          heading: :straight,
-          leg: Leg { gait: :two, jump: :fences },
-          bend: Bend { turn: :corner, leg: Leg { gait: :slide } },
-        },
+    rule: Rule {
+      first: Way {
+        heading: :straight,
+        leg: Leg { gait: :two, jump: :fences },
+        bend: Bend { turn: :corner, leg: Leg { gait: :slide } },
       },
-      """
-        H H . . o . .
-        H . . . # . .
-        # o . . . . .
-        . . . # . . .
-        . # S . S . #
-        . . . . . . #
-        # . . # . . S
-        """,
-    ),
+    },
+    map: """
+      H H . . o . .
+      H . . . # . .
+      # o . . . . .
+      . . . # . . .
+      . # S . S . #
+      . . . . . . #
+      # . . # . . S
+      """,
   },
   Breed {
     id: "chequerback",
@@ -181,21 +171,19 @@ pub const all: List<Breed> = [
     coat: Coat { wool: :soot, face: :pale, marking: :spots },
     rumor: "It's timid alone, and quite different in company.",
     lore: "It learned its step from checkers and its hop from peg solitaire, and muddles the two.",
-    puzzle: homecoming(
-      Rule {
-        first: Way { heading: :diagonal },
-        second: Way { heading: :straight, leg: Leg { gait: :hop } },
-      },
-      """
-        . # . . H H H
-        . . # . o . .
-        . . . . . . .
-        . . . . . . .
-        o . S . . # .
-        . # . . . o S
-        # . S # . # #
-        """,
-    ),
+    rule: Rule {
+      first: Way { heading: :diagonal },
+      second: Way { heading: :straight, leg: Leg { gait: :hop } },
+    },
+    map: """
+      . # . . H H H
+      . . # . o . .
+      . . . . . . .
+      . . . . . . .
+      o . S . . # .
+      . # . . . o S
+      # . S # . # #
+      """,
   },
   Breed {
     id: "stilehopper",
@@ -204,21 +192,19 @@ pub const all: List<Breed> = [
     coat: Coat { wool: :honey, face: :black, horns: :tall },
     rumor: "Farmers complain that fencing it in only encourages it.",
     lore: "To a Stilehopper, a fence is a wall from one side and an invitation from another.",
-    puzzle: homecoming(
-      Rule {
-        first: Way { heading: :diagonal, leg: Leg { gait: :slide } },
-        second: Way { heading: :straight, leg: Leg { gait: :vault } },
-      },
-      """
-        . . . H # . .
-        # . # H H . .
-        # . . . . . .
-        . # . . . # .
-        # . . . S . S
-        . S . o . . #
-        . . . # . . .
-        """,
-    ),
+    rule: Rule {
+      first: Way { heading: :diagonal, leg: Leg { gait: :slide } },
+      second: Way { heading: :straight, leg: Leg { gait: :vault } },
+    },
+    map: """
+      . . . H # . .
+      # . # H H . .
+      # . . . . . .
+      . # . . . # .
+      # . . . S . S
+      . S . o . . #
+      . . . # . . .
+      """,
   },
   Breed {
     id: "gryphon",
@@ -227,21 +213,19 @@ pub const all: List<Breed> = [
     coat: Coat { wool: :rose, face: :brown, horns: :curled, marking: :saddle },
     rumor: "It takes one careful step, and then loses its head.",
     lore: "Its swerve comes from the gryphon of Grant Acedrex, a Spanish chess of 1283. The hop is its own idea.",
-    puzzle: homecoming(
-      Rule {
-        first: Way { heading: :diagonal, bend: Bend { turn: :veer, leg: Leg { gait: :slide } } },
-        second: Way { heading: :uphill, leg: Leg { gait: :hop } },
-      },
-      """
-        o H H . . . .
-        . . H . . . #
-        . . # . . . #
-        . . . . . . #
-        # . . . . . S
-        . . # o S . .
-        . S . # . . .
-        """,
-    ),
+    rule: Rule {
+      first: Way { heading: :diagonal, bend: Bend { turn: :veer, leg: Leg { gait: :slide } } },
+      second: Way { heading: :uphill, leg: Leg { gait: :hop } },
+    },
+    map: """
+      o H H . . . .
+      . . H . . . #
+      . . # . . . #
+      . . . . . . #
+      # . . . . . S
+      . . # o S . .
+      . S . # . . .
+      """,
   },
   Breed {
     id: "old-riddle",
@@ -250,24 +234,22 @@ pub const all: List<Breed> = [
     coat: Coat { wool: :soot, face: :black, horns: :curled },
     rumor: "Three shepherds have studied it. They no longer speak to one another.",
     lore: "No known game has a piece like it. Perhaps it's waiting for someone to invent one.",
-    puzzle: homecoming(
-      Rule {
-        first: Way { heading: :uphill, leg: Leg { gait: :two, jump: :anything } },
-        second: Way {
-          heading: :straight,
-          leg: Leg { gait: :hop, jump: :fences },
-          bend: Bend { turn: :corner, leg: Leg { gait: :slide } },
-        },
+    rule: Rule {
+      first: Way { heading: :uphill, leg: Leg { gait: :two, jump: :anything } },
+      second: Way {
+        heading: :straight,
+        leg: Leg { gait: :hop, jump: :fences },
+        bend: Bend { turn: :corner, leg: Leg { gait: :slide } },
       },
-      """
-        H H H . # . .
-        . . . . # . o
-        . . . . . o .
-        . # # . # # .
-        . . S . o . #
-        . . . . . S .
-        # . . . . S .
-        """,
-    ),
+    },
+    map: """
+      H H H . # . .
+      . . . . # . o
+      . . . . . o .
+      . # # . # # .
+      . . S . o . #
+      . . . . . S .
+      # . . . . S .
+      """,
   },
 ]

@@ -23,7 +23,7 @@ pub view Notebook(breed: Breed, study: Study, shown: Pasture, on.open: Pasture) 
           <NoteCard
             number={at + 1}
             note={note}
-            truth={breed.rule()}
+            truth={breed.rule}
             theory={study.theory}
             is_shown={note.pasture == shown}
             on.open={on.open(note.pasture)}

@@ -23,7 +23,7 @@ pub view StudyScreen(breed: Breed) {
   var judged: (Rule, Verdict)? = none
 
   // The count is a secret until it's asked for.
-  live answer = @study.note_on(@bench.pasture).map(at => @study.notes[at].answer(breed.rule()))
+  live answer = @study.note_on(@bench.pasture).map(at => @study.notes[at].answer(breed.rule))
   live predicted = moves.moves(@study.theory, @bench.pasture)
   live tracks: List<Route> = if @shows_tracks { @predicted } else { [] }
 

@@ -35,7 +35,7 @@ pub view TheoryCard(breed: Breed, study: Study, edit shows_tracks: Bool, on.subm
 }
 
 view Agreement(breed: Breed, study: Study) {
-  live misfits = study.notes.count(note => not note.fits(study.theory, breed.rule()))
+  live misfits = study.notes.count(note => not note.fits(study.theory, breed.rule))
 
   <p class="agreement" class.wrong={@misfits > 0}>
     if study.notes.is_empty() {

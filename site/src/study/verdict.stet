@@ -13,8 +13,8 @@ import ../rules/wording
 pub view Rejection(breed: Breed, theory: Rule, dispute: Dispute, on.close) {
   live pasture = dispute.pasture
   live square = board.name_of(dispute.square)
-  live can_reach = moves.can_reach(breed.rule(), @pasture, dispute.square)
-  live count = moves.count(breed.rule(), @pasture)
+  live can_reach = moves.can_reach(breed.rule, @pasture, dispute.square)
+  live count = moves.count(breed.rule, @pasture)
   live predicted = moves.moves(theory, @pasture)
 
   <dialog.Dialog aria-label="Not quite" on.close={on.close()}>
@@ -49,7 +49,7 @@ pub view Rejection(breed: Breed, theory: Rule, dispute: Dispute, on.close) {
 
 pub view Acceptance(breed: Breed, theory: Rule, on.close) {
   live own_words = wording.describe(theory, breed.region)
-  live guide_words = wording.describe(breed.rule(), breed.region)
+  live guide_words = wording.describe(breed.rule, breed.region)
 
   <dialog.Dialog aria-label="That's how it moves" on.close={on.close()}>
     <div class="verdict">
