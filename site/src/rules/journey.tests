@@ -1,0 +1,48 @@
+import ./helpers { plain }
+
+// Both sheep can be home in two moves, if the one in front goes first.
+fn lane() -> Puzzle {
+  map = "H......" + "H......" + ".......".repeat(3) + "S......" + "S......"
+  Puzzle.from_map(plain(:uphill, :roam), map) else panic("it has a solution")
+}
+
+const front = Move { from: 35, to: 0 }
+const back = Move { from: 42, to: 7 }
+
+test "a blocked move is refused, and so is any move once the flock is home" {
+  var journey = Journey()
+  expect not journey.make(lane(), back)
+  expect journey.make(lane(), front) and not journey.has_come_home
+  expect journey.make(lane(), back) and journey.has_come_home
+  expect not journey.make(lane(), Move { from: 7, to: 1 })
+  expect journey.moves == [front, back]
+}
+
+test "a longer way gets home, but isn't the shortest" {
+  var journey = Journey()
+  for move in [front, Move { from: 42, to: 14 }, Move { from: 14, to: 7 }] {
+    expect journey.make(lane(), move)
+  }
+
+  expect journey.has_come_home and not journey.has_found_shortest
+}
+
+test "the shortest way only counts on an attempt that had no hint" {
+  var journey = Journey()
+  expect journey.hint(lane()) == front
+  for move in [front, back] { expect journey.make(lane(), move) }
+  expect not journey.has_found_shortest
+
+  journey.start_over()
+  expect journey.has_come_home
+  for move in [front, back] { expect journey.make(lane(), move) }
+  expect journey.has_found_shortest
+}
+
+test "there's no hint from a dead end, until it's undone" {
+  var journey = Journey()
+  expect journey.make(lane(), Move { from: 35, to: 5 })
+  expect journey.hint(lane()) is none and not journey.was_helped
+  journey.undo()
+  expect journey.hint(lane()) == front
+}
