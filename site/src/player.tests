@@ -28,3 +28,14 @@ pub fn fit(tab: BrowserTab, place: Str, part: Str, in_second_way: Bool = false) 
   tab.click(css("[role=tab]:has(.slot{way}[data-place={place}])"))
   tab.click(css(".tray button", text: part))
 }
+
+// Works out the Butterfoot's rule, and goes on to its homecoming.
+pub fn solve_butterfoot(tab: BrowserTab) {
+  tab.visit("/sheep/butterfoot")
+  fit(tab, "gait", "Until blocked")
+  tab.click("Test my theory")
+  tab.click(css("dialog button", text: "Bring the flock home"))
+}
+
+// The clicks that then get its flock home in six moves.
+pub const butterfoot_way = "f3 f1 e2 e1 b1 f1 c1 b1 b7 c1 c7"

@@ -2,9 +2,11 @@
 import json { Json }
 import storage
 import ./rules/breed { Breed }
+import ./rules/flock { Move }
 import ./rules/judge { Verdict }
 import ./rules/parts { Rule }
 import ./rules/pasture { Pasture }
+import ./rules/puzzle { Puzzle }
 import ./rules/study { Study }
 
 // The keys are the breeds' ids.
@@ -26,3 +28,17 @@ pub fn set_theory(breed: Breed, theory: Rule) {
 }
 
 pub fn submit(breed: Breed) -> Verdict { @saved.change(it => it.study(breed).submit(breed.rule)) }
+
+pub fn make_move(breed: Breed, puzzle: Puzzle, move: Move) -> Bool {
+  @saved.change(it => it.study(breed).journey.make(puzzle, move))
+}
+
+pub fn hint_move(breed: Breed, puzzle: Puzzle) -> Move? {
+  @saved.change(it => it.study(breed).journey.hint(puzzle))
+}
+
+pub fn undo_move(breed: Breed) { @saved.change(it => it.study(breed).journey.undo()) }
+
+pub fn start_journey_over(breed: Breed) {
+  @saved.change(it => it.study(breed).journey.start_over())
+}

@@ -43,3 +43,14 @@ pub view Pieces(field: Field) {
     </g>
   }
 }
+
+// Each square of the fold is a bed of straw, marked with a barn.
+pub view Fold(squares: [Square]) {
+  for square in squares {
+    <g class="fold" data-square={board.name_of(square)} transform={place(square)}>
+      <rect x="-47" y="-47" width="94" height="94" rx="14"/>
+      <path class="straw" d="M -36 -30 l 12 -6 M 22 -37 l 13 7 M -37 28 l 11 8 M 24 37 l 12 -8"/>
+      <path class="barn" d="M -24 24 v -28 l 24 -22 l 24 22 v 28 h -15 v -21 h -18 v 21 z"/>
+    </g>
+  }
+}

@@ -6,7 +6,9 @@ hgroup { flex: 1; min-width: 0 }
 hgroup p { margin: 0; font-size: 0.92rem; font-style: italic; line-height: 1.3; color: var(--muted-foreground) }
 
 /* The board is as large as it can be while its buttons stay in the window. */
-.game main {
+.sides {
+  margin: 0;
+  padding: 0;
   display: grid;
   grid-template-columns: clamp(26rem, min(100dvh - 13.8rem, 48vw), 38rem) minmax(0, 1fr);
   gap: 1.2rem 1.8rem;
@@ -18,6 +20,9 @@ hgroup p { margin: 0; font-size: 0.92rem; font-style: italic; line-height: 1.3; 
 
 @media (width < 56rem) {
   .game { max-width: 36rem; padding-inline: 0.7rem }
-  .game main { grid-template-columns: minmax(0, 1fr) }
+  header { flex-wrap: wrap; padding-bottom: 0.6rem }
+  header :global([role="tablist"]) { width: 100% }
+  header :global([role="tab"]) { flex: 1; justify-content: center }
+  .sides { grid-template-columns: minmax(0, 1fr) }
   .game :global(.board-side) { position: static }
 }

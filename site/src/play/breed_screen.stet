@@ -1,18 +1,31 @@
 // The frame round one breed's game.
 import icons { Icon }
+import widgets/tabs
 import widgets/tooltips
 import ../art/figures { Portrait }
+import ../homecoming/homecoming_screen { HomecomingScreen }
+import ../progress
 import ../rules/breed { Breed }
 import ../rules/breeds
 import ../study/study_screen { StudyScreen }
 
-pub view BreedScreen(id: Text) at "/sheep/{id}" {
-  live found = breeds.find(id)
-
-  if @found is some(breed) { <Game breed={breed}/> } else { <NotFound/> }
+pub table Stage | label: Str {
+  study         | "Study"
+  homecoming    | "Homecoming"
 }
 
-view Game(breed: Breed) {
+pub view BreedScreen(id: Text, edit stage: Stage = :study) at "/sheep/{id}" {
+  live found = breeds.find(id)
+
+  if @found is some(breed) { <Game breed={breed} stage={edit @stage}/> } else { <NotFound/> }
+}
+
+view Game(breed: Breed, edit stage: Stage) {
+  // The homecoming shows the true moves, so it's shut until the player has found them.
+  live is_solved = progress.study_of(breed).is_solved
+  live shown = if @is_solved { @stage } else { Stage.study }
+  live shut: List<Int> = if @is_solved { [] } else { [Int(Stage.homecoming)] }
+
   <title>"{breed.name} · How These Sheep Jump"</title>
   <div class="game">
     <header>
@@ -21,8 +34,28 @@ view Game(breed: Breed) {
       </a>
       <div class="picture"><Portrait coat={breed.coat}/></div>
       <hgroup><h1>{breed.name}</h1><p>{breed.rumor}</p></hgroup>
+      <tabs.Tabs
+        id="stage"
+        aria-label="Stage"
+        items={Stage.all}
+        selected={@shown}
+        disabled={@shut}
+        on.select={@stage = value}
+      >
+        view label(each_stage) {
+          if @shut.has(Int(each_stage)) { <Icon name={icons.lock}/> }
+          {each_stage.label}
+        }
+      </tabs.Tabs>
     </header>
-    <main><StudyScreen breed={breed}/></main>
+    <main>
+      <tabs.Panel id="stage" class="sides">
+        match @shown {
+          :study => <StudyScreen breed={breed} on.go_home={@stage = :homecoming}/>
+          :homecoming => <HomecomingScreen breed={breed}/>
+        }
+      </tabs.Panel>
+    </main>
     <tooltips.Tooltips/>
   </div>
 }

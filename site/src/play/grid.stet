@@ -10,13 +10,16 @@ table arrow(key: Str) -> Direction? {
   else         => none
 }
 
-// `contents` says what's on each square, for someone who can't see the drawing. `on.press` and
-// `on.enter` are the start and the course of a drag.
+// `contents` says what's on each square, for someone who can't see the drawing. A drag sends
+// `on.press`, then `on.enter` at each new square, then `on.drop` if it ends on the board, and
+// `on.release` however it ends.
 pub view Grid(
   contents: [Text],
   on.pick: Square,
   on.press: Square,
   on.enter: Square,
+  on.drop: Square,
+  on.release,
   children: view(),
 ) {
   // Tab stops at just this square, and the arrow keys go on from it.
@@ -24,6 +27,13 @@ pub view Grid(
 
   // A drag that ends where it began is followed by a click, which isn't meant as one.
   var has_wandered = false
+
+  task hear_releases {
+    loop {
+      await Window.wait_for(["pointerup", "pointercancel", "blur"])
+      on.release()
+    }
+  }
 
   fn move_cursor(event: KeyEvent) {
     direction = arrow(event.key) else return
@@ -56,6 +66,7 @@ pub view Grid(
               @has_wandered = false
               if event.button == 0 and not event.ctrl { on.press(square) }
             }
+            on.pointerup={if @has_wandered { on.drop(square) }}
             on.pointerenter={
               @has_wandered = true
               on.enter(square)

@@ -1,6 +1,7 @@
 // What a player has learned about one breed.
 import json { Json }
 import ./board { Square }
+import ./journey { Journey }
 import ./judge { Verdict }
 import ./moves { can_reach }
 import ./parts { Rule }
@@ -33,6 +34,7 @@ pub type Study {
   pub readonly notes: List<Note> = [],
   pub readonly theory: Rule = Rule {},
   pub readonly is_solved: Bool = false,
+  pub journey: Journey = Journey(),
 }
 
 pub Study is Json

@@ -21,20 +21,13 @@ pub view Editor(edit bench: Workbench, coat: Coat, answer: Answer?, predicted: [
     "{@pasture.field[square].name}"
   })
 
-  // The pointer may be let go anywhere.
-  task end_drags {
-    loop {
-      await Window.wait_for(["pointerup", "pointercancel", "blur"])
-      @bench.release()
-    }
-  }
-
   <Toolbar bench={edit @bench} coat={coat}/>
   <Grid
     contents={@contents}
     on.pick={@bench.click(value)}
     on.press={@bench.press(value)}
     on.enter={@bench.enter(value)}
+    on.release={@bench.release()}
   >
     <Tracks from={@pasture.sheep} moves={predicted}/>
     <Pieces field={@pasture.field}/>

@@ -14,7 +14,7 @@ import ./theory_card { TheoryCard }
 import ./verdict { Acceptance, Rejection }
 import ./workbench { Workbench }
 
-pub view StudyScreen(breed: Breed) {
+pub view StudyScreen(breed: Breed, on.go_home) {
   live study = progress.study_of(breed)
   var bench = Workbench(@study.notes.last()?.pasture else Pasture.empty())
   var shows_tracks = true
@@ -47,6 +47,7 @@ pub view StudyScreen(breed: Breed) {
       study={@study}
       shows_tracks={edit @shows_tracks}
       on.submit={submit()}
+      on.go_home={on.go_home()}
     />
     <Notebook breed={breed} study={@study} shown={@bench.pasture} on.open={@bench.lay_out(value)}/>
   </div>
@@ -55,6 +56,7 @@ pub view StudyScreen(breed: Breed) {
     some((theory, :accepted)) => <Acceptance
       breed={breed}
       theory={theory}
+      on.go_home={on.go_home()}
       on.close={@judged = none}
     />
     some((theory, :rejected(dispute))) => <Rejection

@@ -4,7 +4,7 @@ import ../rules/study { Study }
 import ../rules/wording
 import ./builder { Builder }
 
-pub view TheoryCard(breed: Breed, study: Study, edit shows_tracks: Bool, on.submit) {
+pub view TheoryCard(breed: Breed, study: Study, edit shows_tracks: Bool, on.submit, on.go_home) {
   <section class="sheet" aria-label="Your theory">
     <header>
       <h2>
@@ -25,6 +25,9 @@ pub view TheoryCard(breed: Breed, study: Study, edit shows_tracks: Bool, on.subm
     <p class="sentence">{wording.describe(study.theory, breed.region)}</p>
     if study.is_solved {
       <p class="muted">{breed.lore}</p>
+      <footer>
+        <button class="primary" on.click={on.go_home()}>"Bring the flock home"</button>
+      </footer>
     } else {
       <footer>
         <Agreement breed={breed} study={study}/>

@@ -47,7 +47,7 @@ pub view Rejection(breed: Breed, theory: Rule, dispute: Dispute, on.close) {
   </dialog.Dialog>
 }
 
-pub view Acceptance(breed: Breed, theory: Rule, on.close) {
+pub view Acceptance(breed: Breed, theory: Rule, on.go_home, on.close) {
   live own_words = wording.describe(theory, breed.region)
   live guide_words = wording.describe(breed.rule, breed.region)
 
@@ -60,7 +60,7 @@ pub view Acceptance(breed: Breed, theory: Rule, on.close) {
         <p>"You put it differently, but your theory gives the same moves in every pasture."</p>
       }
       <p class="muted">{breed.lore}</p>
-      <button class="primary" on.click={on.close()}>"Close"</button>
+      <button class="primary" on.click={on.go_home()}>"Bring the flock home"</button>
     </div>
   </dialog.Dialog>
 }

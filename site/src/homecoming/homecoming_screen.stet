@@ -1,0 +1,110 @@
+// The second half of the game, in which the rule is used to get a flock home.
+import icons { Icon }
+import ../progress
+import ../rules/board { Square }
+import ../rules/breed { Breed }
+import ../rules/flock { Move }
+import ../rules/journey { Journey }
+import ../rules/puzzle { Puzzle }
+import ../rules/wording
+import ./flock_board { FlockBoard }
+
+type Remark = out_of_reach(Move) | hint(Move) | dead_end
+
+pub view HomecomingScreen(breed: Breed) {
+  var chosen: Size = 0
+
+  // A remark is about the flock after these moves, and isn't shown after any others.
+  var last_remark: (List<Move>, Remark)? = none
+
+  live puzzle = breed.homecoming()
+  live journey = progress.study_of(breed).journey
+  live flock = @journey.flock(@puzzle)
+  live is_home = @flock.is_in(@puzzle.fold)
+  live remark: Remark? = match @last_remark {
+    some((moves, said)) if moves == @journey.moves => said
+    else => none
+  }
+
+  live hinted: Square? = match @remark {
+    some(:hint(move)) if move.from == @flock.squares[@chosen] => move.to
+    else => none
+  }
+
+  fn try_move(move: Move) {
+    if @is_home { return }
+    is_made = progress.make_move(breed, @puzzle, move)
+    @last_remark = if is_made { none } else { (@journey.moves, :out_of_reach(move)) }
+  }
+
+  fn ask_for_hint() {
+    if progress.hint_move(breed, @puzzle) is some(move) {
+      @chosen = @flock.squares.find(move.from) else @chosen
+      @last_remark = (@journey.moves, :hint(move))
+    } else {
+      @last_remark = (@journey.moves, :dead_end)
+    }
+  }
+
+  <section class="board-side" aria-label="Bring the flock home">
+    <div class="toolbar">
+      <button disabled={@journey.moves.is_empty()} on.click={progress.undo_move(breed)}>
+        <Icon name={icons.undo_2}/>"Undo"
+      </button>
+      <button
+        disabled={@journey.moves.is_empty() and not @journey.was_helped}
+        on.click={
+          progress.start_journey_over(breed)
+          @last_remark = none
+        }
+      >
+        <Icon name={icons.rotate_ccw}/>"Start over"
+      </button>
+      <button class="end" disabled={@is_home} on.click={ask_for_hint()}>
+        <Icon name={icons.lightbulb}/>"Hint"
+      </button>
+    </div>
+    <FlockBoard
+      puzzle={@puzzle}
+      flock={@flock}
+      coat={breed.coat}
+      chosen={edit @chosen}
+      hint={@hinted}
+      on.move={try_move(value)}
+    />
+    <p class="remark" role="status">
+      if @is_home { "Everyone's home!" } else { {words_for(@remark)} }
+    </p>
+  </section>
+  <div class="paper-side">
+    <Errand breed={breed} puzzle={@puzzle} journey={@journey}/>
+  </div>
+}
+
+fn words_for(remark: Remark?) -> Text {
+  match remark {
+    none => "Choose a sheep, and then one of its rings."
+    some(:out_of_reach(move)) => "That sheep can't get to {board.name_of(move.to)} in one move."
+    some(:hint(move)) => "Try {board.name_of(move.from)} to {board.name_of(move.to)}."
+    some(:dead_end) => "There's no way home from here. Undo a move, or start over."
+  }
+}
+
+view Errand(breed: Breed, puzzle: Puzzle, journey: Journey) {
+  live flock = journey.flock(puzzle)
+
+  <section class="sheet">
+    <h2>"Get every sheep onto the straw"</h2>
+    <p class="sentence">{wording.describe(breed.rule, breed.region)}</p>
+    <p class="muted">
+      "The sheep are companions to one another. The ones that are asleep stay put."
+    </p>
+    <dl class="tally">
+      <div>
+        <dt>"In the fold"</dt><dd>"{@flock.count_in(puzzle.fold)} of {@flock.squares.size}"</dd>
+      </div>
+      <div><dt>"Your moves"</dt><dd>{journey.moves.size}</dd></div>
+      <div><dt>"Shortest way"</dt><dd>{puzzle.solution.size}</dd></div>
+    </dl>
+  </section>
+}

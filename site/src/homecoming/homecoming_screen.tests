@@ -1,0 +1,105 @@
+import test_tabs { BrowserTab, css, open_tab }
+import ../player { butterfoot_way, drawn, fit, pick, solve_butterfoot, square }
+
+with test_tabs
+
+fn open_homecoming() -> BrowserTab {
+  tab = open_tab("/")
+  solve_butterfoot(tab)
+  tab
+}
+
+fn tally(tab: BrowserTab) -> List<Text> { tab.texts(css(".tally dd")) }
+
+test "the homecoming stays shut until the rule is found, whatever the address says" {
+  tab = open_tab("/sheep/butterfoot?stage=homecoming")
+  expect tab.is_visible("Test my theory") and tab.is_disabled("Homecoming")
+  expect drawn(tab, "fold") == ""
+}
+
+test "the board shows the puzzle, and the chosen sheep's moves" {
+  tab = open_homecoming()
+  expect (drawn(tab, "sheep"), drawn(tab, "fold")) == ("e2 f3", "b7 c7")
+  expect (drawn(tab, "fence"), drawn(tab, "companion")) == ("a1 d7 e3 e6 f4", "g3")
+  expect (drawn(tab, "chosen"), drawn(tab, "ring")) == ("f3", "f1")
+  pick(tab, "e2")
+  expect (drawn(tab, "chosen"), drawn(tab, "ring")) == ("e2", "a2 e1 g2")
+  expect tab.name_of(square("a2")) == "a2, grass, in reach"
+  expect tally(tab) == ["0 of 2", "0", "6"]
+}
+
+test "the flock gets home by stopping against each other, and then stays there" {
+  tab = open_homecoming()
+  pick(tab, butterfoot_way)
+  expect tab.is_visible("Everyone's home!") and tab.is_disabled("Hint")
+  pick(tab, "c7 c1")
+  expect drawn(tab, "sheep") == "b7 c7" and drawn(tab, "ring") == ""
+  expect tally(tab) == ["2 of 2", "6", "6"]
+}
+
+test "a move that the rule forbids is explained, and isn't counted" {
+  tab = open_homecoming()
+  pick(tab, "e2 c2")
+  expect tab.is_visible("That sheep can't get to c2 in one move.")
+  expect drawn(tab, "sheep") == "e2 f3" and tally(tab)[1] == "0"
+}
+
+test "a double click makes one move" {
+  tab = open_homecoming()
+  tab.double_click(square("f1"))
+  expect drawn(tab, "sheep") == "e2 f1" and tally(tab)[1] == "1"
+}
+
+test "a sheep can be dragged to a ring, but a drag from bare grass moves nobody" {
+  tab = open_homecoming()
+  tab.drag(square("c4"), square("f1"))
+  expect drawn(tab, "sheep") == "e2 f3"
+  tab.drag(square("e2"), square("a2"))
+  expect drawn(tab, "sheep") == "a2 f3"
+
+  // A sheep that's let go off the board isn't still held at the next drop.
+  tab.drag(square("f3"), css("h1"))
+  tab.drag(css(".remark"), square("f1"))
+  expect drawn(tab, "sheep") == "a2 f3"
+}
+
+test "moves outlast a reload, and can be undone one by one or all at once" {
+  tab = open_homecoming()
+  pick(tab, "f1 e2 e1 b1")
+  tab.reload()
+  expect drawn(tab, "sheep") == "b1 f1"
+  tab.click("Undo")
+  expect drawn(tab, "sheep") == "e1 f1" and tally(tab)[1] == "2"
+  tab.click("Start over")
+  expect drawn(tab, "sheep") == "e2 f3" and tab.is_disabled("Undo")
+}
+
+test "a hint chooses the sheep and marks its square, until the flock moves" {
+  tab = open_homecoming()
+  pick(tab, "f1 e2 e1 b1 b7")
+  tab.click("Undo")
+  tab.click("Hint")
+  expect tab.is_visible("Try f1 to c1.")
+  expect (drawn(tab, "chosen"), drawn(tab, "hint")) == ("f1", "c1")
+  tab.click("Undo")
+  expect drawn(tab, "hint") == "" and not tab.is_visible("Try f1 to c1.")
+}
+
+test "a hint says when the flock can no longer get home" {
+  tab = open_tab("/sheep/summit-shag")
+  fit(tab, "heading", "Uphill")
+  fit(tab, "gait", "Any distance")
+  tab.click("Test my theory")
+  tab.click(css("dialog button", text: "Bring the flock home"))
+  pick(tab, "b3 f7")
+  tab.click("Hint")
+  expect tab.is_visible("There's no way home from here. Undo a move, or start over.")
+}
+
+test "two tabs drive the same flock" {
+  first = open_homecoming()
+  second = open_tab("/sheep/butterfoot?stage=homecoming")
+  pick(first, "f3 f1")
+  pick(second, "e2 e1")
+  expect drawn(first, "sheep") == "e1 f1"
+}
