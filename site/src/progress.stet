@@ -27,6 +27,8 @@ pub fn set_theory(breed: Breed, theory: Rule) {
   @saved.change(it => it.study(breed).set_theory(theory))
 }
 
+pub fn take_clue(breed: Breed) { @saved.change(it => it.study(breed).take_clue()) }
+
 pub fn submit(breed: Breed) -> Verdict { @saved.change(it => it.study(breed).submit(breed.rule)) }
 
 pub fn make_move(breed: Breed, puzzle: Puzzle, move: Move) -> Bool {

@@ -1,5 +1,6 @@
 // The frame round one breed's game.
 import icons { Icon }
+import widgets/dialog
 import widgets/tabs
 import widgets/tooltips
 import ../art/figures { Portrait }
@@ -57,6 +58,7 @@ view Game(breed: Breed, edit stage: Stage) {
       </tabs.Panel>
     </main>
     <tooltips.Tooltips/>
+    <dialog.ConfirmDialog/>
   </div>
 }
 

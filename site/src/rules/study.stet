@@ -34,6 +34,9 @@ pub type Study {
   pub readonly notes: List<Note> = [],
   pub readonly theory: Rule = Rule {},
   pub readonly is_solved: Bool = false,
+
+  // How many parts of the rule the shepherd has told.
+  pub readonly clues: Size = 0,
   pub journey: Journey = Journey(),
 }
 
@@ -58,6 +61,15 @@ pub fn Study.note_down(edit self, pasture: Pasture) -> ignorable Size {
 // A theory that has been accepted stays as it is.
 pub fn Study.set_theory(edit self, theory: Rule) {
   if not @is_solved { @theory = theory }
+}
+
+pub fn Study.take_clue(edit self) {
+  if not @is_solved { @clues += 1 }
+}
+
+// Whether the player has had nothing to go on but counts.
+pub fn Study.is_unaided(self) -> Bool {
+  @clues == 0 and @notes.all(note => note.disputed.is_empty())
 }
 
 pub fn Study.submit(edit self, truth: Rule) -> Verdict {

@@ -1,14 +1,5 @@
 h2 { margin-bottom: 0.5rem; font-size: 1.25rem }
 
-.blank {
-  margin: 0;
-  padding: 1.3rem;
-  border: 2px dashed var(--border);
-  border-radius: 14px;
-  text-align: center;
-  color: var(--muted-foreground);
-}
-
 ol {
   display: grid;
   grid-template-columns: repeat(auto-fill, minmax(6rem, 1fr));
@@ -19,6 +10,19 @@ ol {
 }
 
 li { display: grid; margin: 0 }
+
+.advice {
+  grid-column: span 2;
+  place-items: center;
+  padding: 0.8rem;
+  border: 2px dashed var(--border);
+  border-radius: 10px;
+  font-size: 0.92rem;
+  text-align: center;
+  color: var(--muted-foreground);
+}
+
+.advice:only-child { grid-column: 1 / -1; padding: 1.4rem }
 
 .note {
   position: relative;

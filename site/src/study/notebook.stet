@@ -8,15 +8,17 @@ import ../rules/parts { Rule }
 import ../rules/pasture { Pasture }
 import ../rules/study { Answer, Note, Study }
 
+table next_step(notes: Size) -> Str? {
+  0    => "Each pasture that you count is kept here. A bare one makes a good start."
+  1    => "Now change one thing, such as a fence next to the sheep, and count again."
+  2    => "Try parts in your theory until it fits every note."
+  else => none
+}
+
 // `shown` is the pasture that's on the board.
 pub view Notebook(breed: Breed, study: Study, shown: Pasture, on.open: Pasture) {
   <section aria-label="Notebook">
     <h2>"Notebook"</h2>
-    if study.notes.is_empty() {
-      <p class="blank">
-        "Each pasture that you count is kept here. A bare one makes a good start."
-      </p>
-    }
     <ol>
       for at, note in reverse study.notes key at {
         <li>
@@ -29,6 +31,9 @@ pub view Notebook(breed: Breed, study: Study, shown: Pasture, on.open: Pasture) 
             on.open={on.open(note.pasture)}
           />
         </li>
+      }
+      if not study.is_solved and next_step(study.notes.size) is some(advice) {
+        <li class="advice">{advice}</li>
       }
     </ol>
   </section>

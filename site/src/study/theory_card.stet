@@ -3,6 +3,7 @@ import ../rules/breed { Breed }
 import ../rules/study { Study }
 import ../rules/wording
 import ./builder { Builder }
+import ./shepherd { Shepherd }
 
 pub view TheoryCard(breed: Breed, study: Study, edit shows_tracks: Bool, on.submit, on.go_home) {
   <section class="sheet" aria-label="Your theory">
@@ -33,6 +34,7 @@ pub view TheoryCard(breed: Breed, study: Study, edit shows_tracks: Bool, on.subm
         <Agreement breed={breed} study={study}/>
         <button class="submit" on.click={on.submit()}>"Test my theory"</button>
       </footer>
+      <Shepherd breed={breed} study={study}/>
     }
   </section>
 }

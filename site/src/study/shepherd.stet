@@ -1,0 +1,40 @@
+// The way out for a player who's stuck. The shepherd tells the rule one part at a time.
+import icons { Icon }
+import widgets/dialog
+import ../progress
+import ../rules/breed { Breed }
+import ../rules/study { Study }
+import ../rules/wording
+
+pub view Shepherd(breed: Breed, study: Study) {
+  live clauses = wording.clauses(breed.rule, breed.region)
+  live has_told_all = study.clues >= @clauses.size
+
+  fn ask() {
+    if study.is_unaided() {
+      is_sure = await dialog.confirm(
+        "Ask the shepherd?",
+        detail: "You'll be told one part of the rule, but you won't win the Sharp eye ribbon for this breed.",
+        accept: "Ask",
+      )
+
+      if not is_sure { return }
+    }
+
+    progress.take_clue(breed)
+  }
+
+  <aside aria-label="The shepherd">
+    <p role="status">
+      if study.clues > 0 {
+        "“{@clauses.first_items(study.clues).join("")}{if @has_told_all { "." } else { "…" }}”"
+      }
+    </p>
+    if not @has_told_all {
+      <button class="ghost small" on.click={await ask()}>
+        <Icon name={icons.lightbulb}/>
+        if study.clues == 0 { "Ask the shepherd" } else { "Ask for more" }
+      </button>
+    }
+  </aside>
+}
