@@ -2,6 +2,7 @@
 import json { Json }
 import storage
 import ./rules/breed { Breed }
+import ./rules/breeds
 import ./rules/flock { Move }
 import ./rules/judge { Verdict }
 import ./rules/parts { Rule }
@@ -18,6 +19,16 @@ live saved = storage.slot("sheep", Saved {})
 fn Saved.study(edit self, breed: Breed) -> edit Study { @studies.get_or_insert(breed.id, Study()) }
 
 pub fn study_of(breed: Breed) -> Study { @saved.value.studies.get(breed.id) else Study() }
+
+pub fn is_home(breed: Breed) -> Bool { study_of(breed).journey.has_come_home }
+
+// The next breed in the guide whose flock is still out, going back to the top if need be.
+pub fn next_breed(current: Breed) -> Breed? {
+  later = breeds.all[(breeds.all.find(current) else 0)..]
+  later.first_where(it => not is_home(it)) else breeds.all.first_where(it => not is_home(it))
+}
+
+pub fn forget(breed: Breed) { @saved.change(it => _ = it.studies.swap_remove(breed.id)) }
 
 pub fn count(breed: Breed, pasture: Pasture) {
   @saved.change(it => _ = it.study(breed).note_down(pasture))

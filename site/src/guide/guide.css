@@ -8,6 +8,8 @@
 
 h1 { margin: 0 1rem; font-size: clamp(2.2rem, 6vw, 4rem); line-height: 1.05 }
 .hero > p { max-width: 34rem; margin: 0.8rem 1rem 1.2rem; font-size: 1.15rem }
+.hero > .button { height: 3rem; padding-inline: 1.5rem; font-size: 1.1rem; font-weight: 700 }
+.hero > .score { margin: 0.7rem 1rem 0; font-size: 0.95rem }
 
 main { display: grid; gap: 2.5rem; max-width: 68rem; margin: 0 auto; padding: 2rem 1rem 4rem }
 hgroup { display: flex; flex-wrap: wrap; gap: 0 1rem; align-items: baseline; margin-bottom: 0.9rem }
@@ -73,6 +75,8 @@ hgroup p { margin: 0; color: var(--muted-foreground) }
 
 .breed h3 { margin: 0.7rem 0.9rem 0.15rem; font-size: 1.15rem }
 .breed p { margin: 0 0.9rem 0.9rem; font-size: 0.9rem; line-height: 1.4; color: var(--muted-foreground) }
+.breed .known { color: var(--theory) }
+.ribbons { position: absolute; top: 0.4rem; left: 0.4rem; display: grid; gap: 0.15rem; font-size: 0.95rem }
 
 @media (width < 46rem) {
   .breeds { grid-template-columns: 1fr 1fr; gap: 0.7rem }

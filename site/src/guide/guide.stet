@@ -1,8 +1,12 @@
 // The first screen, which explains the game and lists the breeds.
 import ../art/figures { Portrait }
 import ../art/hillside { Hillside }
+import ../art/rosette { Rosette }
+import ../progress
 import ../rules/breed { Breed, Region }
 import ../rules/breeds
+import ../rules/ribbons { Ribbon }
+import ../rules/wording
 
 pub view Guide() at "/" {
   <title>"How These Sheep Jump"</title>
@@ -11,6 +15,10 @@ pub view Guide() at "/" {
     <p>
       "Every breed moves like a piece from a game that nobody knows. Find out how, by counting."
     </p>
+    if breeds.all.first_where(breed => not progress.is_home(breed)) is some(next) {
+      <a class="button primary" href="/sheep/{next.id}">"Meet the {next.name}"</a>
+    }
+    <Score/>
     <Hillside/>
   </header>
   <main>
@@ -26,6 +34,17 @@ pub view Guide() at "/" {
       </section>
     }
   </main>
+}
+
+view Score() {
+  live flocks = breeds.all.count(breed => progress.is_home(breed))
+  live won = breeds.all.sum(breed => ribbons.count_won(progress.study_of(breed)))
+
+  if @won > 0 {
+    <p class="score">
+      "{@flocks} of {breeds.all.size} flocks home, and {@won} of {breeds.all.size * Ribbon.all.size} ribbons won"
+    </p>
+  }
 }
 
 view HowToPlay() {
@@ -46,9 +65,20 @@ view HowToPlay() {
 }
 
 view BreedCard(breed: Breed) {
+  live study = progress.study_of(breed)
+
   <a class="breed" href="/sheep/{breed.id}">
     <div class="picture"><Portrait coat={breed.coat}/></div>
     <h3>{breed.name}</h3>
-    <p>{breed.rumor}</p>
+    if @study.is_solved {
+      <p class="known">{wording.describe(breed.rule, breed.region)}</p>
+      <div class="ribbons">
+        for ribbon in Ribbon.all {
+          <Rosette ribbon={ribbon} is_won={ribbon.is_won_by(@study)}/>
+        }
+      </div>
+    } else {
+      <p>{breed.rumor}</p>
+    }
   </a>
 }

@@ -8,6 +8,7 @@ import ../rules/journey { Journey }
 import ../rules/puzzle { Puzzle }
 import ../rules/wording
 import ./flock_board { FlockBoard }
+import ./prizes { Arrival, Prizes }
 
 type Remark = out_of_reach(Move) | hint(Move) | dead_end
 
@@ -18,7 +19,8 @@ pub view HomecomingScreen(breed: Breed) {
   var last_remark: (List<Move>, Remark)? = none
 
   live puzzle = breed.homecoming()
-  live journey = progress.study_of(breed).journey
+  live study = progress.study_of(breed)
+  live journey = @study.journey
   live flock = @journey.flock(@puzzle)
   live is_home = @flock.is_in(@puzzle.fold)
   live remark: Remark? = match @last_remark {
@@ -77,7 +79,12 @@ pub view HomecomingScreen(breed: Breed) {
     </p>
   </section>
   <div class="paper-side">
-    <Errand breed={breed} puzzle={@puzzle} journey={@journey}/>
+    if @is_home {
+      <Arrival breed={breed} moves={@journey.moves.size} fewest={@puzzle.solution.size}/>
+    } else {
+      <Errand breed={breed} puzzle={@puzzle} journey={@journey}/>
+    }
+    <Prizes study={@study}/>
   </div>
 }
 

@@ -30,11 +30,13 @@ test "the board shows the puzzle, and the chosen sheep's moves" {
 
 test "the flock gets home by stopping against each other, and then stays there" {
   tab = open_homecoming()
-  pick(tab, butterfoot_way)
+  pick(tab, butterfoot_way.replace(" c1 c7", ""))
+  expect tally(tab) == ["1 of 2", "5", "6"]
+  pick(tab, "c1 c7")
   expect tab.is_visible("Everyone's home!") and tab.is_disabled("Hint")
   pick(tab, "c7 c1")
   expect drawn(tab, "sheep") == "b7 c7" and drawn(tab, "ring") == ""
-  expect tally(tab) == ["2 of 2", "6", "6"]
+  expect tab.is_visible("Home in 6 moves")
 }
 
 test "a move that the rule forbids is explained, and isn't counted" {

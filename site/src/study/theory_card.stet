@@ -1,3 +1,4 @@
+import widgets/dialog
 import ../progress
 import ../rules/breed { Breed }
 import ../rules/study { Study }
@@ -28,6 +29,7 @@ pub view TheoryCard(breed: Breed, study: Study, edit shows_tracks: Bool, on.subm
       <p class="muted">{breed.lore}</p>
       <footer>
         <button class="primary" on.click={on.go_home()}>"Bring the flock home"</button>
+        <button class="ghost small" on.click={await forget(breed)}>"Forget this breed"</button>
       </footer>
     } else {
       <footer>
@@ -37,6 +39,17 @@ pub view TheoryCard(breed: Breed, study: Study, edit shows_tracks: Bool, on.subm
       <Shepherd breed={breed} study={study}/>
     }
   </section>
+}
+
+fn forget(breed: Breed) {
+  is_sure = await dialog.confirm(
+    "Forget the {breed.name}?",
+    detail: "Its notes, its rule and its ribbons will be gone, and you can study it afresh.",
+    accept: "Forget",
+    is_destructive: true,
+  )
+
+  if is_sure { progress.forget(breed) }
 }
 
 view Agreement(breed: Breed, study: Study) {

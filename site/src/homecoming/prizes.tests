@@ -1,0 +1,67 @@
+import test_tabs { BrowserTab, css, open_tab }
+import ../player { butterfoot_way, pick, solve_butterfoot }
+
+with test_tabs
+
+fn won(tab: BrowserTab) -> List<Str> {
+  ["sharp_eye", "all_home", "shortest"].filter(name => tab.count(css(".won.{name}")) > 0)
+}
+
+test "a perfect game wins three ribbons, and leads on to the next breed" {
+  tab = open_tab("/")
+  solve_butterfoot(tab)
+  expect won(tab) == ["sharp_eye"]
+  pick(tab, butterfoot_way)
+  expect won(tab) == ["sharp_eye", "all_home", "shortest"]
+  expect tab.is_visible("Home in 6 moves") and tab.is_visible("There's no shorter way.")
+  tab.click("Meet the Clingwool")
+  expect tab.texts(css("h1")) == ["Clingwool"] and tab.is_visible("Test my theory")
+}
+
+test "a wrong theory and a long way round each cost their ribbon" {
+  tab = open_tab("/sheep/butterfoot")
+  tab.click("Test my theory")
+  solve_butterfoot(tab)
+  pick(tab, "f1 f3 {butterfoot_way}")
+  expect won(tab) == ["all_home"]
+  expect tab.is_visible("Home in 8 moves") and tab.is_visible("It can be done in 6.")
+
+  tab.click("Start over")
+  pick(tab, butterfoot_way)
+  expect won(tab) == ["all_home", "shortest"]
+}
+
+test "a clue and a hint each cost their ribbon" {
+  tab = open_tab("/sheep/butterfoot")
+  tab.click("Ask the shepherd")
+  tab.click("Ask")
+  solve_butterfoot(tab)
+  tab.click("Hint")
+  pick(tab, butterfoot_way)
+  expect won(tab) == ["all_home"]
+}
+
+test "the guide shows the ribbons, and only the rules that have been found" {
+  tab = open_tab("/")
+  expect tab.is_visible("Meet the Catercorner") and tab.count(css(".won")) == 0
+  solve_butterfoot(tab)
+  tab.click("Hint")
+  pick(tab, butterfoot_way)
+  tab.click("Field guide")
+  expect tab.texts(css(".score")) == ["1 of 12 flocks home, and 2 of 36 ribbons won"]
+  expect tab.texts(css(".breed:has(.won) h3")) == ["Butterfoot"]
+  expect tab.texts(css(".breed .known")) == ["It sets off straight and slides until it's blocked."]
+}
+
+test "a breed can be forgotten, which leaves the others alone" {
+  tab = open_tab("/sheep/catercorner")
+  tab.click("Count")
+  solve_butterfoot(tab)
+  tab.click("Study")
+  tab.click("Forget this breed")
+  tab.click("Forget")
+  expect tab.is_visible("It sets off straight and goes one square.")
+    and tab.is_disabled("Homecoming")
+  tab.visit("/sheep/catercorner")
+  expect tab.texts(css(".note .count")) == ["12"]
+}
