@@ -15,6 +15,10 @@ test "the homecoming stays shut until the rule is found, whatever the address sa
   tab = open_tab("/sheep/butterfoot?stage=homecoming")
   expect tab.is_visible("Test my theory") and tab.is_disabled("Homecoming")
   expect drawn(tab, "fold") == ""
+
+  fit(tab, "gait", "Until blocked")
+  tab.click("Test my theory")
+  expect tab.is_visible("That's how it moves!")
 }
 
 test "the board shows the puzzle, and the chosen sheep's moves" {

@@ -27,6 +27,13 @@ view Game(breed: Breed, edit stage: Stage) {
   live shown = if @is_solved { @stage } else { Stage.study }
   live shut: List<Int> = if @is_solved { [] } else { [Int(Stage.homecoming)] }
 
+  // A link from a friend may name the homecoming, which would then cut the good news short.
+  task begin_with_study {
+    restart on @is_solved
+
+    if not @is_solved { @stage = :study }
+  }
+
   <title>"{breed.name} · How These Sheep Jump"</title>
   <div class="game">
     <header>
