@@ -8,6 +8,7 @@ import ./rules/judge { Verdict }
 import ./rules/parts { Rule }
 import ./rules/pasture { Pasture }
 import ./rules/puzzle { Puzzle }
+import ./rules/strays
 import ./rules/study { Study }
 
 // The keys are the breeds' ids.
@@ -26,6 +27,10 @@ pub fn is_home(breed: Breed) -> Bool { study_of(breed).journey.has_come_home }
 pub fn next_breed(current: Breed) -> Breed? {
   later = breeds.all[(breeds.all.find(current) else 0)..]
   later.first_where(it => not is_home(it)) else breeds.all.first_where(it => not is_home(it))
+}
+
+pub fn strays_met() -> List<strays.Number> {
+  @saved.value.studies.keys().filter_map(id => strays.number_in(id))
 }
 
 pub fn forget(breed: Breed) { @saved.change(it => _ = it.studies.swap_remove(breed.id)) }

@@ -7,6 +7,7 @@ import ../rules/breed { Breed, Region }
 import ../rules/breeds
 import ../rules/ribbons { Ribbon }
 import ../rules/wording
+import ./stray_pen { StrayPen }
 
 pub view Guide() at "/" {
   <title>"How These Sheep Jump"</title>
@@ -33,6 +34,12 @@ pub view Guide() at "/" {
         </ul>
       </section>
     }
+    <section>
+      <hgroup>
+        <h2>"Strays"</h2><p>"Thousands more, each with a made-up rule and a way home."</p>
+      </hgroup>
+      <StrayPen/>
+    </section>
   </main>
 }
 

@@ -2,8 +2,12 @@
 import ./breed { Breed }
 import ./coat { Coat }
 import ./parts { Bend, Leg, Rule, Way }
+import ./strays
 
-pub fn find(id: Str) -> Breed? { all.first_where(breed => breed.id == id) }
+pub fn find(id: Str) -> Breed? {
+  if strays.number_in(id) is some(number) { return strays.stray(number) }
+  all.first_where(breed => breed.id == id)
+}
 
 pub const all: List<Breed> = [
   Breed {

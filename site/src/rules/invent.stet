@@ -30,8 +30,8 @@ pub fn try_puzzle(rule: Rule, edit rng: Rng) -> Puzzle? {
 // The sheep start in the bottom three rows.
 fn scatter(edit rng: Rng) -> Flock? {
   var field = board.empty_field()
-  for _ in 0..rng.between(7, 12) { field[rng.below(board.square_count)] = :fence }
-  for _ in 0..rng.between(1, 4) { field[rng.below(board.square_count)] = :companion }
+  for _ in 0..7 + rng.below(6) { field[rng.below(board.square_count)] = :fence }
+  for _ in 0..1 + rng.below(4) { field[rng.below(board.square_count)] = :companion }
   low_grass = board.all_squares().filter(at => board.row_of(at) >= 4 and field[at] == :grass)
   if low_grass.size < flock_size { return none }
   Flock(field, rng.sample(low_grass, flock_size))

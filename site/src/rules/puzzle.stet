@@ -39,3 +39,11 @@ pub fn Puzzle.from_map(rule: Rule, map: Str) -> Puzzle? {
   start = try Flock(try pasture.field_from(symbols), pasture.squares_marked(symbols, 'S'))
   Puzzle(rule, start, pasture.squares_marked(symbols, 'H'))
 }
+
+// A map can't show a sheep that starts in the fold, so this is for puzzles in which none does.
+pub fn Puzzle.to_map(self) -> Text {
+  var symbols = @start.field.map(tile => tile.symbol)
+  for square in @fold { symbols[square] = 'H' }
+  for square in @start.squares { symbols[square] = 'S' }
+  symbols.map(symbol => "{symbol}").join("")
+}
