@@ -1,4 +1,6 @@
 svg { display: block; width: 100%; height: clamp(170px, 16vw, 260px) }
+.sun { fill: light-dark(#ffe28a, #e9ecdc) }
+.cloud { fill: light-dark(white, #3a4c66) }
 .far { fill: light-dark(#c5dcb4, #27404a) }
 .middle { fill: light-dark(#a9d08a, #2c4f45) }
 .near { fill: light-dark(#8fc267, #35603f) }

@@ -10,6 +10,13 @@ const jumpers: List<Coat> = [
 
 pub view Hillside() {
   <svg viewBox="0 0 1600 240" preserveAspectRatio="xMidYMax slice" aria-hidden="true">
+    <circle class="sun" cx="1380" cy="52" r="36"/>
+    for (x, y) in [(470, 48), (1060, 40), (1440, 74)] key x {
+      <path
+        class="cloud"
+        d="M {x} {y} a 13 13 0 0 1 7 -24 a 22 22 0 0 1 41 -4 a 15 15 0 0 1 20 8 a 10 10 0 0 1 0 20 z"
+      />
+    }
     <path class="far" d="M 0 110 Q 200 10 460 90 T 980 80 T 1600 60 V 240 H 0 Z"/>
     <path class="middle" d="M 0 130 Q 300 190 640 135 T 1240 130 T 1600 120 V 240 H 0 Z"/>
     for (x, y) in [(300, 150), (345, 158), (1130, 108), (1290, 132), (1335, 142)] key x {

@@ -58,7 +58,7 @@ view HowToPlay() {
   <ol class="how-to-play">
     <li>
       <strong>"Count"</strong>
-      "Lay out fences and companions. You're told only how many squares the sheep could reach in one move."
+      "Lay out fences and companions. You're told only how many squares the sheep could reach in one move. Each square counts once."
     </li>
     <li>
       <strong>"Work it out"</strong>

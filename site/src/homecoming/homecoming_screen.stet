@@ -80,7 +80,7 @@ pub view HomecomingScreen(breed: Breed) {
   </section>
   <div class="paper-side">
     if @is_home {
-      <Arrival breed={breed} moves={@journey.moves.size} fewest={@puzzle.solution.size}/>
+      <Arrival breed={breed} puzzle={@puzzle} moves={@journey.moves.size}/>
     } else {
       <Errand breed={breed} puzzle={@puzzle} journey={@journey}/>
     }

@@ -3,6 +3,7 @@ import ../art/figures { Portrait }
 import ../art/rosette { Rosette }
 import ../progress
 import ../rules/breed { Breed }
+import ../rules/puzzle { Puzzle }
 import ../rules/ribbons { Ribbon }
 import ../rules/study { Study }
 
@@ -20,16 +21,18 @@ pub view Prizes(study: Study) {
   </section>
 }
 
-pub view Arrival(breed: Breed, moves: Int, fewest: Int) {
+pub view Arrival(breed: Breed, puzzle: Puzzle, moves: Int) {
+  live fewest = puzzle.solution.size
+
   <section class="sheet arrival">
     <div class="flock">
-      for at in 0..3 {
+      for at in 0..puzzle.start.squares.size {
         <div style.animation-delay="{at * 150}ms"><Portrait coat={breed.coat}/></div>
       }
     </div>
     <h2>"Home in {moves} moves"</h2>
     <p>
-      if moves > fewest { "It can be done in {fewest}." } else { "There's no shorter way." }
+      if moves > @fewest { "It can be done in {@fewest}." } else { "There's no shorter way." }
     </p>
     if progress.next_breed(breed) is some(next) {
       <a class="button primary" href="/sheep/{next.id}">"Meet the {next.name}"</a>

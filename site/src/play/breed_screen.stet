@@ -34,9 +34,14 @@ view Game(breed: Breed, edit stage: Stage) {
     if not @is_solved { @stage = :study }
   }
 
+  fn go_home() {
+    @stage = :homecoming
+    Window.scroll_into_view("top")
+  }
+
   <title>"{breed.name} · How These Sheep Jump"</title>
   <div class="game">
-    <header>
+    <header id="top">
       <a class="button ghost icon" href="/" aria-label="Field guide" data-tip="Field guide">
         <Icon name={icons.arrow_left}/>
       </a>
@@ -59,7 +64,7 @@ view Game(breed: Breed, edit stage: Stage) {
     <main>
       <tabs.Panel id="stage" class="sides">
         match @shown {
-          :study => <StudyScreen breed={breed} on.go_home={@stage = :homecoming}/>
+          :study => <StudyScreen breed={breed} on.go_home={go_home()}/>
           :homecoming => <HomecomingScreen breed={breed}/>
         }
       </tabs.Panel>

@@ -68,7 +68,6 @@
   box-shadow: 0 1px 2px #0003;
 }
 
-.tray button:hover { box-shadow: 0 0 0 1px var(--theory) }
 .tray button[aria-pressed="true"] { box-shadow: 0 0 0 2.5px var(--theory) }
 .meaning { margin: 0.5rem 0.2rem 0; font-size: 0.88rem }
 

@@ -1,7 +1,7 @@
 .toolbar { display: flex; gap: 0.15rem; align-items: center }
 .tools { display: flex; flex: 1; gap: 0.35rem }
 .tools button { gap: 0.3rem; height: 2.6rem; padding: 0 0.7rem 0 0.4rem; background: var(--card) }
-.tools svg { flex: none; width: 2.1rem; height: 2.1rem }
+.tools svg { flex: none; width: 2.1rem; height: 2.1rem; border-radius: 7px; background: light-dark(transparent, var(--grass)) }
 
 .tools button[aria-pressed="true"] {
   border-color: var(--primary);

@@ -28,6 +28,10 @@ pub view Shepherd(breed: Breed, study: Study) {
     <p role="status">
       if study.clues > 0 {
         "“{@clauses.first_items(study.clues).join("")}{if @has_told_all { "." } else { "…" }}”"
+      } else if study.is_unaided() {
+        "“Get it right first time, and there's a ribbon in it.”"
+      } else {
+        "“Stuck? I've kept these for years.”"
       }
     </p>
     if not @has_told_all {

@@ -33,7 +33,13 @@ pub view StudyScreen(breed: Breed, on.go_home) {
     @judged = (@study.theory, verdict)
   }
 
-  <section class="board-side" aria-label="Lay out a pasture">
+  // On a phone, the notebook is a long way below the board.
+  fn open_note(pasture: Pasture) {
+    @bench.lay_out(pasture)
+    Window.scroll_into_view("bench")
+  }
+
+  <section id="bench" class="board-side" aria-label="Lay out a pasture">
     <Editor bench={edit @bench} coat={breed.coat} answer={@answer} predicted={@tracks}/>
     <Counter
       answer={@answer}
@@ -49,7 +55,7 @@ pub view StudyScreen(breed: Breed, on.go_home) {
       on.submit={submit()}
       on.go_home={on.go_home()}
     />
-    <Notebook breed={breed} study={@study} shown={@bench.pasture} on.open={@bench.lay_out(value)}/>
+    <Notebook breed={breed} study={@study} shown={@bench.pasture} on.open={open_note(value)}/>
   </div>
   match @judged {
     none => {}
