@@ -64,6 +64,7 @@ view Toolbar(edit bench: Workbench, coat: Coat) {
         <button
           aria-pressed={@bench.tool == tool}
           data-tip={tool.advice}
+          data-tip-keys={tool.key}
           on.click={@bench.tool = tool}
         >
           <svg viewBox="-50 -45 100 90" aria-hidden="true">
@@ -81,6 +82,7 @@ view Toolbar(edit bench: Workbench, coat: Coat) {
       class="ghost icon"
       aria-label="Undo"
       data-tip="Undo"
+      data-tip-keys="U"
       disabled={not @bench.can_undo()}
       on.click={@bench.undo()}
     >

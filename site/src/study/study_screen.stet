@@ -1,4 +1,5 @@
 // The first half of the game, in which a breed's rule is worked out.
+import widgets/shortcuts { Command, Listener }
 import ../progress
 import ../rules/board
 import ../rules/breed { Breed }
@@ -12,12 +13,25 @@ import ./editor { Editor }
 import ./notebook { Notebook }
 import ./theory_card { TheoryCard }
 import ./verdict { Acceptance, Rejection }
-import ./workbench { Workbench }
+import ./workbench { Tool, Workbench }
+
+// These keys work while the focus is on the board's side, so it needn't leave the board.
+type Shortcut = take_up(Tool) | count | undo
+
+const commands: List<Command<Shortcut>> = [
+  Command { id: :take_up(:fence), label: "Fence", keys: "1" },
+  Command { id: :take_up(:companion), label: "Companion", keys: "2" },
+  Command { id: :take_up(:sheep), label: "Sheep", keys: "3" },
+  Command { id: :count, label: "Count", keys: "c" },
+  Command { id: :undo, label: "Undo", keys: "u" },
+  Command { id: :undo, label: "Undo", keys: "mod+z" },
+]
 
 pub view StudyScreen(breed: Breed, on.go_home) {
   live study = progress.study_of(breed)
   var bench = Workbench(@study.notes.last()?.pasture else Pasture.empty())
   var shows_tracks = true
+  var listener = Listener()
 
   // The theory is kept with its verdict, since another tab may change it while that's showing.
   var judged: (Rule, Verdict)? = none
@@ -33,13 +47,22 @@ pub view StudyScreen(breed: Breed, on.go_home) {
     @judged = (@study.theory, verdict)
   }
 
+  fn hear(event: KeyEvent) {
+    shortcut = @listener.press(event, commands) else return
+    match shortcut {
+      :take_up(tool) => @bench.tool = tool
+      :count => progress.count(breed, @bench.pasture)
+      :undo => @bench.undo()
+    }
+  }
+
   // On a phone, the notebook is a long way below the board.
   fn open_note(pasture: Pasture) {
     @bench.lay_out(pasture)
     Window.scroll_into_view("bench")
   }
 
-  <section id="bench" class="board-side" aria-label="Lay out a pasture">
+  <section id="bench" class="board-side" aria-label="Lay out a pasture" on.keydown={hear(event)}>
     <Editor bench={edit @bench} coat={breed.coat} answer={@answer} predicted={@tracks}/>
     <Counter
       answer={@answer}
@@ -90,6 +113,6 @@ view Counter(answer: Answer?, predicted: Int, on.count) {
       </p>
       <p class="prediction">"Your theory says " <strong>{predicted}</strong> "."</p>
     </div>
-    <button class.primary={answer is none} on.click={on.count()}>"Count"</button>
+    <button class.primary={answer is none} data-tip="Each square counts once, however many ways lead there." data-tip-keys="C" on.click={on.count()}>"Count"</button>
   </div>
 }
