@@ -1,5 +1,11 @@
-import test_tabs { css, open_blank_tab, open_tab, wait }
-import ./player { drawn, solve_butterfoot, square }
+import test_tabs { BrowserTab, css, open_blank_tab, open_tab, wait }
+import ./player { drawn, fit, pick, solve_butterfoot, square }
+import ./rules/board
+import ./rules/breed { Breed }
+import ./rules/breeds
+import ./rules/slots
+import ./rules/strays
+import ./rules/wording
 
 with test_tabs
 
@@ -40,4 +46,47 @@ test "the game fits a phone, and can be played by touch" {
   for name in ["e2", "a2"] { tab.tap(square(name)) }
   expect drawn(tab, "sheep") == "a2 f3"
   expect not tab.overflows_horizontally(css("html"))
+}
+
+// Assembles the true rule with the page's own controls, and then clicks through its solution.
+fn play(tab: BrowserTab, breed: Breed) {
+  if breed.rule.second is not none { tab.click("Add a second way") }
+  for slot in slots.slots_of(breed.rule, breed.region) {
+    fit(tab, slot.place.name, wording.label(slot.part), in_second_way: slot.is_second_way)
+  }
+
+  tab.click("Test my theory")
+  tab.click(css("dialog button", text: "Bring the flock home"))
+  for move in breed.homecoming().solution {
+    pick(tab, "{board.name_of(move.from)} {board.name_of(move.to)}")
+  }
+
+  expect tab.is_visible("There's no shorter way.")
+}
+
+test "every breed can be played to its end, each leading on to the next" {
+  set_time_limit(5m)
+  tab = open_tab("/")
+  for breed in breeds.all {
+    tab.click("Meet the {breed.name}")
+    play(tab, breed)
+  }
+
+  tab.click("Every flock in the guide is home")
+  expect tab.texts(css(".score")) == ["12 of 12 flocks home, and 36 of 36 ribbons won"]
+}
+
+test "a stray can be played to its end" {
+  set_time_limit(2m)
+  play(open_tab("/sheep/stray-8"), strays.stray(8))
+}
+
+test "no run of random steps breaks either half of the game" {
+  set_time_limit(2m)
+  tab = open_tab("/sheep/old-riddle")
+  tab.run_random_steps(80)
+
+  friend = open_tab("/", browser: "friend")
+  solve_butterfoot(friend)
+  friend.run_random_steps(80)
 }

@@ -1,4 +1,4 @@
-import ./helpers
+import ./helpers { turning }
 
 test "a stray can be matched with its region's parts, and its flock can get home" {
   set_time_limit(120s)
@@ -12,4 +12,13 @@ test "a stray can be matched with its region's parts, and its flock can get home
 test "only a number in range names a stray" {
   expect number_in(id_of(42)) == 42
   for id in ["stray-0", "stray-10000", "stray--3", "stray-", "42"] { expect number_in(id) is none }
+}
+
+// Saved notes and shared links would be about another sheep if this changed.
+test "a number always gives the same stray" {
+  breed = stray(7)
+  expect breed.name == "Clover Skipper"
+  expect breed.rule
+    == turning(:diagonal, Leg { gait: :two, jump: :anything }, :veer, Leg { jump: :anything })
+  expect breed.map == "..#HH##....H........#.#....oo.S.#.....#oo..S..S.#"
 }

@@ -113,6 +113,13 @@ view Counter(answer: Answer?, predicted: Int, on.count) {
       </p>
       <p class="prediction">"Your theory says " <strong>{predicted}</strong> "."</p>
     </div>
-    <button class.primary={answer is none} data-tip="Each square counts once, however many ways lead there." data-tip-keys="C" on.click={on.count()}>"Count"</button>
+    <button
+      class.primary={answer is none}
+      data-tip="Each square counts once, however many ways lead there."
+      data-tip-keys="C"
+      on.click={on.count()}
+    >
+      "Count"
+    </button>
   </div>
 }

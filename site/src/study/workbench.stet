@@ -3,10 +3,10 @@ import extra/undo { History }
 import ../rules/board { Square, Tile }
 import ../rules/pasture { Pasture }
 
-pub table Tool | label: Str | key: Str | advice: Str {
-  fence | "Fence" | "1" | "Choose a square to put up a fence, or to take one down."
-  companion | "Companion" | "2" | "Choose a square to add a companion, or to send one away."
-  sheep | "Sheep" | "3" | "Choose a square of grass for the sheep to stand on."
+pub table Tool | label: Str  | key: Str | advice: Str {
+  fence        | "Fence"     | "1"      | "Choose a square to put up a fence, or to take one down."
+  companion    | "Companion" | "2"      | "Choose a square to add a companion, or to send one away."
+  sheep        | "Sheep"     | "3"      | "Choose a square of grass for the sheep to stand on."
 }
 
 type Brush = paint(Tile) | carry
