@@ -69,7 +69,9 @@ pub view Grid(
             on.pointerup={if @has_wandered { on.drop(square) }}
             on.pointerenter={
               @has_wandered = true
-              on.enter(square)
+
+              // A finger stays with its first square, so one that enters is a second finger.
+              if not event.touch { on.enter(square) }
             }
           ></button>
         }

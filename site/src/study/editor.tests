@@ -1,4 +1,4 @@
-import test_tabs { BrowserTab, open_tab }
+import test_tabs { BrowserTab, open_blank_tab, open_tab }
 import ../player { drawn, pick, square }
 
 with test_tabs
@@ -82,4 +82,14 @@ test "tools, Count and Undo have keys, so the focus can stay on the board" {
   expect tab.is_visible("The sheep can reach 1 square.")
   for key in ["control+z", "3", "enter"] { tab.press(key) }
   expect drawn(tab, "companion") == "" and tab.name_of(square("d6")) == "d6, the sheep"
+}
+
+test "two fingers on the board, as for a pinch, aren't a drag from one to the other" {
+  tab = open_blank_tab()
+  tab.add_touch_screen()
+  tab.visit("/sheep/catercorner")
+  tab.finger_down(square("b2"), 10.0, 10.0)
+  tab.finger_down(square("f6"), 10.0, 10.0, finger: 2)
+  tab.cancel_touch()
+  expect drawn(tab, "fence") == ""
 }
