@@ -18,10 +18,7 @@ import ./workbench { Tool, Workbench }
 // These keys work while the focus is on the board's side, so it needn't leave the board.
 type Shortcut = take_up(Tool) | count | undo
 
-const commands: List<Command<Shortcut>> = [
-  Command { id: :take_up(:fence), label: "Fence", keys: "1" },
-  Command { id: :take_up(:companion), label: "Companion", keys: "2" },
-  Command { id: :take_up(:sheep), label: "Sheep", keys: "3" },
+const commands = Tool.all.map(tool => Command { id: Shortcut.take_up(tool), label: tool.label, keys: tool.key }) + [
   Command { id: :count, label: "Count", keys: "c" },
   Command { id: :undo, label: "Undo", keys: "u" },
   Command { id: :undo, label: "Undo", keys: "mod+z" },
