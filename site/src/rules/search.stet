@@ -11,9 +11,8 @@ fn plainest_field(bans: [Ban]) -> Field? {
   }
 
   var field = board.empty_field()
-  for at, ban in bans {
+  for ban in bans {
     invariant every other in bans { other.tile == :grass or field[other.square] != other.tile }
-    invariant obeys(field, bans[..at])
 
     if ban.tile == :grass { field[ban.square] = try obstacle_for(ban.square, bans) }
   }

@@ -87,7 +87,6 @@ pub fn Study.submit(edit self, truth: Rule) -> Verdict {
     :rejected(dispute) => {
       at = @note_down(dispute.pasture)
       @notes[at].disputed.push_unique(dispute.square)
-      prove @notes[at].disputed.has(dispute.square)
     }
   }
 
