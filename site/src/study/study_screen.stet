@@ -18,7 +18,11 @@ import ./workbench { Tool, Workbench }
 // These keys work while the focus is on the board's side, so it needn't leave the board.
 type Shortcut = take_up(Tool) | count | undo
 
-const commands = Tool.all.map(tool => Command { id: Shortcut.take_up(tool), label: tool.label, keys: tool.key }) + [
+const tool_commands = Tool.all.map(tool => {
+  Command { id: Shortcut.take_up(tool), label: tool.label, keys: tool.key }
+})
+
+const commands = tool_commands + [
   Command { id: :count, label: "Count", keys: "c" },
   Command { id: :undo, label: "Undo", keys: "u" },
   Command { id: :undo, label: "Undo", keys: "mod+z" },
