@@ -1,4 +1,4 @@
-svg { display: block; width: 100%; height: clamp(170px, 16vw, 260px) }
+svg { display: block; width: 100%; height: clamp(170px, 16vw, 260px); overflow: visible }
 .sun { fill: light-dark(#ffe28a, #e9ecdc) }
 .cloud { fill: light-dark(white, #3a4c66) }
 .far { fill: light-dark(#c5dcb4, #27404a) }

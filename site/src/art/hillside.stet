@@ -10,8 +10,8 @@ const jumpers: List<Coat> = [
 
 pub view Hillside() {
   <svg viewBox="0 0 1600 240" preserveAspectRatio="xMidYMax slice" aria-hidden="true">
-    <circle class="sun" cx="1380" cy="52" r="36"/>
-    for (x, y) in [(470, 48), (1060, 40), (1440, 74)] key x {
+    <circle class="sun" cx="1380" cy="-70" r="42"/>
+    for (x, y) in [(150, -40), (420, 40), (1130, 10), (1390, -26)] key x {
       <path
         class="cloud"
         d="M {x} {y} a 13 13 0 0 1 7 -24 a 22 22 0 0 1 41 -4 a 15 15 0 0 1 20 8 a 10 10 0 0 1 0 20 z"

@@ -1,10 +1,14 @@
 .hero {
   display: grid;
   justify-items: center;
+  overflow: clip;
   padding-top: clamp(2rem, 5vw, 3.5rem);
   text-align: center;
   background: linear-gradient(light-dark(#c8e4f0, #101a30), light-dark(#f4f4dc, #26384f));
 }
+
+/* The sun and the clouds reach up behind the words. */
+.hero > * { position: relative; z-index: 1 }
 
 h1 { margin: 0 1rem; font-size: clamp(2.2rem, 6vw, 4rem); line-height: 1.05 }
 .hero > p { max-width: 34rem; margin: 0.8rem 1rem 1.2rem; font-size: 1.15rem }

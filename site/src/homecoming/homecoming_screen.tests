@@ -1,4 +1,4 @@
-import test_tabs { BrowserTab, css, open_tab }
+import test_tabs { BrowserTab, css, open_tab, wait }
 import ../player { butterfoot_way, drawn, fit, pick, solve_butterfoot, square }
 
 with test_tabs
@@ -108,4 +108,22 @@ test "two tabs drive the same flock" {
   pick(first, "f3 f1")
   pick(second, "e2 e1")
   expect drawn(first, "sheep") == "e1 f1"
+}
+
+test "a sheep leaps from where it was, by way of its corner, and only once" {
+  tab = open_tab("/sheep/crookback")
+  fit(tab, "gait", "Any distance")
+  fit(tab, "turn", "90° right")
+  tab.click("Test my theory")
+  tab.click(css("dialog button", text: "Bring the flock home"))
+  pick(tab, "c3 d6")
+
+  // These are measured from d6, so they're c3 and then c6.
+  style = tab.attribute(css("[data-square=d6] .leaping.turning"), "style") else ""
+  for offset in ["from-x:-100px", "from-y:300px", "corner-x:-100px", "corner-y:0px"] {
+    expect style.replace(" ", "").contains(offset)
+  }
+
+  wait(1s)
+  expect tab.count(css(".leaping")) == 0
 }

@@ -73,4 +73,5 @@
 
 @media (width < 36rem), (56rem <= width < 68rem) {
   .builder :global([role="tablist"]), .tray { grid-template-columns: repeat(3, 1fr) }
+  .tray:has(> :nth-child(4):last-child) { grid-template-columns: repeat(4, 1fr) }
 }
