@@ -26,3 +26,11 @@ test "each breed's solution also gets home by the plain walk" {
   expect puzzles.map(it => it.solution.size) == [6, 6, 6, 8, 8, 8, 9, 8, 9, 9, 9, 10]
   for puzzle in puzzles { helpers.expect_walks_home(puzzle) }
 }
+
+test "a plain walk bears out the rejection of any theory, for every breed" (theory: Rule) {
+  for breed in all {
+    :rejected(it) = judge.judge(theory, breed.rule) else continue
+    expect helpers.walk(theory, it.pasture).has(it.square)
+      != helpers.walk(breed.rule, it.pasture).has(it.square)
+  }
+}

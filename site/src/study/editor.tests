@@ -1,4 +1,4 @@
-import test_tabs { BrowserTab, open_blank_tab, open_tab }
+import test_tabs { BrowserTab, css, open_blank_tab, open_tab, wait }
 import ../player { drawn, pick, square }
 
 with test_tabs
@@ -92,4 +92,15 @@ test "two fingers on the board, as for a pinch, aren't a drag from one to the ot
   tab.finger_down(square("f6"), 10.0, 10.0, finger: 2)
   tab.cancel_touch()
   expect drawn(tab, "fence") == ""
+}
+
+test "the sheep and the pieces are drawn on the squares that were chosen" {
+  tab = open_tab("/sheep/catercorner")
+  pick(tab, "f7 d4 a3")
+  wait(1s)
+  for (name, figure) in [("f7", ".board .fence"), ("a3", ".subject")] {
+    (place, box) = (tab.bounding_box(square(name)), tab.bounding_box(css(figure)))
+    expect place.x < box.x + box.width / 2.0 < place.x + place.width
+    expect place.y < box.y + box.height / 2.0 < place.y + place.height
+  }
 }

@@ -30,12 +30,13 @@ test "a note sketches its pasture, and puts it back on the board" {
   tab = open_tab("/sheep/clingwool")
   pick(tab, "b7")
   tab.click("Companion")
-  pick(tab, "f4")
+  pick(tab, "f4 d4 b4")
   tab.click("Count")
   expect tab.is_visible("The sheep can reach 1 square.")
   expect tab.attribute(css(".note .companion"), "cx") == "550"
   expect tab.attribute(css(".note .companion"), "cy") == "350"
   expect tab.attribute(css(".note .fence"), "x") == "108"
+  expect tab.attribute(css(".note .sheep"), "transform") == "translate(150 350)"
 
   tab.click("Clear the pasture")
   tab.click(css(".note"))

@@ -16,6 +16,7 @@ test "a theory that fits every count can still be refuted, by a pasture that goe
   tab.click("Test my theory")
   expect tab.is_visible("Here your theory lets the sheep reach a6, but it can't.")
   expect tab.has_text(css("dialog"), "The count is 7, and your theory says 8.")
+  expect tab.count(css(".evidence .ring")) == 8
   expect tab.attribute(css(".evidence .fence"), "data-square") == "c6"
   expect tab.attribute(css(".evidence .refused"), "data-square") == "a6"
 
