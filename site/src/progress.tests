@@ -1,0 +1,54 @@
+import test_tabs { css, open_tab }
+import ./player { drawn }
+
+with test_tabs
+
+// The first release saved this. It has to go on meaning the same game.
+const first_release = `
+  {"studies":{
+    "butterfoot":{
+      "notes":[
+        {"pasture":"..........#...........o..S.......................","disputed":[]},
+        {"pasture":"........................S........................","disputed":[18]}
+      ],
+      "theory":{"first":{"heading":"straight","leg":{"gait":"slide","jump":"nothing"}}},
+      "is_solved":true,
+      "clues":0,
+      "journey":{
+        "moves":[{"from":33,"to":47},{"from":39,"to":46}],
+        "was_helped":true,"has_come_home":false,"has_found_shortest":false
+      }
+    },
+    "stray-8":{
+      "notes":[{"pasture":"........................S........................","disputed":[]}],
+      "theory":{
+        "first":{
+          "heading":"straight","leg":{"gait":"one","jump":"nothing"},
+          "bend":{"turn":"right","leg":{"gait":"one","jump":"nothing"}}
+        },
+        "second":{"heading":"straight","leg":{"gait":"one","jump":"nothing"}}
+      },
+      "is_solved":false,
+      "clues":1,
+      "journey":{"moves":[],"was_helped":false,"has_come_home":false,"has_found_shortest":false}
+    }
+  }}
+  `
+
+test "a game that the first release saved comes back as it was left" {
+  set_time_limit(2m)
+  tab = open_tab("/")
+  tab.store(:local, "sheep", first_release)
+  tab.visit("/sheep/butterfoot")
+  expect tab.is_visible("The sheep can reach 4 squares. It can't reach e5.")
+  tab.click(css(".note", showing: "Note 1"))
+  expect (drawn(tab, "fence"), drawn(tab, "companion"), drawn(tab, "ring"))
+    == ("d6", "b4", "c4 e1 e7 g4")
+  tab.click("Homecoming")
+  expect drawn(tab, "sheep") == "e1 f1"
+
+  tab.visit("/sheep/stray-8")
+  expect tab.is_visible("The sheep can reach 3 squares.")
+  expect tab.texts(css(".prediction")) == ["Your theory says 8."]
+  expect tab.texts(css("aside p")) == ["“It sets off diagonally…”"]
+}
