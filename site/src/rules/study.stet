@@ -2,7 +2,7 @@
 import json { Json }
 import ./board { Square }
 import ./journey { Journey }
-import ./judge { Verdict }
+import ./judge { Dispute, Verdict }
 import ./moves { can_reach }
 import ./parts { Rule }
 import ./pasture { Pasture }
@@ -39,12 +39,35 @@ pub type Study {
   pub readonly clues: Size = 0,
   pub journey: Journey = Journey(),
 }
+  // Nothing that the player has been told is lost, by these methods or by one that's added later.
+  claim every method { keeps_notes(old @notes, @notes) and @clues >= old @clues }
+
+  // An accepted theory stays accepted, and stays as it is.
+  claim every method {
+    if old @is_solved { @is_solved and @theory == old @theory }
+  }
+
+// Each note is still in its place, with all of its disputed squares.
+spec fn keeps_notes(before: [Note], after: [Note]) -> Bool {
+  before.size <= after.size and every at, note in before {
+    after[at].pasture == note.pasture and note.disputed.is_prefix_of(after[at].disputed)
+  }
+}
 
 pub Study is Json
 
-pub fn Study.new() -> Study { Study {} }
+pub fn Study.new() -> Study {
+  claim result.notes.is_empty() and result.clues == 0 and not result.is_solved
+
+  Study {}
+}
 
 pub fn Study.note_on(self, pasture: Pasture) -> Size? {
+  claim match result {
+    some(at) => at < @notes.size and @notes[at].pasture == pasture
+    none => @notes.all(note => note.pasture != pasture)
+  }
+
   @notes.find_where(note => note.pasture == pasture)
 }
 
@@ -52,18 +75,32 @@ pub fn Study.note_on(self, pasture: Pasture) -> Size? {
 pub fn Study.note_down(edit self, pasture: Pasture) -> ignorable Size {
   claim result < @notes.size and @notes[result].pasture == pasture
   claim identical(self, Study { ..old self, notes: @notes })
+  claim if (old @notes).any(note => note.pasture == pasture) {
+    @notes == old @notes
+  } else {
+    @notes == old @notes + [Note { pasture }]
+  }
+
+  // Counting never costs the ribbon.
+  claim @is_unaided() == (old self).is_unaided()
 
   if @note_on(pasture) is some(at) { return at }
   @notes.push(Note { pasture })
   @notes.size - 1
 }
 
-// A theory that has been accepted stays as it is.
 pub fn Study.set_theory(edit self, theory: Rule) {
+  claim identical(self, Study { ..old self, theory: @theory })
+  claim @is_solved or @theory == theory
+
   if not @is_solved { @theory = theory }
 }
 
 pub fn Study.take_clue(edit self) {
+  claim identical(self, Study { ..old self, clues: @clues })
+  claim if @is_solved { @clues == old @clues } else { @clues == old @clues + 1 }
+  claim @is_solved or not @is_unaided()
+
   if not @is_solved { @clues += 1 }
 }
 
@@ -72,14 +109,36 @@ pub fn Study.is_unaided(self) -> Bool {
   @clues == 0 and @notes.all(note => note.disputed.is_empty())
 }
 
+spec fn adds_only(dispute: Dispute, before: [Note], after: [Note]) -> Bool {
+  every at, note in after {
+    if note.pasture == dispute.pasture {
+      every square in note.disputed {
+        square == dispute.square or (at < before.size and before[at].disputed.has(square))
+      }
+    } else {
+      before.get(at) == note
+    }
+  }
+}
+
 pub fn Study.submit(edit self, truth: Rule) -> Verdict {
-  claim result == judge.judge(@theory, truth) and @theory == old @theory
+  claim result == judge.judge(@theory, truth)
+  claim identical(self, Study { ..old self, notes: @notes, is_solved: @is_solved })
   claim @is_solved == (old @is_solved or result is :accepted)
 
   // The evidence against a rejected theory is kept.
   claim if result is :rejected(it) {
     @notes.any(note => note.pasture == it.pasture and note.disputed.has(it.square))
   }
+
+  // That pasture, and that one square of it, are all that's added.
+  claim match result {
+    :accepted => @notes == old @notes
+    :rejected(it) => adds_only(it, old @notes, @notes)
+  }
+
+  // A wrong theory costs the ribbon, and a right one doesn't.
+  claim @is_unaided() == ((old self).is_unaided() and result is :accepted)
 
   verdict = judge.judge(@theory, truth)
   match verdict {

@@ -1,5 +1,5 @@
 import test_tabs { css, open_tab }
-import ../player { drawn, pick }
+import ../player { drawn, fit, pick }
 
 with test_tabs
 
@@ -69,4 +69,19 @@ test "saved text that can't be read gives a fresh notebook" {
   tab.visit("/sheep/catercorner")
   tab.click("Count")
   expect tab.texts(css(".note .count")) == ["12"]
+}
+
+test "two tabs that are each rejected keep one another's notes, squares and clues" {
+  (first, second) = (open_tab("/sheep/catercorner"), open_tab("/sheep/catercorner"))
+  pick(first, "c3")
+  first.click("Count")
+  second.click("Test my theory")
+  first.click("Ask the shepherd")
+  fit(first, "heading", "Diagonally")
+  first.click("Test my theory")
+
+  second.click("Think again")
+  expect second.is_visible("The sheep can reach 12 squares. It can't reach d5. It can reach f6.")
+  expect second.texts(css(".note .count")) == ["12", "9"]
+  expect second.texts(css("aside p")) == ["“It sets off diagonally…”"]
 }
