@@ -1,5 +1,6 @@
 import ./coat { Coat }
 import ./parts { Rule }
+import ./pasture
 import ./puzzle { Puzzle }
 
 // Each region up the hillside brings more movement parts into play.
@@ -35,6 +36,7 @@ pub data Breed {
 // Solves the map and checks the solution, so a puzzle that had none could never be shown.
 pub fn Breed.homecoming(self) -> Puzzle {
   claim result.rule == @rule
+  claim puzzle.lays_out(pasture.symbols_in(@map), result.start, result.fold)
 
   Puzzle.from_map(@rule, @map) else panic("this flock can't get home")
 }

@@ -15,6 +15,15 @@ pub type Flock { pub readonly field: Field, pub readonly squares: List<Square> }
   }
 
 pub fn Flock.new(take field: Field, take squares: List<Square>) -> Flock? {
+  claim if result is some(it) { it.field == old field and it.squares == old squares }
+
+  // It's refused only if a sheep isn't on grass, or two share a square.
+  claim if result is none {
+    any at, square in old squares {
+      (old field)[square] != :grass or (old squares)[..at].has(square)
+    }
+  }
+
   for at, square in squares {
     if field[square] != :grass or squares[..at].has(square) { return none }
   }

@@ -32,6 +32,8 @@ pub fn Pasture.clutter(self) -> Int { @field.count(tile => tile != :grass) }
 
 // A map has one symbol for each square, and any white space between them is ignored.
 pub fn symbols_in(map: Str) -> List<Char> {
+  claim result == map.chars.list().filter(symbol => not symbol.is_space())
+
   var symbols = List<Char>()
   for symbol in map.chars {
     if not symbol.is_space() { symbols.push(symbol) }
@@ -41,16 +43,41 @@ pub fn symbols_in(map: Str) -> List<Char> {
 }
 
 // Any symbol that isn't a fence's or a companion's marks something that's on grass.
+pub spec fn shows(symbols: [Char], field: Field) -> Bool {
+  symbols.size == board.square_count and every square: Square {
+    (field[square] == :fence) == (symbols[square] == '#')
+      and (field[square] == :companion) == (symbols[square] == 'o')
+  }
+}
+
+pub spec fn marks(symbols: [Char], mark: Char, squares: [Square]) -> Bool {
+  every square: Square { squares.has(square) == (symbols.get(square) == mark) }
+}
+
 pub fn field_from(symbols: [Char]) -> Field? {
+  claim match result {
+    some(field) => shows(symbols, field)
+    none => symbols.size != board.square_count
+  }
+
   Field.of(symbols.map(symbol => Tile.all.first_where(tile => tile.symbol == symbol) else :grass))
 }
 
 pub fn squares_marked(symbols: [Char], mark: Char) -> List<Square> {
+  claim marks(symbols, mark, result)
+  claim every later in 0..result.size {
+    every earlier in 0..later { result[earlier] < result[later] }
+  }
+
   board.all_squares().filter(square => symbols.get(square) == mark)
 }
 
 // Reads a map in which `S` is the sheep.
 pub fn Pasture.from_map(map: Str) -> Pasture? {
+  claim if result is some(it) {
+    shows(symbols_in(map), it.field) and marks(symbols_in(map), 'S', [it.sheep])
+  }
+
   symbols = symbols_in(map)
   [sheep] = squares_marked(symbols, 'S') else return none
   Pasture(try field_from(symbols), sheep)

@@ -33,8 +33,18 @@ pub fn Puzzle.new(rule: Rule, take start: Flock, take fold: List<Square>) -> Puz
   Puzzle { rule, start, fold, solution }
 }
 
-// Reads a map in which each `S` is a sheep, and each `H` is a square of the fold.
+// On a map, each `S` is a sheep, and each `H` is a square of the fold.
+pub spec fn lays_out(symbols: [Char], start: Flock, fold: [Square]) -> Bool {
+  pasture.shows(symbols, start.field)
+    and pasture.marks(symbols, 'S', start.squares)
+    and pasture.marks(symbols, 'H', fold)
+}
+
 pub fn Puzzle.from_map(rule: Rule, map: Str) -> Puzzle? {
+  claim if result is some(it) {
+    it.rule == rule and lays_out(pasture.symbols_in(map), it.start, it.fold)
+  }
+
   symbols = pasture.symbols_in(map)
   start = try Flock(try pasture.field_from(symbols), pasture.squares_marked(symbols, 'S'))
   Puzzle(rule, start, pasture.squares_marked(symbols, 'H'))
