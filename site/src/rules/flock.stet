@@ -61,6 +61,19 @@ pub fn Flock.make(edit self, rule: Rule, move: Move) -> Bool {
   true
 }
 
+// The flock once the move has been tried. Claims use this, since they can't call `make`.
+pub fn Flock.after(self, rule: Rule, move: Move) -> Flock {
+  var flock = self
+  _ = flock.make(rule, move)
+  flock
+}
+
+// The flock once each of the moves has been tried in turn.
+pub spec fn Flock.after_all(self, rule: Rule, way: [Move]) -> Flock {
+  last = way.last() else return self
+  @after_all(rule, way[..way.size - 1]).after(rule, last)
+}
+
 pub fn Flock.count_in(self, fold: [Square]) -> Int { @squares.count(square => fold.has(square)) }
 
 pub fn Flock.is_in(self, fold: [Square]) -> Bool { @squares.all(square => fold.has(square)) }

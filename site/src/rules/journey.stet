@@ -13,14 +13,38 @@ pub type Journey {
   pub readonly has_come_home: Bool = false,
   pub readonly has_found_shortest: Bool = false,
 }
+  // A ribbon is never taken away, and only a move can win one.
+  claim every method except [make] {
+    @has_come_home == old @has_come_home and @has_found_shortest == old @has_found_shortest
+  }
+
+  // Only starting over makes up for a hint.
+  claim every method except [start_over] {
+    if old @was_helped { @was_helped }
+  }
 
 pub Journey is Json
 
-pub fn Journey.new() -> Journey { Journey {} }
+pub fn Journey.new() -> Journey {
+  claim result.moves.is_empty()
+  claim not (result.was_helped or result.has_come_home or result.has_found_shortest)
+
+  Journey {}
+}
 
 pub fn Journey.flock(self, puzzle: Puzzle) -> Flock {
+  claim result == puzzle.start.after_all(puzzle.rule, @moves)
+
+  // Whatever has been saved, no sheep is lost and no fence is moved.
+  claim result.field == puzzle.start.field and result.squares.size == puzzle.start.squares.size
+
   var flock = puzzle.start
-  for move in @moves { _ = flock.make(puzzle.rule, move) }
+  for at, move in @moves {
+    invariant flock == puzzle.start.after_all(puzzle.rule, @moves[..at])
+
+    _ = flock.make(puzzle.rule, move)
+  }
+
   flock
 }
 
@@ -29,6 +53,16 @@ pub fn Journey.make(edit self, puzzle: Puzzle, move: Move) -> Bool {
   spec before = (old self).flock(puzzle)
   claim result == (before.allows(puzzle.rule, move) and not before.is_in(puzzle.fold))
   claim if result { @moves == old @moves + [move] } else { identical(self, old self) }
+  claim if result { @flock(puzzle) == before.after(puzzle.rule, move) }
+  claim @was_helped == old @was_helped
+
+  // The ribbons are won by the move that brings the last sheep home.
+  claim if result {
+    is_home = before.after(puzzle.rule, move).is_in(puzzle.fold)
+    is_shortest = is_home and not @was_helped and @moves.size <= puzzle.solution.size
+    @has_come_home == (old @has_come_home or is_home)
+      and @has_found_shortest == (old @has_found_shortest or is_shortest)
+  }
 
   var flock = @flock(puzzle)
   if flock.is_in(puzzle.fold) or not flock.make(puzzle.rule, move) { return false }
@@ -41,9 +75,15 @@ pub fn Journey.make(edit self, puzzle: Puzzle, move: Move) -> Bool {
   true
 }
 
-pub fn Journey.undo(edit self) { @moves.pop() }
+pub fn Journey.undo(edit self) {
+  claim @moves == (old @moves)[..max((old @moves).size - 1, 0)] and @was_helped == old @was_helped
+
+  @moves.pop()
+}
 
 pub fn Journey.start_over(edit self) {
+  claim @moves.is_empty() and not @was_helped
+
   @moves.clear()
   @was_helped = false
 }
