@@ -2,6 +2,7 @@
 // nothing with routes.stet, so that each checks the other.
 import random { Rng }
 import ./board { Field, Square, Tile }
+import ./flock { Flock }
 import ./parts { Bend, Gait, Heading, Jump, Leg, Rule, Turn, Way }
 import ./pasture { Pasture }
 import ./puzzle { Puzzle }
@@ -110,4 +111,33 @@ pub fn expect_walks_home(puzzle: Puzzle) {
   }
 
   expect sheep.sorted() == puzzle.fold.sorted()
+}
+
+// Each arrangement of the sheep that's one move on, with its squares in order.
+fn one_move_on(rule: Rule, take field: Field, sheep: [Square]) -> List<List<Square>> {
+  for square in sheep { field[square] = :companion }
+
+  var found = List<List<Square>>()
+  for from in sheep {
+    for to in walk(rule, Pasture(field, from)) {
+      found.push((sheep.filter(square => square != from) + [to]).sorted())
+    }
+  }
+
+  found
+}
+
+// How many moves it takes to get home, without the help of solver.stet. Each round takes one more
+// move from everywhere that the last round got to.
+pub fn fewest_moves(rule: Rule, start: Flock, fold: [Square]) -> Int? {
+  var latest: List<List<Square>> = [start.squares.sorted()], known = Set.of(latest), rounds = 0
+  while not latest.is_empty() {
+    if latest.any(sheep => sheep.all(square => fold.has(square))) { return rounds }
+    reached = Set.of(latest.flat_map(sheep => one_move_on(rule, start.field, sheep)))
+    latest = reached.keys().filter(sheep => not known.has(sheep))
+    for sheep in latest { known.add(sheep) }
+    rounds += 1
+  }
+
+  none
 }

@@ -88,9 +88,12 @@ pub fn Journey.start_over(edit self) {
   @was_helped = false
 }
 
-// The first move of a shortest way home, or none if there's no way from here.
+// The first move of a shortest way home, or none if the flock is home or can't get there.
 pub fn Journey.hint(edit self, puzzle: Puzzle) -> Move? {
+  claim @moves == old @moves and @was_helped == (old @was_helped or result is not none)
+
   way = try solver.shortest_way(puzzle.rule, @flock(puzzle), puzzle.fold)
+  move = try way.first()
   @was_helped = true
-  way.first()
+  move
 }

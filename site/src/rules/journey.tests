@@ -1,3 +1,5 @@
+import random
+import ./breeds
 import ./helpers { plain }
 
 // Both sheep can be home in two moves, if the one in front goes first.
@@ -45,4 +47,35 @@ test "there's no hint from a dead end, until it's undone" {
   expect journey.hint(lane()) is none and not journey.was_helped
   journey.undo()
   expect journey.hint(lane()) == front
+}
+
+fn moves_left(journey: Journey, puzzle: Puzzle) -> Int? {
+  helpers.fewest_moves(puzzle.rule, journey.flock(puzzle), puzzle.fold)
+}
+
+test "from wherever a breed has wandered, hints lead home as soon as a plain search does" {
+  set_time_limit(2m)
+  puzzle = breeds.all[each(0..12)].homecoming()
+  expect moves_left(Journey(), puzzle) == puzzle.solution.size
+
+  var rng = random.new(each(1, 2)), journey = Journey()
+  for _ in 0..4 {
+    flock = journey.flock(puzzle)
+    from = flock.squares[rng.below(flock.squares.size)]
+    to = rng.choice(helpers.walk(puzzle.rule, flock.around(from))) else continue
+    expect journey.make(puzzle, Move { from, to })
+  }
+
+  expected = moves_left(journey, puzzle)
+  for _ in 0..(expected else 0) {
+    expect journey.make(puzzle, journey.hint(puzzle) else panic("the hints ran out"))
+  }
+
+  expect journey.has_come_home == (expected is not none) and journey.hint(puzzle) is none
+}
+
+test "asking for a hint at home gives none, and so costs nothing" {
+  var journey = Journey()
+  for move in [front, back] { expect journey.make(lane(), move) }
+  expect journey.hint(lane()) is none and not journey.was_helped
 }

@@ -46,6 +46,7 @@ pub fn expect_unchanged_and_playable(hundred: Int) {
     expect breed.region.has_parts_for(breed.rule)
     puzzle = breed.homecoming()
     expect 7 <= puzzle.solution.size <= 11
+    expect helpers.fewest_moves(puzzle.rule, puzzle.start, puzzle.fold) == puzzle.solution.size
     helpers.expect_walks_home(puzzle)
   }
 }
