@@ -3,6 +3,7 @@ import ./board { Field, Square, Tile }
 import ./moves
 import ./parts { Rule }
 import ./pasture { Pasture }
+import ./ways
 
 pub data Move { from: Square, to: Square }
 
@@ -45,6 +46,8 @@ pub fn Flock.around(self, sheep: Square) -> Pasture {
 }
 
 pub fn Flock.allows(self, rule: Rule, move: Move) -> Bool {
+  claim result == ways.is_allowed(rule, @field, @squares, move)
+
   @squares.has(move.from) and moves.can_reach(rule, @around(move.from), move.to)
 }
 

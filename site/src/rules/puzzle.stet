@@ -4,6 +4,7 @@ import ./flock { Flock, Move }
 import ./parts { Rule }
 import ./pasture
 import ./solver
+import ./ways { is_way_home }
 
 pub type Puzzle {
   pub readonly rule: Rule,
@@ -15,7 +16,13 @@ pub type Puzzle {
 
 // Plays the moves in turn, just as a player's are played.
 fn brings_home(solution: [Move], rule: Rule, take flock: Flock, fold: [Square]) -> Bool {
-  for move in solution {
+  claim result == is_way_home(solution, rule, (old flock).field, (old flock).squares, fold)
+
+  for at, move in solution {
+    invariant flock.field == (old flock).field
+    invariant is_way_home(solution, rule, flock.field, (old flock).squares, fold)
+      == is_way_home(solution[at..], rule, flock.field, flock.squares, fold)
+
     if not flock.make(rule, move) { return false }
   }
 

@@ -1,0 +1,65 @@
+// What the claims mean by a way home. None of this runs. It's proved to agree with the moves that a
+// player makes, in flock.stet, and with those that are searched, in solver.stet.
+import ./board { Field, Square, Tile }
+import ./flock { Move }
+import ./parts { Rule }
+import ./routes { Route }
+
+// What the sheep on `mover` finds on a square.
+pub spec fn tile_seen(field: Field, sheep: [Square], mover: Square, square: Square) -> Tile {
+  if square == mover { :grass } else if sheep.has(square) { :companion } else { field[square] }
+}
+
+pub spec fn has_open_route(routes: [Route], field: Field, sheep: [Square], move: Move) -> Bool {
+  any route in routes {
+    route.to == move.to
+      and every ban in route.bans { tile_seen(field, sheep, move.from, ban.square) != ban.tile }
+  }
+}
+
+pub spec fn is_allowed(rule: Rule, field: Field, sheep: [Square], move: Move) -> Bool {
+  sheep.has(move.from) and has_open_route(routes.routes_from(rule, move.from), field, sheep, move)
+}
+
+pub spec fn moved(sheep: [Square], move: Move) -> [Square] {
+  sheep.map(square => if square == move.from { move.to } else { square })
+}
+
+// The sheep are interchangeable, so their order doesn't matter.
+pub spec fn are_alike(sheep: [Square], others: [Square]) -> Bool {
+  every square: Square { sheep.has(square) == others.has(square) }
+}
+
+pub spec fn are_home(sheep: [Square], fold: [Square]) -> Bool { sheep.all(it => fold.has(it)) }
+
+// Whether each move is allowed in its turn, and the last leaves every sheep in the fold.
+pub spec fn is_way_home(
+  way: [Move],
+  rule: Rule,
+  field: Field,
+  sheep: [Square],
+  fold: [Square],
+) -> Bool {
+  decreases way.size
+
+  first = way.first() else return are_home(sheep, fold)
+  is_allowed(rule, field, sheep, first)
+    and is_way_home(way[1..], rule, field, moved(sheep, first), fold)
+}
+
+pub proof fn order_is_ignored(
+  way: [Move],
+  rule: Rule,
+  field: Field,
+  sheep: [Square],
+  others: [Square],
+  fold: [Square],
+) {
+  require are_alike(sheep, others)
+  decreases way.size
+  claim is_way_home(way, rule, field, sheep, fold) == is_way_home(way, rule, field, others, fold)
+
+  if way.first() is some(first) {
+    order_is_ignored(way[1..], rule, field, moved(sheep, first), moved(others, first), fold)
+  }
+}
