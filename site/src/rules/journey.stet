@@ -4,6 +4,7 @@ import json { Json }
 import ./flock { Flock, Move }
 import ./puzzle { Puzzle }
 import ./solver
+import ./ways
 
 pub type Journey {
   pub readonly moves: List<Move> = [],
@@ -64,6 +65,15 @@ pub fn Journey.make(edit self, puzzle: Puzzle, move: Move) -> Bool {
       and @has_found_shortest == (old @has_found_shortest or is_shortest)
   }
 
+  // Nobody wins the Shortest way ribbon when there's a shorter way.
+  claim if @has_found_shortest and not old @has_found_shortest {
+    every way: List<Move> {
+      if ways.is_way_home(way, puzzle.rule, puzzle.start.field, puzzle.start.squares, puzzle.fold) {
+        @moves.size <= way.size
+      }
+    }
+  }
+
   var flock = @flock(puzzle)
   if flock.is_in(puzzle.fold) or not flock.make(puzzle.rule, move) { return false }
   @moves.push(move)
@@ -91,6 +101,16 @@ pub fn Journey.start_over(edit self) {
 // The first move of a shortest way home, or none if the flock is home or can't get there.
 pub fn Journey.hint(edit self, puzzle: Puzzle) -> Move? {
   claim @moves == old @moves and @was_helped == (old @was_helped or result is not none)
+
+  spec now = (old self).flock(puzzle)
+  claim match result {
+    some(hinted) => any best: List<Move> {
+      best.first() == hinted
+        and ways.is_shortest(best, puzzle.rule, now.field, now.squares, puzzle.fold)
+    }
+    none => now.is_in(puzzle.fold)
+      or not ways.can_get_home(puzzle.rule, now.field, now.squares, puzzle.fold)
+  }
 
   way = try solver.shortest_way(puzzle.rule, @flock(puzzle), puzzle.fold)
   move = try way.first()

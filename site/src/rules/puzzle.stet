@@ -13,6 +13,7 @@ pub type Puzzle {
   pub readonly solution: List<Move>,
 }
   claim brings_home(@solution, @rule, @start, @fold)
+  claim ways.is_shortest(@solution, @rule, @start.field, @start.squares, @fold)
 
 // Plays the moves in turn, just as a player's are played.
 fn brings_home(solution: [Move], rule: Rule, take flock: Flock, fold: [Square]) -> Bool {
@@ -35,6 +36,10 @@ pub fn Puzzle.new(rule: Rule, take start: Flock, take fold: List<Square>) -> Puz
     it.rule == rule and it.start == old start and it.fold == old fold
   }
 
+  claim if result is none {
+    not ways.can_get_home(rule, (old start).field, (old start).squares, old fold)
+  }
+
   solution = try solver.shortest_way(rule, start, fold)
   if not brings_home(solution, rule, start, fold) { return none }
   Puzzle { rule, start, fold, solution }
@@ -50,6 +55,13 @@ pub spec fn lays_out(symbols: [Char], start: Flock, fold: [Square]) -> Bool {
 pub fn Puzzle.from_map(rule: Rule, map: Str) -> Puzzle? {
   claim if result is some(it) {
     it.rule == rule and lays_out(pasture.symbols_in(map), it.start, it.fold)
+  }
+
+  // A map is refused only if it's the wrong size, or its flock can't get home.
+  claim if result is none and pasture.field_from(pasture.symbols_in(map)) is some(field) {
+    sheep = pasture.squares_marked(pasture.symbols_in(map), 'S')
+    fold = pasture.squares_marked(pasture.symbols_in(map), 'H')
+    not ways.can_get_home(rule, field, sheep, fold)
   }
 
   symbols = pasture.symbols_in(map)

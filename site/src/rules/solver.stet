@@ -155,11 +155,9 @@ fn open_moves(routes_at: [List<Route>], take field: Field, squares: [Square]) ->
 
 // The fewest moves that bring every sheep into the fold, or none if that can't be done.
 pub fn shortest_way(rule: Rule, start: Flock, fold: [Square]) -> List<Move>? {
-  claim if result is some(it) { is_way_home(it, rule, start.field, start.squares, fold) }
-  claim every other: List<Move> {
-    if is_way_home(other, rule, start.field, start.squares, fold) {
-      result is some(it) and it.size <= other.size
-    }
+  claim match result {
+    some(it) => ways.is_shortest(it, rule, start.field, start.squares, fold)
+    none => not ways.can_get_home(rule, start.field, start.squares, fold)
   }
 
   visits = explore(rule, start, squares => squares.all(square => fold.has(square)))

@@ -47,6 +47,22 @@ pub spec fn is_way_home(
     and is_way_home(way[1..], rule, field, moved(sheep, first), fold)
 }
 
+pub spec fn can_get_home(rule: Rule, field: Field, sheep: [Square], fold: [Square]) -> Bool {
+  any way: List<Move> { is_way_home(way, rule, field, sheep, fold) }
+}
+
+pub spec fn is_shortest(
+  way: [Move],
+  rule: Rule,
+  field: Field,
+  sheep: [Square],
+  fold: [Square],
+) -> Bool {
+  is_way_home(way, rule, field, sheep, fold) and every other: List<Move> {
+    if is_way_home(other, rule, field, sheep, fold) { way.size <= other.size }
+  }
+}
+
 pub proof fn order_is_ignored(
   way: [Move],
   rule: Rule,
