@@ -40,11 +40,7 @@ pub fn Journey.flock(self, puzzle: Puzzle) -> Flock {
   claim result.field == puzzle.start.field and result.squares.size == puzzle.start.squares.size
 
   var flock = puzzle.start
-  for at, move in @moves {
-    invariant flock == puzzle.start.after_all(puzzle.rule, @moves[..at])
-
-    _ = flock.make(puzzle.rule, move)
-  }
+  for move in @moves { _ = flock.make(puzzle.rule, move) }
 
   flock
 }

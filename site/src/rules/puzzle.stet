@@ -20,7 +20,6 @@ fn brings_home(solution: [Move], rule: Rule, take flock: Flock, fold: [Square]) 
   claim result == is_way_home(solution, rule, (old flock).field, (old flock).squares, fold)
 
   for at, move in solution {
-    invariant flock.field == (old flock).field
     invariant is_way_home(solution, rule, flock.field, (old flock).squares, fold)
       == is_way_home(solution[at..], rule, flock.field, flock.squares, fold)
 
