@@ -17,6 +17,15 @@ test "the field guide lists four breeds in each region" {
   expect tab.count(css(".breed")) == 12
 }
 
+test "until its rule is found, a breed's card has only its name and its rumor" {
+  tab = open_tab("/sheep/catercorner")
+  tab.click("Test my theory")
+  tab.click("Think again")
+  tab.click("Ask the shepherd")
+  tab.click("Field guide")
+  expect tab.texts(css(".breed :is(h3, p)")) == breeds.all().flat_map(it => [it.name, it.rumor])
+}
+
 test "an unknown address leads back to the guide" {
   tab = open_tab(each("/nowhere", "/sheep/goat", "/sheep/stray-0"))
   tab.click("Back to the field guide")
@@ -67,7 +76,7 @@ fn play(tab: BrowserTab, breed: Breed) {
 test "every breed can be played to its end, each leading on to the next" {
   set_time_limit(5m)
   tab = open_tab("/")
-  for breed in breeds.all {
+  for breed in breeds.all() {
     tab.click("Meet the {breed.name}")
     play(tab, breed)
   }

@@ -4,10 +4,10 @@ import storage
 import ./rules/breed { Breed }
 import ./rules/breeds
 import ./rules/flock { Move }
-import ./rules/judge { Verdict }
 import ./rules/parts { Rule }
 import ./rules/pasture { Pasture }
 import ./rules/puzzle { Puzzle }
+import ./rules/specimen { Findings, Outcome, Specimen }
 import ./rules/strays
 import ./rules/study { Study }
 
@@ -17,46 +17,52 @@ Saved is Json
 
 live saved = storage.slot("sheep", Saved {})
 
-fn Saved.study(edit self, breed: Breed) -> edit Study { @studies.get_or_insert(breed.id, Study()) }
+fn Saved.study(edit self, id: Str) -> edit Study { @studies.get_or_insert(id, Study()) }
 
-pub fn study_of(breed: Breed) -> Study { @saved.value.studies.get(breed.id) else Study() }
+fn saved_study(id: Str) -> Study { @saved.value.studies.get(id) else Study() }
+
+pub fn study_of(breed: Breed) -> Study { saved_study(breed.id) }
 
 pub fn is_home(breed: Breed) -> Bool { study_of(breed).journey.has_come_home }
 
 // The next breed in the guide whose flock is still out, going back to the top if need be.
 pub fn next_breed(current: Breed) -> Breed? {
-  later = breeds.all[(breeds.all.find(current) else 0)..]
-  later.first_where(it => not is_home(it)) else breeds.all.first_where(it => not is_home(it))
+  later = breeds.all()[(breeds.all().find(current) else 0)..]
+  later.first_where(it => not is_home(it)) else breeds.all().first_where(it => not is_home(it))
 }
 
 pub fn strays_met() -> List<strays.Number> {
   @saved.value.studies.keys().filter_map(id => strays.number_in(id))
 }
 
-pub fn forget(breed: Breed) { @saved.change(it => _ = it.studies.swap_remove(breed.id)) }
+pub fn findings_on(specimen: Specimen) -> Findings { specimen.findings(saved_study(specimen.id)) }
 
-pub fn count(breed: Breed, pasture: Pasture) {
-  @saved.change(it => _ = it.study(breed).note_down(pasture))
+pub fn forget(specimen: Specimen) { @saved.change(it => _ = it.studies.swap_remove(specimen.id)) }
+
+pub fn count(specimen: Specimen, pasture: Pasture) {
+  @saved.change(it => _ = it.study(specimen.id).note_down(pasture))
 }
 
-pub fn set_theory(breed: Breed, theory: Rule) {
-  @saved.change(it => it.study(breed).set_theory(theory))
+pub fn set_theory(specimen: Specimen, theory: Rule) {
+  @saved.change(it => it.study(specimen.id).set_theory(theory))
 }
 
-pub fn take_clue(breed: Breed) { @saved.change(it => it.study(breed).take_clue()) }
+pub fn take_clue(specimen: Specimen) { @saved.change(it => it.study(specimen.id).take_clue()) }
 
-pub fn submit(breed: Breed) -> Verdict { @saved.change(it => it.study(breed).submit(breed.rule)) }
+pub fn submit(specimen: Specimen) -> Outcome {
+  @saved.change(it => specimen.submit(edit it.study(specimen.id)))
+}
 
 pub fn make_move(breed: Breed, puzzle: Puzzle, move: Move) -> Bool {
-  @saved.change(it => it.study(breed).journey.make(puzzle, move))
+  @saved.change(it => it.study(breed.id).journey.make(puzzle, move))
 }
 
 pub fn hint_move(breed: Breed, puzzle: Puzzle) -> Move? {
-  @saved.change(it => it.study(breed).journey.hint(puzzle))
+  @saved.change(it => it.study(breed.id).journey.hint(puzzle))
 }
 
-pub fn undo_move(breed: Breed) { @saved.change(it => it.study(breed).journey.undo()) }
+pub fn undo_move(breed: Breed) { @saved.change(it => it.study(breed.id).journey.undo()) }
 
 pub fn start_journey_over(breed: Breed) {
-  @saved.change(it => it.study(breed).journey.start_over())
+  @saved.change(it => it.study(breed.id).journey.start_over())
 }

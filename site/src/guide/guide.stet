@@ -16,7 +16,7 @@ pub view Guide() at "/" {
     <p>
       "Every breed moves like a piece from a game that nobody knows. Find out how, by counting."
     </p>
-    if breeds.all.first_where(breed => not progress.is_home(breed)) is some(next) {
+    if breeds.all().first_where(breed => not progress.is_home(breed)) is some(next) {
       <a class="button primary" href="/sheep/{next.id}">"Meet the {next.name}"</a>
     }
     <Score/>
@@ -28,7 +28,7 @@ pub view Guide() at "/" {
       <section>
         <hgroup><h2>{region.title}</h2><p>{region.summary}</p></hgroup>
         <ul class="breeds">
-          for breed in breeds.all if breed.region == region key breed.id {
+          for breed in breeds.all() if breed.region == region key breed.id {
             <li><BreedCard breed={breed}/></li>
           }
         </ul>
@@ -44,12 +44,12 @@ pub view Guide() at "/" {
 }
 
 view Score() {
-  live flocks = breeds.all.count(breed => progress.is_home(breed))
-  live won = breeds.all.sum(breed => ribbons.count_won(progress.study_of(breed)))
+  live flocks = breeds.all().count(breed => progress.is_home(breed))
+  live won = breeds.all().sum(breed => ribbons.count_won(progress.study_of(breed)))
 
   if @won > 0 {
     <p class="score">
-      "{@flocks} of {breeds.all.size} flocks home, and {@won} of {breeds.all.size * Ribbon.all.size} ribbons won"
+      "{@flocks} of {breeds.all().size} flocks home, and {@won} of {breeds.all().size * Ribbon.all.size} ribbons won"
     </p>
   }
 }

@@ -8,6 +8,7 @@ import ../homecoming/homecoming_screen { HomecomingScreen }
 import ../progress
 import ../rules/breed { Breed }
 import ../rules/breeds
+import ../rules/specimen { Specimen }
 import ../study/study_screen { StudyScreen }
 
 pub table Stage | label: Str {
@@ -64,7 +65,7 @@ view Game(breed: Breed, edit stage: Stage) {
     <main>
       <tabs.Panel id="stage" class="sides">
         match @shown {
-          :study => <StudyScreen breed={breed} on.go_home={go_home()}/>
+          :study => <StudyScreen specimen={Specimen(breed)} on.go_home={go_home()}/>
           :homecoming => <HomecomingScreen breed={breed}/>
         }
       </tabs.Panel>

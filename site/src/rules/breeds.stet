@@ -6,10 +6,13 @@ import ./strays
 
 pub fn find(id: Str) -> Breed? {
   if strays.number_in(id) is some(number) { return strays.stray(number) }
-  all.first_where(breed => breed.id == id)
+  listed.first_where(breed => breed.id == id)
 }
 
-pub const all: List<Breed> = [
+// This is a function so that package.stet can keep it from the study's views.
+pub fn all() -> [Breed] { listed }
+
+const listed: List<Breed> = [
   Breed {
     id: "catercorner",
     name: "Catercorner",

@@ -55,7 +55,7 @@ fn moves_left(journey: Journey, puzzle: Puzzle) -> Int? {
 
 test "from wherever a breed has wandered, hints lead home as soon as a plain search does" {
   set_time_limit(2m)
-  puzzle = breeds.all[each(0..12)].homecoming()
+  puzzle = breeds.all()[each(0..12)].homecoming()
   expect moves_left(Journey(), puzzle) == puzzle.solution.size
 
   var rng = random.new(each(1, 2)), journey = Journey()

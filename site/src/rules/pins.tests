@@ -69,7 +69,7 @@ const digests: List<Text> = [
 ]
 
 test "each breed keeps its rule" {
-  expect breeds.all.map(breed => "{breed.id}: {rule_of(breed)}") == [
+  expect breeds.all().map(breed => "{breed.id}: {rule_of(breed)}") == [
     "catercorner: diagonal roam/nothing",
     "butterfoot: straight slide/nothing",
     "clingwool: any_way hop/nothing",
@@ -86,7 +86,7 @@ test "each breed keeps its rule" {
 }
 
 test "each breed keeps its homecoming" {
-  expect breeds.all.map(map_of) == [
+  expect breeds.all().map(map_of) == [
     "......#H..#...H........#......o..#S#.S.#.#.......",
     ".HH#.......#..............#.....#So....S..#......",
     ".#......Ho.....H...#...#......o.o.S.....S........",

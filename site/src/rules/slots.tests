@@ -13,7 +13,7 @@ fn assembled(rule: Rule, region: Region) -> Rule {
 }
 
 test "every breed can be assembled in the slots that its region offers" {
-  for breed in breeds.all { expect assembled(breed.rule, breed.region) == breed.rule }
+  for breed in breeds.all() { expect assembled(breed.rule, breed.region) == breed.rule }
 }
 
 test "the slots that are left out never change how a sheep moves" (rule: Rule) {

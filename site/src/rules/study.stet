@@ -22,12 +22,12 @@ pub fn Note.answer(self, rule: Rule) -> Answer {
   }
 }
 
-// Whether a theory agrees with all that this note tells the player.
-pub fn Note.fits(self, theory: Rule, truth: Rule) -> Bool { @answer(theory) == @answer(truth) }
+// Whether a theory agrees with all that the player was told about this note.
+pub fn Note.fits(self, theory: Rule, told: Answer) -> Bool { @answer(theory) == told }
 
 // The notebook never turns a player away from a theory that would be accepted.
 pub proof fn right_theories_fit(note: Note, theory: Rule, truth: Rule) {
-  claim if judge.judge(theory, truth) is :accepted { note.fits(theory, truth) }
+  claim if judge.judge(theory, truth) is :accepted { note.fits(theory, note.answer(truth)) }
 }
 
 pub type Study {

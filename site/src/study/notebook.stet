@@ -3,10 +3,10 @@ import icons { Icon }
 import ../art/ground { Grass }
 import ../art/tracks { Ruling }
 import ../rules/board
-import ../rules/breed { Breed }
 import ../rules/parts { Rule }
 import ../rules/pasture { Pasture }
-import ../rules/study { Answer, Note, Study }
+import ../rules/specimen { Findings }
+import ../rules/study { Answer, Note }
 
 table next_step(notes: Size) -> Str? {
   0    => "Each pasture that you count is kept here. A bare one makes a good start."
@@ -16,37 +16,38 @@ table next_step(notes: Size) -> Str? {
 }
 
 // `shown` is the pasture that's on the board.
-pub view Notebook(breed: Breed, study: Study, shown: Pasture, on.open: Pasture) {
+pub view Notebook(findings: Findings, shown: Pasture, on.open: Pasture) {
+  live study = findings.study
+
   <section aria-label="Notebook">
     <h2>"Notebook"</h2>
     <ol>
-      for at, note in reverse study.notes key at {
+      for at, entry in reverse findings.entries key at {
+        note = entry.note
         <li>
           <NoteCard
             number={at + 1}
             note={note}
-            truth={breed.rule}
-            theory={study.theory}
+            told={entry.told}
+            theory={@study.theory}
             is_shown={note.pasture == shown}
             on.open={on.open(note.pasture)}
           />
         </li>
       }
-      if not study.is_solved and next_step(study.notes.size) is some(advice) {
+      if not @study.is_solved and next_step(@study.notes.size) is some(advice) {
         <li class="advice">{advice}</li>
       }
     </ol>
   </section>
 }
 
-view NoteCard(number: Int, note: Note, truth: Rule, theory: Rule, is_shown: Bool, on.open) {
-  live told = note.answer(truth)
-
+view NoteCard(number: Int, note: Note, told: Answer, theory: Rule, is_shown: Bool, on.open) {
   <button class="plain note" aria-current={is_shown} on.click={on.open()}>
     <span class="sr-only">"Note {number}: "</span>
-    <Sketch pasture={note.pasture} told={@told}/>
-    <span class="count">{@told.count}</span>
-    if objection(@told, note.answer(theory)) is some(words) {
+    <Sketch pasture={note.pasture} told={told}/>
+    <span class="count">{told.count}</span>
+    if objection(told, note.answer(theory)) is some(words) {
       <span class="fit wrong"><Icon name={icons.x}/>{words}</span>
     } else {
       <span class="fit"><Icon name={icons.check}/>"fits"</span>

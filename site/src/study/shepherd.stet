@@ -2,13 +2,11 @@
 import icons { Icon }
 import widgets/dialog
 import ../progress
-import ../rules/breed { Breed }
+import ../rules/specimen { Clue, Specimen }
 import ../rules/study { Study }
-import ../rules/wording
 
-pub view Shepherd(breed: Breed, study: Study) {
-  live clauses = wording.clauses(breed.rule, breed.region)
-  live has_told_all = study.clues >= @clauses.size
+pub view Shepherd(specimen: Specimen, study: Study, clue: Clue?) {
+  live has_told_all = clue?.is_whole_rule else false
 
   fn ask() {
     if study.is_unaided() {
@@ -21,13 +19,13 @@ pub view Shepherd(breed: Breed, study: Study) {
       if not is_sure { return }
     }
 
-    progress.take_clue(breed)
+    progress.take_clue(specimen)
   }
 
   <aside aria-label="The shepherd">
     <p role="status">
-      if study.clues > 0 {
-        "“{@clauses.first_items(study.clues).join("")}{if @has_told_all { "." } else { "…" }}”"
+      if clue is some(told) {
+        "“{told.words}{if @has_told_all { "." } else { "…" }}”"
       } else if study.is_unaided() {
         "“Get it right first time, and there's a ribbon in it.”"
       } else {

@@ -2,12 +2,11 @@
 import widgets/shortcuts { Command, Listener }
 import ../progress
 import ../rules/board
-import ../rules/breed { Breed }
-import ../rules/judge { Verdict }
 import ../rules/moves
 import ../rules/parts { Rule }
 import ../rules/pasture { Pasture }
 import ../rules/routes { Route }
+import ../rules/specimen { Outcome, Specimen }
 import ../rules/study { Answer }
 import ./editor { Editor }
 import ./notebook { Notebook }
@@ -28,31 +27,32 @@ const commands = tool_commands + [
   Command { id: :undo, label: "Undo", keys: "mod+z" },
 ]
 
-pub view StudyScreen(breed: Breed, on.go_home) {
-  live study = progress.study_of(breed)
+pub view StudyScreen(specimen: Specimen, on.go_home) {
+  live findings = progress.findings_on(specimen)
+  live study = @findings.study
   var bench = Workbench(@study.notes.last()?.pasture else Pasture.empty())
   var shows_tracks = true
   var listener = Listener()
 
   // The theory is kept with its verdict, since another tab may change it while that's showing.
-  var judged: (Rule, Verdict)? = none
+  var judged: (Rule, Outcome)? = none
 
   // The count is a secret until it's asked for.
-  live answer = @study.note_on(@bench.pasture).map(at => @study.notes[at].answer(breed.rule))
+  live answer = @study.note_on(@bench.pasture).map(at => @findings.entries[at].told)
   live predicted = moves.moves(@study.theory, @bench.pasture)
   live tracks: List<Route> = if @shows_tracks { @predicted } else { [] }
 
   fn submit() {
-    verdict = progress.submit(breed)
-    if verdict is :rejected(dispute) { @bench.lay_out(dispute.pasture) }
-    @judged = (@study.theory, verdict)
+    outcome = progress.submit(specimen)
+    if outcome is :rejected(refutation) { @bench.lay_out(refutation.pasture) }
+    @judged = (@study.theory, outcome)
   }
 
   fn hear(event: KeyEvent) {
     shortcut = @listener.press(event, commands) else return
     match shortcut {
       :take_up(tool) => @bench.tool = tool
-      :count => progress.count(breed, @bench.pasture)
+      :count => progress.count(specimen, @bench.pasture)
       :undo => @bench.undo()
     }
   }
@@ -64,35 +64,36 @@ pub view StudyScreen(breed: Breed, on.go_home) {
   }
 
   <section id="bench" class="board-side" aria-label="Lay out a pasture" on.keydown={hear(event)}>
-    <Editor bench={edit @bench} coat={breed.coat} answer={@answer} predicted={@tracks}/>
+    <Editor bench={edit @bench} coat={specimen.coat} answer={@answer} predicted={@tracks}/>
     <Counter
       answer={@answer}
       predicted={@predicted.size}
-      on.count={progress.count(breed, @bench.pasture)}
+      on.count={progress.count(specimen, @bench.pasture)}
     />
   </section>
   <div class="paper-side">
     <TheoryCard
-      breed={breed}
-      study={@study}
+      specimen={specimen}
+      findings={@findings}
       shows_tracks={edit @shows_tracks}
       on.submit={submit()}
       on.go_home={on.go_home()}
     />
-    <Notebook breed={breed} study={@study} shown={@bench.pasture} on.open={open_note(value)}/>
+    <Notebook findings={@findings} shown={@bench.pasture} on.open={open_note(value)}/>
   </div>
   match @judged {
     none => {}
-    some((theory, :accepted)) => <Acceptance
-      breed={breed}
+    some((theory, :accepted(discovery))) => <Acceptance
+      specimen={specimen}
       theory={theory}
+      discovery={discovery}
       on.go_home={on.go_home()}
       on.close={@judged = none}
     />
-    some((theory, :rejected(dispute))) => <Rejection
-      breed={breed}
+    some((theory, :rejected(refutation))) => <Rejection
+      coat={specimen.coat}
       theory={theory}
-      dispute={dispute}
+      refutation={refutation}
       on.close={@judged = none}
     />
   }

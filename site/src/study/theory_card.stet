@@ -1,62 +1,70 @@
 import widgets/dialog
 import ../progress
-import ../rules/breed { Breed }
-import ../rules/study { Study }
+import ../rules/parts { Rule }
+import ../rules/specimen { Entry, Findings, Specimen }
 import ../rules/wording
 import ./builder { Builder }
 import ./shepherd { Shepherd }
 
-pub view TheoryCard(breed: Breed, study: Study, edit shows_tracks: Bool, on.submit, on.go_home) {
+pub view TheoryCard(
+  specimen: Specimen,
+  findings: Findings,
+  edit shows_tracks: Bool,
+  on.submit,
+  on.go_home,
+) {
+  live study = findings.study
+
   <section class="sheet" aria-label="Your theory">
     <header>
       <h2>
-        if study.is_solved { "You've found its rule" } else { "Your theory" }
+        if @study.is_solved { "You've found its rule" } else { "Your theory" }
       </h2>
       <label>
         <input type="checkbox" role="switch" checked={edit @shows_tracks}/>
         "Draw it on the pasture"
       </label>
     </header>
-    if not study.is_solved {
+    if not @study.is_solved {
       <Builder
-        theory={study.theory}
-        region={breed.region}
-        on.change={progress.set_theory(breed, value)}
+        theory={@study.theory}
+        region={specimen.region}
+        on.change={progress.set_theory(specimen, value)}
       />
     }
-    <p class="sentence">{wording.describe(study.theory, breed.region)}</p>
-    if study.is_solved {
-      <p class="muted">{breed.lore}</p>
+    <p class="sentence">{wording.describe(@study.theory, specimen.region)}</p>
+    if findings.discovery is some(discovery) {
+      <p class="muted">{discovery.lore}</p>
       <footer>
         <button class="primary" on.click={on.go_home()}>"Bring the flock home"</button>
-        <button class="ghost small" on.click={await forget(breed)}>"Forget this breed"</button>
+        <button class="ghost small" on.click={await forget(specimen)}>"Forget this breed"</button>
       </footer>
     } else {
       <footer>
-        <Agreement breed={breed} study={study}/>
+        <Agreement entries={findings.entries} theory={@study.theory}/>
         <button class="submit" on.click={on.submit()}>"Test my theory"</button>
       </footer>
-      <Shepherd breed={breed} study={study}/>
+      <Shepherd specimen={specimen} study={@study} clue={findings.clue}/>
     }
   </section>
 }
 
-fn forget(breed: Breed) {
+fn forget(specimen: Specimen) {
   is_sure = await dialog.confirm(
-    "Forget the {breed.name}?",
+    "Forget the {specimen.name}?",
     detail: "Its notes, its rule and its ribbons will be gone, and you can study it afresh.",
     accept: "Forget",
     is_destructive: true,
   )
 
-  if is_sure { progress.forget(breed) }
+  if is_sure { progress.forget(specimen) }
 }
 
-view Agreement(breed: Breed, study: Study) {
-  live misfits = study.notes.count(note => not note.fits(study.theory, breed.rule))
+view Agreement(entries: [Entry], theory: Rule) {
+  live misfits = entries.count(entry => not entry.note.fits(theory, entry.told))
 
   <p class="agreement" class.wrong={@misfits > 0}>
-    if study.notes.is_empty() {
+    if entries.is_empty() {
       "It's only a guess until you've counted."
     } else if @misfits == 0 {
       "It fits everything in your notebook."

@@ -4,17 +4,17 @@ import ../art/figures { Portrait, Sheep }
 import ../art/ground { Grass, Pieces }
 import ../art/tracks { Ruling, Tracks }
 import ../rules/board
-import ../rules/breed { Breed }
-import ../rules/judge { Dispute }
+import ../rules/coat { Coat }
 import ../rules/moves
 import ../rules/parts { Rule }
+import ../rules/specimen { Discovery, Refutation, Specimen }
 import ../rules/wording
 
-pub view Rejection(breed: Breed, theory: Rule, dispute: Dispute, on.close) {
-  live pasture = dispute.pasture
-  live square = board.name_of(dispute.square)
-  live can_reach = moves.can_reach(breed.rule, @pasture, dispute.square)
-  live count = moves.count(breed.rule, @pasture)
+pub view Rejection(coat: Coat, theory: Rule, refutation: Refutation, on.close) {
+  live pasture = refutation.pasture
+  live square = board.name_of(refutation.square)
+  live can_reach = refutation.can_reach
+  live count = refutation.count
   live predicted = moves.moves(theory, @pasture)
 
   <dialog.Dialog aria-label="Not quite" on.close={on.close()}>
@@ -24,8 +24,8 @@ pub view Rejection(breed: Breed, theory: Rule, dispute: Dispute, on.close) {
         <Grass/>
         <Tracks from={@pasture.sheep} moves={@predicted}/>
         <Pieces field={@pasture.field}/>
-        <g transform={ground.place(@pasture.sheep)}><Sheep coat={breed.coat}/></g>
-        <Ruling square={dispute.square} can_reach={@can_reach}/>
+        <g transform={ground.place(@pasture.sheep)}><Sheep coat={coat}/></g>
+        <Ruling square={refutation.square} can_reach={@can_reach}/>
       </svg>
       <p class="finding">
         if @can_reach {
@@ -47,19 +47,19 @@ pub view Rejection(breed: Breed, theory: Rule, dispute: Dispute, on.close) {
   </dialog.Dialog>
 }
 
-pub view Acceptance(breed: Breed, theory: Rule, on.go_home, on.close) {
-  live own_words = wording.describe(theory, breed.region)
-  live guide_words = wording.describe(breed.rule, breed.region)
+pub view Acceptance(specimen: Specimen, theory: Rule, discovery: Discovery, on.go_home, on.close) {
+  live own_words = wording.describe(theory, specimen.region)
+  live guide_words = discovery.description
 
   <dialog.Dialog aria-label="That's how it moves" on.close={on.close()}>
     <div class="verdict">
-      <div class="delighted"><Portrait coat={breed.coat}/></div>
+      <div class="delighted"><Portrait coat={specimen.coat}/></div>
       <h2>"That's how it moves!"</h2>
       <p class="sentence">{@guide_words}</p>
       if @own_words != @guide_words {
         <p>"You put it differently, but your theory gives the same moves in every pasture."</p>
       }
-      <p class="muted">{breed.lore}</p>
+      <p class="muted">{discovery.lore}</p>
       <button class="primary" on.click={on.go_home()}>"Bring the flock home"</button>
     </div>
   </dialog.Dialog>

@@ -1,0 +1,54 @@
+// Some strays have the same name and coat, but different rules. For as long as their counts agree,
+// the page has to be the same for both.
+import test_tabs { BrowserTab, css, open_tab }
+import ../player { drawn, fit, pick }
+import ../rules/judge
+import ../rules/strays
+
+with test_tabs
+
+data Twin { number: strays.Number, tab: BrowserTab }
+
+fn open_twin(number: strays.Number, query: Str) -> Twin {
+  Twin { number, tab: open_tab("/sheep/stray-{number}{query}", browser: "{number}") }
+}
+
+// The words and labels, how many elements there are, and what's marked on the board.
+fn sight(twin: Twin) -> List<Text> {
+  tab = twin.tab
+  [
+    tab.title(),
+    tab.screen().replace("{twin.number}", "N"),
+    "{tab.count(css("body *"))}",
+    ["ring", "reached", "refused", "fold"].map(class => drawn(tab, class)).join("/"),
+  ]
+}
+
+fn expect_alike_after(twins: [Twin], step: fn(BrowserTab)) {
+  for twin in twins { step(twin.tab) }
+  expect sight(twins[0]) == sight(twins[1])
+}
+
+test "two sheep that have given the same counts can't be told apart" {
+  set_time_limit(3m)
+  (one, other, query) = each((115, 523, ""), (516, 518, "?stage=homecoming"))
+  expect judge.judge(strays.stray(one).rule, strays.stray(other).rule) != :accepted
+
+  twins = [open_twin(one, query), open_twin(other, query)]
+  expect_alike_after(twins, _ => {})
+  expect_alike_after(twins, tab => tab.click("Count"))
+  for gait in ["Two squares", "Any distance", "Over a companion", "Over a fence"] {
+    expect_alike_after(twins, tab => fit(tab, "gait", gait))
+  }
+
+  expect_alike_after(twins, tab => tab.click("Ask the shepherd"))
+  expect_alike_after(twins, tab => tab.press("escape"))
+  expect_alike_after(twins, tab => pick(tab, "c5 d5 e3 f4"))
+  expect_alike_after(twins, tab => tab.click("Field guide"))
+  expect_alike_after(twins, tab => tab.click(css(".pen a")))
+  expect_alike_after(twins, tab => pick(tab, "c5 d5 e3 f4"))
+
+  // The last pasture had different counts all along.
+  for twin in twins { twin.tab.click("Count") }
+  expect sight(twins[0]) != sight(twins[1])
+}
