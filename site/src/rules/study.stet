@@ -16,6 +16,9 @@ pub data Note { pasture: Pasture, disputed: List<Square> = [] }
 pub data Answer { count: Int, rulings: List<(Square, Bool)> }
 
 pub fn Note.answer(self, rule: Rule) -> Answer {
+  claim result.count == moves.count(rule, @pasture) and result.rulings.size == @disputed.size
+  claim every at, to in @disputed { result.rulings[at] == (to, can_reach(rule, @pasture, to)) }
+
   Answer {
     count: moves.count(rule, @pasture),
     rulings: @disputed.map(to => (to, can_reach(rule, @pasture, to))),

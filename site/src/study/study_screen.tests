@@ -31,7 +31,9 @@ fn expect_alike_after(twins: [Twin], step: fn(BrowserTab)) {
 
 test "two sheep that have given the same counts can't be told apart" {
   set_time_limit(3m)
-  (one, other, query) = each((115, 523, ""), (516, 518, "?stage=homecoming"))
+
+  // Each part of a first way differs in one of these pairs at least, and the last have two ways.
+  (one, other, query) = each((55, 2317, ""), (115, 523, ""), (146, 8380, "?stage=homecoming"))
   expect judge.judge(strays.stray(one).rule, strays.stray(other).rule) != :accepted
 
   twins = [open_twin(one, query), open_twin(other, query)]

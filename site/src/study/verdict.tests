@@ -51,6 +51,11 @@ test "a theory that's too narrow is shown a square that it missed" {
   tab.click("Think again")
   expect drawn(tab, "reached") == "f6"
   expect tab.is_visible("The sheep can reach 12 squares. It can reach f6.")
+
+  // This has the right count, so only the square tells against it.
+  fit(tab, "heading", "Straight")
+  fit(tab, "gait", "Any distance")
+  expect tab.texts(css(".note .fit")) == ["also f6"]
 }
 
 test "the right theory is accepted, and stays accepted" {
