@@ -12,6 +12,8 @@ pub data Dispute { pasture: Pasture, square: Square }
 pub type Verdict = accepted | rejected(Dispute)
 
 pub fn judge(theory: Rule, truth: Rule) -> Verdict {
+  claim terminates
+
   // A theory is rejected only with a pasture where it gives different moves.
   claim if result is :rejected(it) {
     can_reach(theory, it.pasture, it.square) != can_reach(truth, it.pasture, it.square)

@@ -28,6 +28,8 @@ fn obstacle_for(square: Square, bans: [Ban]) -> Tile? {
 
 // Returns a field that obeys the bans and blocks every rival, or none if there's no such field.
 pub fn field_blocking(rivals: [Route], bans: [Ban]) -> Field? {
+  decreases freedom(bans, board.square_count)
+  claim terminates
   claim if result is some(field) {
     obeys(field, bans) and rivals.all(it => not it.is_open(field))
   }
@@ -53,10 +55,31 @@ pub fn field_blocking(rivals: [Route], bans: [Ban]) -> Field? {
     }
 
     if bans.has(broken) { continue }
-    if field_blocking(rivals, bans + routes.only(broken.square, broken.tile)) is some(found) {
-      return found
-    }
+    forced = routes.only(broken.square, broken.tile)
+
+    // That bans the tile which is there now, so the search can't go on for ever.
+    spec added = Ban { square: broken.square, tile: field[broken.square] }
+    proof bans_narrow(bans, forced, added, board.square_count)
+    if field_blocking(rivals, bans + forced) is some(found) { return found }
   }
 
   none
+}
+
+// How many tiles the bans leave to choose from, over the first squares of the board.
+spec fn freedom(bans: [Ban], squares: Int) -> Int {
+  require 0 <= squares <= board.square_count
+  claim result >= 0
+
+  if squares == 0 { return 0 }
+  freedom(bans, squares - 1)
+    + Tile.all.count(tile => not bans.has(Ban { square: squares - 1, tile }))
+}
+
+proof fn bans_narrow(bans: [Ban], more: [Ban], added: Ban, squares: Int) {
+  require 0 <= squares <= board.square_count and more.has(added) and not bans.has(added)
+  claim freedom(bans + more, squares) <= freedom(bans, squares)
+  claim if added.square < squares { freedom(bans + more, squares) < freedom(bans, squares) }
+
+  if squares > 0 { bans_narrow(bans, more, added, squares - 1) }
 }
