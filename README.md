@@ -18,6 +18,7 @@ It's written in Stet, whose pages are experimental. It has only been tried in Ch
     stet run --watch                  # serves it, and prints the address
     stet prove --thorough
     stet test --thorough --scripts    # needs Chromium
+    slow/strays.sh                    # checks all 9,999 strays, in a few minutes
     stet release                      # writes the site to site/dist
 
 A host has to serve site/dist at the top of its site, and answer `/sheep/…` with index.html.
@@ -38,6 +39,8 @@ The brief left these open:
   count, and either costs the Sharp eye ribbon.
 - In a homecoming, the sheep are companions to one another. They stay on the board, and may leave the
   fold again until all of them are in it.
+- A hint costs the Shortest way ribbon until the player starts over. Being told that there's no way
+  home costs nothing.
 
 ## The rules that it keeps
 
@@ -52,35 +55,66 @@ against a separate square-by-square walk, on generated rules and pastures.
 - A theory is rejected only with a pasture, and a square in it, that the theory and the true rule
   disagree about. That pasture goes in the notebook.
 - A theory is accepted only if it gives the same moves as the true rule in every pasture, however
-  it's worded. Such a theory fits every note.
+  it's worded. Such a theory fits every note. Judging a theory always comes to an end.
+- No step of a study loses a note, a disputed square or a clue, or changes an accepted theory. A
+  rejection adds only its own pasture and square. A rejection or a clue counts as help, and a count
+  doesn't.
+- Until the rule is found, the findings that the study screen is drawn from are the same for any two
+  rules that have given the same counts, disputed squares and clues. A clue also tells whether
+  there's more to come. Which pasture and square a rejection picks does depend on the rule.
 - In a homecoming, a move is made just when the rule allows it and the flock isn't yet home. It moves
   no other sheep, and no sheep is ever on a fence, a companion or another sheep.
+- A homecoming starts as its map shows, and the flock is where the saved moves take it from there.
+  A saved move that the rule forbids moves nobody.
+- Every puzzle has a solution under its breed's rule, and there's no shorter one. A map of the right
+  size is refused only if its flock can't get home.
+- A hint is the first move of a shortest way home, and there's none only if the flock is home or
+  can't get there.
+- A homecoming is marked as done just by the move that brings the last sheep in. It's marked as the
+  shortest just when that took the fewest moves, with no hint since starting over. No step of a
+  homecoming takes either mark away.
+
+These stop at the values that the views are given. Forgetting a breed drops all of its progress, and
+saved text that can't be read gives a fresh start.
+
+**Kept by the compiler:** the views in study/ get a `Specimen`, whose rule and lore are private, and
+package.stet doesn't let them look a breed up. The guide, the frame round the game and the
+homecoming do get the whole breed. The rules are also in the page's code, for anyone who reads that.
 
 **Checked each time a homecoming is opened:** its solution is played move by move under the breed's
-true rule, and has to end with every sheep in the fold. It's proved that no puzzle is made without
-passing that check. That a solution is found is tested for the twelve breeds and a few strays, and
-was run once for all 9,999.
+true rule, and has to end with every sheep in the fold.
 
 **Only tested:**
 
-- That judging a theory and making up a stray come to an end. A stray can take half a second or more.
-- That the "shortest way" and the hints really are the shortest, and that a dead end is one.
-- That every breed can be assembled from the parts that its region offers.
-- Ribbons, saving, and all that the page draws and says. One test plays all twelve breeds to the end
-  through the page's own controls.
+- That each breed's and each stray's map has a way home, and that making up a stray and searching for
+  a way come to an end. A stray can take half a second or more.
+- That every breed and stray can be assembled from the parts that its region offers.
+- That the breeds and strays are the ones that people have already studied, and that a game which the
+  first release saved still loads.
+- That the guide and the frame give nothing away, and that the homecoming stays shut until the rule
+  is found. One test compares the pages of strays that look alike and move differently.
+- How a rule is put into words, and cut into clues.
+- Which ribbons are shown, saving, and all that the page draws and says. One test plays all twelve
+  breeds to the end through the page's own controls.
+
+The gate tries the twelve breeds and about 200 strays, and slow/strays.sh tries every stray. Both
+also compare each shortest way with a separate search, which moves by the square-by-square walk.
 
 ## Where things are
 
 | In site/src | |
 |-|-|
 | rules/ | The game, with no vars or views. Begin with parts, routes, moves and judge |
+| rules/specimen.stet | All that the study screen may know of a rule |
+| rules/ways.stet, rules/proofs/ | What the claims mean by a way home, and why the solver finds the shortest |
 | progress.stet | What's saved |
 | guide/, study/, homecoming/ | The three screens |
 | play/ | The frame and the board that a study and a homecoming share |
 | art/ | The SVG drawings |
 
 Saved notes name a breed by its id, and a stray by its number. So a change to a breed's rule, or to
-how strays are made up, changes the sheep that people have already studied.
+how strays are made up, changes the sheep that people have already studied. rules/pins.tests
+fails on such a change, and slow/strays.sh does if it touches only a few strays.
 
 The page uses Stet's look, icons, dialog, tabs, tooltips, shortcuts and undo. It leaves out
 extra/sortable, since pieces are dragged to squares and not into an order, and widgets/list_keys,
