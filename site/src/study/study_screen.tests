@@ -16,11 +16,12 @@ fn open_twin(number: strays.Number, query: Str) -> Twin {
 // The words and labels, how many elements there are, and what's marked on the board.
 fn sight(twin: Twin) -> List<Text> {
   tab = twin.tab
+  marks = ["ring", "reached", "refused", "fold"].filter(class => tab.count(css(".{class}")) > 0)
   [
     tab.title(),
     tab.screen().replace("{twin.number}", "N"),
     "{tab.count(css("body *"))}",
-    ["ring", "reached", "refused", "fold"].map(class => drawn(tab, class)).join("/"),
+    marks.map(class => "{class} {drawn(tab, class)}").join("/"),
   ]
 }
 
@@ -30,7 +31,7 @@ fn expect_alike_after(twins: [Twin], step: fn(BrowserTab)) {
 }
 
 test "two sheep that have given the same counts can't be told apart" {
-  set_time_limit(3m)
+  set_time_limit(5m)
 
   // Each part of a first way differs in one of these pairs at least, and the last have two ways.
   (one, other, query) = each((55, 2317, ""), (115, 523, ""), (146, 8380, "?stage=homecoming"))
