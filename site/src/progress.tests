@@ -52,3 +52,14 @@ test "a game that the first release saved comes back as it was left" {
   expect tab.texts(css(".prediction")) == ["Your theory says 8."]
   expect tab.texts(css("aside p")) == ["“It sets off diagonally…”"]
 }
+
+test "a study that can't be read doesn't take another breed's progress with it" {
+  tab = open_tab("/")
+
+  // A later release might have such a part, and then be rolled back.
+  tab.store(:local, "sheep", first_release.replace(`"turn":"right"`, `"turn":"left"`))
+  tab.visit("/sheep/catercorner")
+  tab.click("Count")
+  tab.visit("/sheep/butterfoot")
+  expect tab.is_visible("You've found its rule") and tab.count(css(".note")) == 2
+}
