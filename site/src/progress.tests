@@ -63,3 +63,42 @@ test "a study that can't be read doesn't take another breed's progress with it" 
   tab.visit("/sheep/butterfoot")
   expect tab.is_visible("You've found its rule") and tab.count(css(".note")) == 2
 }
+
+// Each of these has a value for every field that's saved.
+fn three_studies() -> Map<Text, Study> {
+  Map.of(["paladin", "old-riddle", "gryphon"], id => {
+    breed = breeds.find(id) else panic("it's in the guide")
+    var study = Study()
+    study.take_clue()
+    _ = study.submit(breed.rule)
+    study.set_theory(breed.rule)
+    _ = study.submit(breed.rule)
+    puzzle = breed.homecoming()
+    for move in puzzle.solution { expect study.journey.make(puzzle, move) }
+    (id, study)
+  })
+}
+
+// Every way to give one field of this text, or the whole of it, a value that it can't have.
+fn spoiled(text: Str) -> List<Text> {
+  names = Set.of(text.split_text(`":`).list().filter_map(before => before.cut_last('"').1))
+  names.keys().map(name => text.replace(`"` + name + `":`, `"` + name + `":"?","was":`))
+    + ["null", "7", "[]"]
+}
+
+test "whatever is wrong with one study, the others come back whole and are saved again" {
+  set_time_limit(2m)
+  studies = three_studies()
+  victim = studies.keys()[each(0..3)]
+  tab = open_tab("/sheep/catercorner")
+  for damage in spoiled(json.encode(studies[victim])) {
+    members =
+      studies.map((id, it) => "\"{id}\":{if id == victim { damage } else { json.encode(it) }}")
+    tab.store(:local, "sheep", "\{\"studies\":\{{members.join(",")}}}")
+    tab.click("Count")
+
+    kept = json.decode<Saved>(tab.stored(:local, "sheep") else "").studies
+    expect kept.has("catercorner")
+    expect studies.all((id, study) => id == victim or kept.get(id) == study)
+  }
+}
