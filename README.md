@@ -74,8 +74,10 @@ against a separate square-by-square walk, on generated rules and pastures.
   shortest just when that took the fewest moves, with no hint since starting over. No step of a
   homecoming takes either mark away.
 
-These stop at the values that the views are given. Forgetting a breed drops all of its progress, and
-saved text that can't be read gives a fresh start.
+These stop at the values that the views are given. Forgetting a breed drops all of its progress.
+A saved study that can't be read gives that breed a fresh start, and leaves the others alone. Saved
+text that can't be read at all does that for every breed. The browser keeps a copy of the last such
+text, under `sheep.replaced` or `sheep.unread`.
 
 **Kept by the compiler:** the views in study/ get a `Specimen`, whose rule and lore are private, and
 package.stet doesn't let them look a breed up. The guide, the frame round the game and the

@@ -15,7 +15,20 @@ import ./rules/study { Study }
 data Saved { studies: Map<Text, Study> = Map() }
 Saved is Json
 
-live saved = storage.slot("sheep", Saved {})
+live saved = storage.slot("sheep", Saved {}, from_text: read_saved)
+
+// A study that can't be read is left out, so that it costs no other breed its progress.
+fn read_saved(text: Str) -> Saved? {
+  if json.try_decode<Saved>(text) is some(whole) { return whole }
+
+  doc = json.parse(text) catch _ { return none }
+  var studies = Map<Text, Study>()
+  for member in try doc.at("studies").as_object() {
+    studies[member.name] = member.value.decode<Study>() catch _ { continue }
+  }
+
+  Saved { studies }
+}
 
 fn Saved.study(edit self, id: Str) -> edit Study { @studies.get_or_insert(id, Study()) }
 

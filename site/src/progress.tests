@@ -57,11 +57,15 @@ test "a study that can't be read doesn't take another breed's progress with it" 
   tab = open_tab("/")
 
   // A later release might have such a part, and then be rolled back.
-  tab.store(:local, "sheep", first_release.replace(`"turn":"right"`, `"turn":"left"`))
+  later_release = first_release.replace(`"turn":"right"`, `"turn":"left"`)
+  tab.store(:local, "sheep", later_release)
   tab.visit("/sheep/catercorner")
   tab.click("Count")
   tab.visit("/sheep/butterfoot")
   expect tab.is_visible("You've found its rule") and tab.count(css(".note")) == 2
+
+  // The study that was left out can still be recovered by hand.
+  expect tab.stored(:local, "sheep.replaced") == later_release
 }
 
 // Each of these has a value for every field that's saved.
@@ -101,4 +105,12 @@ test "whatever is wrong with one study, the others come back whole and are saved
     expect kept.has("catercorner")
     expect studies.all((id, study) => id == victim or kept.get(id) == study)
   }
+}
+
+test "text that has no studies to read gives a fresh start, and is set aside" {
+  text = each(first_release.first_bytes(200), `{"studies":[]}`)
+  tab = open_tab("/sheep/butterfoot")
+  tab.store(:local, "sheep", text)
+  tab.click("Count")
+  expect tab.count(css(".note")) == 1 and tab.stored(:local, "sheep.unread") == text
 }
