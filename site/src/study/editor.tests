@@ -104,3 +104,12 @@ test "the sheep and the pieces are drawn on the squares that were chosen" {
     expect place.y < box.y + box.height / 2.0 < place.y + place.height
   }
 }
+
+test "a pasture that hasn't been counted yet outlasts a reload" {
+  tab = open_tab("/sheep/catercorner")
+  tab.click("Count")
+  pick(tab, "a1 b2 d4 f6")
+  tab.reload()
+  expect drawn(tab, "fence") == "a1 b2" and tab.name_of(square("f6")) == "f6, the sheep"
+  expect tab.is_visible("How many squares can the sheep reach?") and tab.count(css(".note")) == 1
+}
