@@ -1,12 +1,14 @@
-// Some strays have the same name and coat, but different rules. For as long as their counts agree,
-// the page has to be the same for both.
+import random { Rng }
 import test_tabs { BrowserTab, css, open_tab }
-import ../player { drawn, fit, pick }
+import ../player { drawn, fit, pick, square }
+import ../rules/board
 import ../rules/judge
 import ../rules/strays
 
 with test_tabs
 
+// Some strays have the same name and coat, but different rules. For as long as their counts agree,
+// the page has to be the same for both.
 data Twin { number: strays.Number, tab: BrowserTab }
 
 fn open_twin(number: strays.Number, query: Str) -> Twin {
@@ -54,4 +56,51 @@ test "two sheep that have given the same counts can't be told apart" {
   // The last pasture had different counts all along.
   for twin in twins { twin.tab.click("Count") }
   expect sight(twins[0]) != sight(twins[1])
+}
+
+// Each kind of thing that a player can do while they study.
+type Step = place | drag | change_tool | undo | clear | count | open_note | fit_part | test_theory
+
+fn take_step(tab: BrowserTab, step: Step, edit rng: Rng) {
+  (here, there) = (board.name_of(rng.below(49)), board.name_of(rng.below(49)))
+  match step {
+    :place => pick(tab, here)
+    :drag => tab.drag(square(here), square(there))
+    :change_tool => tab.click(["Fence", "Companion", "Sheep"][rng.below(3)])
+    :undo => if tab.is_enabled("Undo") { tab.click("Undo") }
+    :clear => if tab.is_enabled("Clear the pasture") { tab.click("Clear the pasture") }
+    :count => tab.click("Count")
+    :open_note => tab.click(css(".note", showing: "Note 1:"))
+    :fit_part => fit(tab, "heading", ["Diagonally", "Any way", "Uphill"][rng.below(3)])
+    :test_theory => for label in ["Test my theory", "Think again"] { tab.click(label) }
+  }
+}
+
+// What's on each square, the theory and the notes.
+fn handiwork(tab: BrowserTab) -> List<Text> {
+  [squares] = tab.screen().lines().filter(line => line.starts_with("[a7, "))
+    else panic("the board should be showing")
+  ["{squares}"] + tab.texts(css(".sentence, .note"))
+}
+
+test "whatever a player has made is still there when they come back" {
+  set_time_limit(3m)
+  last = each(Step.all)
+  var rng = random.new(Int(last))
+  tab = open_tab("/sheep/gryphon")
+  tab.click("Count")
+  for is_reload in [true, false] {
+    for _ in 0..3 { take_step(tab, Step.all[rng.below(Step.all.size)], edit rng) }
+    for step in [Step.place, last] { take_step(tab, step, edit rng) }
+
+    made = handiwork(tab)
+    if is_reload {
+      tab.reload()
+    } else {
+      tab.click("Field guide")
+      tab.click(css(".breed", showing: "Gryphon"))
+    }
+
+    expect handiwork(tab) == made
+  }
 }
