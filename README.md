@@ -10,8 +10,9 @@ work out its rule by counting.
 3. **Bring them home.** Use the rule to get a flock onto the straw, in as few moves as you can.
 
 There are twelve breeds, and 9,999 strays that are made up from the number in their address.
-Progress is saved in the browser. Click, tap or, with a mouse, drag. On the board, the arrow keys and
-Enter work too, and while you study, 1, 2 and 3 choose a tool, C counts and U undoes.
+Progress is saved in the browser, along with the pasture that you last laid out for each breed.
+Click, tap or, with a mouse, drag. On the board, the arrow keys and Enter work too, and while you
+study, 1, 2 and 3 choose a tool, C counts and U undoes.
 
 It's written in Stet, whose pages are experimental. It has only been tried in Chromium.
 

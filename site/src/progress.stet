@@ -52,6 +52,10 @@ pub fn findings_on(specimen: Specimen) -> Findings { specimen.findings(saved_stu
 
 pub fn forget(specimen: Specimen) { @saved.change(it => _ = it.studies.swap_remove(specimen.id)) }
 
+pub fn lay_out(specimen: Specimen, pasture: Pasture) {
+  @saved.change(it => it.study(specimen.id).lay_out(pasture))
+}
+
 pub fn count(specimen: Specimen, pasture: Pasture) {
   @saved.change(it => _ = it.study(specimen.id).note_down(pasture))
 }

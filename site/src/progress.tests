@@ -73,6 +73,7 @@ fn three_studies() -> Map<Text, Study> {
   Map.of(["paladin", "old-riddle", "gryphon"], id => {
     breed = breeds.find(id) else panic("it's in the guide")
     var study = Study()
+    study.lay_out(Pasture.empty())
     study.take_clue()
     _ = study.submit(breed.rule)
     study.set_theory(breed.rule)

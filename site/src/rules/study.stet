@@ -41,6 +41,9 @@ pub type Study {
   // How many parts of the rule the shepherd has told.
   pub readonly clues: Size = 0,
   pub journey: Journey = Journey(),
+
+  // The pasture that was last laid out, which may not have been counted.
+  pub readonly layout: Pasture? = none,
 }
   // Nothing that the player has been told is lost, by these methods or by one that's added later.
   claim every method { keeps_notes(old @notes, @notes) and @clues >= old @clues }
@@ -63,6 +66,15 @@ pub fn Study.new() -> Study {
   claim result.notes.is_empty() and result.clues == 0 and not result.is_solved
 
   Study {}
+}
+
+// What's on the board when the player comes back.
+pub fn Study.pasture(self) -> Pasture { @layout else @notes.last()?.pasture else Pasture.empty() }
+
+pub fn Study.lay_out(edit self, pasture: Pasture) {
+  claim @pasture() == pasture and identical(self, Study { ..old self, layout: @layout })
+
+  @layout = pasture
 }
 
 pub fn Study.note_on(self, pasture: Pasture) -> Size? {

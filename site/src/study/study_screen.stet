@@ -30,7 +30,7 @@ const commands = tool_commands + [
 pub view StudyScreen(specimen: Specimen, on.go_home) {
   live findings = progress.findings_on(specimen)
   live study = @findings.study
-  var bench = Workbench(@study.notes.last()?.pasture else Pasture.empty())
+  var bench = Workbench(@study.pasture())
   var shows_tracks = true
   var listener = Listener()
 
@@ -41,6 +41,13 @@ pub view StudyScreen(specimen: Specimen, on.go_home) {
   live answer = @study.note_on(@bench.pasture).map(at => @findings.entries[at].told)
   live predicted = moves.moves(@study.theory, @bench.pasture)
   live tracks: List<Route> = if @shows_tracks { @predicted } else { [] }
+
+  // Just looking at a sheep saves nothing, or every stray that was passed over would be listed.
+  task save_pasture {
+    restart on @bench.pasture
+
+    if @bench.pasture != @study.pasture() { progress.lay_out(specimen, @bench.pasture) }
+  }
 
   fn submit() {
     outcome = progress.submit(specimen)

@@ -51,7 +51,6 @@ test "two sheep that have given the same counts can't be told apart" {
   expect_alike_after(twins, tab => pick(tab, "c5 d5 e3 f4"))
   expect_alike_after(twins, tab => tab.click("Field guide"))
   expect_alike_after(twins, tab => tab.click(css(".pen a")))
-  expect_alike_after(twins, tab => pick(tab, "c5 d5 e3 f4"))
 
   // The last pasture had different counts all along.
   for twin in twins { twin.tab.click("Count") }
