@@ -127,3 +127,12 @@ test "a sheep leaps from where it was, by way of its corner, and only once" {
   wait(1s)
   expect tab.count(css(".leaping")) == 0
 }
+
+test "a refusal isn't repeated of another sheep, which can get there" {
+  tab = open_homecoming()
+  pick(tab, "f3 a2")
+  expect tab.is_visible("That sheep can't get to a2 in one move.")
+  pick(tab, "e2")
+  expect drawn(tab, "ring") == "a2 e1 g2"
+  expect tab.texts(css(".remark")) == ["Choose a sheep, and then one of its rings."]
+}
