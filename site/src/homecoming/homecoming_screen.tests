@@ -1,3 +1,4 @@
+import random { Rng }
 import test_tabs { BrowserTab, css, open_tab, wait }
 import ../player { butterfoot_way, drawn, fit, pick, solve_butterfoot, square }
 
@@ -135,4 +136,56 @@ test "a refusal isn't repeated of another sheep, which can get there" {
   pick(tab, "e2")
   expect drawn(tab, "ring") == "a2 e1 g2"
   expect tab.texts(css(".remark")) == ["Choose a sheep, and then one of its rings."]
+}
+
+type Step = choose_other | move | try_others_move | hint | undo | start_over
+
+fn any_ring(tab: BrowserTab, edit rng: Rng) -> Text {
+  rng.choice(drawn(tab, "ring").words().list()) else panic("a Butterfoot can always slide back")
+}
+
+fn choose_other(tab: BrowserTab) { tab.click(css(`.squares [aria-label*=", sheep"]`)) }
+
+fn take_step(tab: BrowserTab, step: Step, edit rng: Rng) {
+  match step {
+    :choose_other => choose_other(tab)
+    :move => pick(tab, any_ring(tab, edit rng))
+    :try_others_move => {
+      ring = any_ring(tab, edit rng)
+      choose_other(tab)
+      pick(tab, ring)
+    }
+    :hint => if tab.is_enabled("Hint") { tab.click("Hint") }
+    :undo => if tab.is_enabled("Undo") { tab.click("Undo") }
+    :start_over => if tab.is_enabled("Start over") { tab.click("Start over") }
+  }
+}
+
+fn expect_true_remark(tab: BrowserTab) {
+  match tab.texts(css(".remark"))[0].replace(".", "").words().list() {
+    ["That", "sheep", "can't", "get", "to", to, ..] => {
+      expect not tab.name_of(square(to)).contains("in reach")
+    }
+    ["Try", from, "to", _] => {
+      expect tab.name_of(square(from)).contains("sheep")
+      expect (tab.stored(:local, "sheep") else "").contains(`"was_helped":true`)
+    }
+    ["Choose", ..] | ["Everyone's", "home!"] => {}
+    else => panic("nothing else should be said this close to the start")
+  }
+}
+
+test "in either of two tabs, what's said under the board is true of the board" {
+  set_time_limit(3m)
+  first = each(Step.try_others_move, Step.hint)
+  var rng = random.new(1)
+  tabs = [open_homecoming(), open_tab("/sheep/butterfoot?stage=homecoming")]
+  for actor in tabs {
+    for next in Step.all {
+      take_step(actor, :start_over, edit rng)
+      take_step(tabs[0], first, edit rng)
+      take_step(actor, next, edit rng)
+      for tab in tabs { expect_true_remark(tab) }
+    }
+  }
 }
