@@ -15,36 +15,38 @@ type Remark = out_of_reach(Move) | hint(Move) | dead_end
 pub view HomecomingScreen(breed: Breed) {
   var chosen: Size = 0
 
-  // A remark is about the flock after these moves, and isn't shown after any others.
-  var last_remark: (List<Move>, Remark)? = none
+  // A remark is about the journey as it was then, and isn't shown once that has changed.
+  var last_remark: (Journey, Remark)? = none
 
   live puzzle = breed.homecoming()
   live study = progress.study_of(breed)
   live journey = @study.journey
   live flock = @journey.flock(@puzzle)
   live is_home = @flock.is_in(@puzzle.fold)
+  live chosen_square = @flock.squares[@chosen]
   live remark: Remark? = match @last_remark {
-    some((moves, said)) if moves == @journey.moves => said
+    some((_, :out_of_reach(move))) if move.from != @chosen_square => none
+    some((then, said)) if then == @journey => said
     else => none
   }
 
   live hinted: Square? = match @remark {
-    some(:hint(move)) if move.from == @flock.squares[@chosen] => move.to
+    some(:hint(move)) if move.from == @chosen_square => move.to
     else => none
   }
 
   fn try_move(move: Move) {
     if @is_home { return }
     is_made = progress.make_move(breed, @puzzle, move)
-    @last_remark = if is_made { none } else { (@journey.moves, :out_of_reach(move)) }
+    @last_remark = if is_made { none } else { (@journey, :out_of_reach(move)) }
   }
 
   fn ask_for_hint() {
     if progress.hint_move(breed, @puzzle) is some(move) {
       @chosen = @flock.squares.find(move.from) else @chosen
-      @last_remark = (@journey.moves, :hint(move))
+      @last_remark = (@journey, :hint(move))
     } else {
-      @last_remark = (@journey.moves, :dead_end)
+      @last_remark = (@journey, :dead_end)
     }
   }
 
@@ -55,10 +57,7 @@ pub view HomecomingScreen(breed: Breed) {
       </button>
       <button
         disabled={@journey.moves.is_empty() and not @journey.was_helped}
-        on.click={
-          progress.start_journey_over(breed)
-          @last_remark = none
-        }
+        on.click={progress.start_journey_over(breed)}
       >
         <Icon name={icons.rotate_ccw}/>"Start over"
       </button>
