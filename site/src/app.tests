@@ -99,3 +99,27 @@ test "no run of random steps breaks either half of the game" {
   solve_butterfoot(friend)
   friend.run_random_steps(80)
 }
+
+fn is_in_window(tab: BrowserTab, target: Str, height: Int) -> Bool {
+  box = tab.bounding_box(target)
+  box.y > -1.0 and box.y + box.height < F64(height) + 1.0
+}
+
+// A long notebook lets the page scroll a long way past the board.
+fn open_with_notes() -> BrowserTab {
+  tab = open_tab("/sheep/old-riddle")
+  for name in "a7 b7 c7 d7 e7 f7 g7 a6 b6 c6 d6 e6".words() {
+    pick(tab, name)
+    tab.press("c")
+  }
+
+  tab
+}
+
+test "in a wide, low window, the arrow keys bring the bottom row into sight" {
+  tab = open_with_notes()
+  tab.resize(932, 400)
+  for _ in 0..5 { tab.press("down") }
+  wait(1s)
+  expect tab.is_focused(square("e1")) and is_in_window(tab, square("e1"), 400)
+}
