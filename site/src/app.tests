@@ -1,4 +1,4 @@
-import test_tabs { BrowserTab, css, open_blank_tab, open_tab, wait }
+import test_tabs { BrowserTab, becomes_true, css, open_blank_tab, open_tab, wait }
 import ./player { drawn, fit, pick, solve_butterfoot, square }
 import ./rules/board
 import ./rules/breed { Breed }
@@ -122,4 +122,17 @@ test "in a wide, low window, the arrow keys bring the bottom row into sight" {
   for _ in 0..5 { tab.press("down") }
   wait(1s)
   expect tab.is_focused(square("e1")) and is_in_window(tab, square("e1"), 400)
+}
+
+test "in a window of any shape, whatever has the focus on the board's side is in sight" {
+  set_time_limit(3m)
+  width = each(340, 880, 900, 1920)
+  tab = open_with_notes()
+  for height in [320, 480, 560, 600, 620, 700, 1080] {
+    tab.resize(width, height)
+    for target in ["Fence", square("a7"), square("g1"), "Count"] {
+      tab.focus(target)
+      expect becomes_true(1s, () => is_in_window(tab, target, height))
+    }
+  }
 }
