@@ -15,8 +15,13 @@ hgroup p { margin: 0; font-size: 0.92rem; font-style: italic; line-height: 1.3; 
   align-items: start;
 }
 
-.game :global(.board-side) { position: sticky; top: 0.5rem; display: grid; gap: 0.55rem }
+.game :global(.board-side) { display: grid; gap: 0.55rem }
 .game :global(.paper-side) { display: grid; grid-template-columns: minmax(0, 1fr); gap: 1.2rem }
+
+/* The board only stays in view where all of it fits, or its foot couldn't be scrolled to. */
+@media (width >= 56rem) and (height >= 38rem) {
+  .game :global(.board-side) { position: sticky; top: 0.5rem }
+}
 
 @media (width < 56rem) {
   .game { max-width: 36rem; padding-inline: 0.7rem }
@@ -24,5 +29,4 @@ hgroup p { margin: 0; font-size: 0.92rem; font-style: italic; line-height: 1.3; 
   header :global([role="tablist"]) { width: 100% }
   header :global([role="tab"]) { flex: 1; justify-content: center }
   .sides { grid-template-columns: minmax(0, 1fr) }
-  .game :global(.board-side) { position: static }
 }
