@@ -70,3 +70,11 @@ test "each note says whether the theory fits it" {
   fit(tab, "gait", "Two squares")
   expect tab.texts(css(".note .fit")) == ["fits", "not 3", "fits"]
 }
+
+test "a tab that hasn't yet heard of another's part doesn't take it out again" {
+  (tab, other) = (open_tab("/sheep/catercorner"), open_tab("/sheep/catercorner", browser: "other"))
+  fit(other, "gait", "Any distance")
+  tab.store(:local, "sheep", other.stored(:local, "sheep") else "", is_heard: false)
+  fit(tab, "heading", "Diagonally")
+  expect tab.texts(css(".sentence")) == ["It sets off diagonally and goes any distance."]
+}
