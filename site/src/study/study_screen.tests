@@ -58,7 +58,18 @@ test "two sheep that have given the same counts can't be told apart" {
 }
 
 // Each kind of thing that a player can do while they study.
-type Step = place | drag | change_tool | undo | clear | count | open_note | fit_part | test_theory
+type Step =
+  | place
+  | drag
+  | change_tool
+  | undo
+  | clear
+  | count
+  | open_note
+  | fit_part
+  | add_way
+  | ask_shepherd
+  | test_theory
 
 fn take_step(tab: BrowserTab, step: Step, edit rng: Rng) {
   (here, there) = (board.name_of(rng.below(49)), board.name_of(rng.below(49)))
@@ -71,6 +82,11 @@ fn take_step(tab: BrowserTab, step: Step, edit rng: Rng) {
     :count => tab.click("Count")
     :open_note => tab.click(css(".note", showing: "Note 1:"))
     :fit_part => fit(tab, "heading", ["Diagonally", "Any way", "Uphill"][rng.below(3)])
+    :add_way => if tab.is_visible("Add a second way") { tab.click("Add a second way") }
+    :ask_shepherd => {
+      tab.click(css("aside button"))
+      if tab.is_visible("Ask the shepherd?") { tab.click("Ask") }
+    }
     :test_theory => for label in ["Test my theory", "Think again"] { tab.click(label) }
   }
 }
@@ -102,4 +118,26 @@ test "whatever a player has made is still there when they come back" {
 
     expect handiwork(tab) == made
   }
+}
+
+fn saved_text(tab: BrowserTab) -> Text { tab.stored(:local, "sheep") else panic("nothing's saved") }
+
+test "a step saves the same in a tab that's behind as in one that's up to date" {
+  set_time_limit(3m)
+  step = each(Step.all)
+  (abreast, behind) = (open_tab("/sheep/gryphon"), open_tab("/sheep/gryphon", browser: "behind"))
+  for tab in [abreast, behind] {
+    for target in [square("a1"), "Count"] { tab.click(target) }
+  }
+
+  for target in [square("b2"), "Count", "Undo", "Ask the shepherd", "Ask"] { abreast.click(target) }
+  fit(abreast, "gait", "Two squares")
+  behind.store(:local, "sheep", saved_text(abreast), is_heard: false)
+
+  for tab in [abreast, behind] {
+    var rng = random.new(1)
+    take_step(tab, step, edit rng)
+  }
+
+  expect saved_text(behind) == saved_text(abreast)
 }
