@@ -4,9 +4,9 @@ import storage
 import ./rules/breed { Breed }
 import ./rules/breeds
 import ./rules/flock { Move }
-import ./rules/parts { Rule }
 import ./rules/pasture { Pasture }
 import ./rules/puzzle { Puzzle }
+import ./rules/slots
 import ./rules/specimen { Findings, Outcome, Specimen }
 import ./rules/strays
 import ./rules/study { Study }
@@ -60,8 +60,11 @@ pub fn count(specimen: Specimen, pasture: Pasture) {
   @saved.change(it => _ = it.study(specimen.id).note_down(pasture))
 }
 
-pub fn set_theory(specimen: Specimen, theory: Rule) {
-  @saved.change(it => it.study(specimen.id).set_theory(theory))
+pub fn change_theory(specimen: Specimen, change: slots.Change) {
+  @saved.change(it => {
+    edit study = it.study(specimen.id)
+    study.set_theory(slots.changed(study.theory, change))
+  })
 }
 
 pub fn take_clue(specimen: Specimen) { @saved.change(it => it.study(specimen.id).take_clue()) }

@@ -48,9 +48,22 @@ fn parts_of(way: Way, region: Region) -> List<(Place, Part)> {
   found
 }
 
+// A change is made to the newest saved theory, which may not be the one that was drawn.
+pub type Change = fit(Slot) | add_second_way | remove_second_way
+
+pub fn changed(take rule: Rule, change: Change) -> Rule {
+  match change {
+    :fit(slot) => fit(edit rule, slot)
+    :add_second_way => rule.second = rule.second else Way {}
+    :remove_second_way => rule.second = none
+  }
+
+  rule
+}
+
 // Puts the slot's part into the rule. It does nothing if the rule no longer has that slot, which
 // another tab can bring about.
-pub fn fit(edit rule: Rule, slot: Slot) {
+fn fit(edit rule: Rule, slot: Slot) {
   if not slot.is_second_way {
     fit_way(edit rule.first, slot)
   } else if edit rule.second is some(way) {

@@ -32,3 +32,8 @@ test "a part for a slot that has gone is ignored" {
   fit(edit rule, Slot { is_second_way: false, place: :next_gait, part: :gait(:hop) })
   expect rule == plain(:uphill, :two)
 }
+
+test "adding a second way keeps one that's already there" {
+  rule = helpers.either(plain(:uphill, :two), plain(:diagonal, :hop))
+  expect changed(rule, :add_second_way) == rule
+}

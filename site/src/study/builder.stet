@@ -4,8 +4,8 @@ import icons { Icon }
 import widgets/tabs
 import ../art/glyphs { Glyph }
 import ../rules/breed { Region }
-import ../rules/parts { Rule, Way }
-import ../rules/slots { Part, Place, Slot }
+import ../rules/parts { Rule }
+import ../rules/slots { Change, Part, Place, Slot }
 import ../rules/wording
 
 // A slot stays open while its part changes, so the tabs go by where it is.
@@ -15,22 +15,18 @@ fn position_of(slot: Slot) -> Position {
   Position { is_second_way: slot.is_second_way, place: slot.place }
 }
 
-pub view Builder(theory: Rule, region: Region, on.change: Rule) {
+pub view Builder(theory: Rule, region: Region, on.change: Change) {
   var chosen = Position { is_second_way: false, place: :heading }
 
   live all_slots = slots.slots_of(theory, region)
   live open = @all_slots.first_where(slot => position_of(slot) == @chosen) else @all_slots[0]
 
-  fn fit(part: Part) {
-    var changed = theory
-    slots.fit(edit changed, Slot { ..@open, part })
-    on.change(changed)
-  }
+  fn fit(part: Part) { on.change(:fit(Slot { ..@open, part })) }
 
   fn toggle_second_way() {
     is_adding = theory.second is none
     @chosen = Position { is_second_way: is_adding, place: :heading }
-    on.change(Rule { ..theory, second: if is_adding { Way {} } else { none } })
+    on.change(if is_adding { :add_second_way } else { :remove_second_way })
   }
 
   <div class="builder" class.two-slots={not region.has_jumps_and_turns()}>

@@ -29,7 +29,7 @@ pub view TheoryCard(
       <Builder
         theory={@study.theory}
         region={specimen.region}
-        on.change={progress.set_theory(specimen, value)}
+        on.change={progress.change_theory(specimen, value)}
       />
     }
     <p class="sentence">{wording.describe(@study.theory, specimen.region)}</p>
