@@ -45,9 +45,10 @@ The brief left these open:
 
 ## The rules that it keeps
 
-A rule is first spelled out as *routes*, each with a list of what would block it. The proofs take
-those routes as the meaning of "can reach". That the routes match the words above is only tested,
-against a separate square-by-square walk, on generated rules and pastures.
+rules/reach.stet puts the words above as a definition of "can reach". The code spells a rule out as
+*routes*, each with a list of what would block it, and those are proved to reach just the same
+squares. The two share the board's lines, the directions of each heading and turn, and what each jump
+clears. Those are only tested, against a separate square-by-square walk.
 
 **Proved,** for every rule and pasture, whenever the code returns an answer:
 
@@ -108,6 +109,7 @@ also compare each shortest way with a separate search, which moves by the square
 | In site/src | |
 |-|-|
 | rules/ | The game, with no vars or views. Begin with parts, routes, moves and judge |
+| rules/reach.stet | What the claims mean by "can reach" |
 | rules/specimen.stet | All that the study screen may know of a rule |
 | rules/ways.stet, rules/proofs/ | What the claims mean by a way home, and why the solver finds the shortest |
 | progress.stet | What's saved |

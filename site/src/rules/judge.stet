@@ -1,9 +1,9 @@
 // Judges a theory by what it does, and not by how it's worded.
 import ./board { Square }
-import ./moves { can_reach, leads_to }
+import ./moves { can_reach }
 import ./parts { Rule }
 import ./pasture { Pasture }
-import ./routes { Route }
+import ./routes { Route, leads_to }
 import ./search
 
 // A pasture in which one rule lets the sheep reach `square`, and another doesn't.

@@ -1,14 +1,13 @@
 // Where a sheep can get to in one move, and the count that the player is told.
-import ./board { Field, Square }
+import ./board { Square }
 import ./parts { Rule }
 import ./pasture { Pasture }
-import ./routes { Route }
-
-pub fn leads_to(routes: [Route], field: Field, to: Square) -> Bool {
-  routes.any(route => route.to == to and route.is_open(field))
-}
+import ./reach
+import ./routes { Route, leads_to }
 
 pub fn can_reach(rule: Rule, pasture: Pasture, to: Square) -> Bool {
+  claim result == reach.reaches(rule, pasture.field, pasture.sheep, to)
+
   // A sheep never lands on a fence or a companion.
   claim if result { pasture.field[to] == :grass }
 
