@@ -64,8 +64,11 @@ fn play(tab: BrowserTab, breed: Breed) {
     fit(tab, slot.place.name, wording.label(slot.part), in_second_way: slot.is_second_way)
   }
 
+  words = wording.describe(breed.rule, breed.region)
   tab.click("Test my theory")
+  expect tab.texts(css("dialog .sentence")) == [words]
   tab.click(css("dialog button", text: "Bring the flock home"))
+  expect tab.texts(css(".sentence")) == [words]
   for move in breed.homecoming().solution {
     pick(tab, "{board.name_of(move.from)} {board.name_of(move.to)}")
   }
@@ -83,6 +86,7 @@ test "every breed can be played to its end, each leading on to the next" {
 
   tab.click("Every flock in the guide is home")
   expect tab.texts(css(".score")) == ["12 of 12 flocks home, and 36 of 36 ribbons won"]
+  expect tab.texts(css(".known")) == breeds.all().map(it => wording.describe(it.rule, it.region))
 }
 
 test "a stray can be played to its end" {
