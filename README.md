@@ -24,6 +24,25 @@ It's written in Stet, whose pages are experimental. It has only been tried in Ch
 
 A host has to serve site/dist at the top of its site, and answer `/sheep/…` with index.html.
 
+## Questions for the owner
+
+The first should be settled before a release.
+
+1. **Should a theory that no count could refute cost the Sharp eye ribbon?** Today it does. A step
+   and a slide each reach one square in every direction that's open, so counts often can't tell them
+   apart. That's so for the Butterfoot, Crookback, Chequerback, Stilehopper and Heather Gryphon, and
+   for about one stray in five. For the Butterfoot, the theory that the page starts with fits every
+   count. The player has only the rumor to go on, or a guess, until a rejection shows a square. Such
+   a rejection could be free, or the page could warn of it. New rules for those sheep would change
+   ones that people have already studied.
+2. **Should a hint cost the Shortest way ribbon for good?** Today a player can follow hints all the
+   way home, start over, repeat the moves and win it "with no hint". Being told of a dead end is
+   free. Forgetting a breed gives a fresh try at every ribbon in any case.
+3. **May a rejection show a square?** The brief has the player learn "only how many". But with a
+   pasture and a count alone, the rejections in the first question would show nothing wrong.
+4. **Should more be undoable?** "Remove the second way", a turn of "Never" and "Start over" each drop
+   parts or moves at once, with no question and no Undo.
+
 ## How sheep move
 
 A rule has one or two *ways* of moving. A way sets off straight, diagonally, in any direction or
@@ -42,6 +61,17 @@ The brief left these open:
   fold again until all of them are in it.
 - A hint costs the Shortest way ribbon until the player starts over. Being told that there's no way
   home costs nothing.
+
+## What's saved
+
+- Each breed has one saved pasture, so of two tabs' uncounted pastures, the later is kept. Undo's
+  steps aren't saved. A stray is listed in the guide once anything has been saved for it.
+- Forgetting a breed drops all of its progress.
+- A saved study that can't be read gives that breed a fresh start, and leaves the others alone. Text
+  that can't be read at all does that for every breed. The player isn't told, but the browser keeps
+  the last such text, under `sheep.replaced` or `sheep.unread`.
+- A browser that's killed can lose its last minute of saves, and two tabs that save within a few
+  milliseconds can lose one change.
 
 ## The rules that it keeps
 
@@ -76,10 +106,7 @@ clears. Those are only tested, against a separate square-by-square walk.
   shortest just when that took the fewest moves, with no hint since starting over. No step of a
   homecoming takes either mark away.
 
-These stop at the values that the views are given. Forgetting a breed drops all of its progress.
-A saved study that can't be read gives that breed a fresh start, and leaves the others alone. Saved
-text that can't be read at all does that for every breed. The browser keeps a copy of the last such
-text, under `sheep.replaced` or `sheep.unread`.
+These stop at rules/. Handing them the right breed's study, saving it and drawing it are only tested.
 
 **Kept by the compiler:** the views in study/ get a `Specimen`, whose rule and lore are private, and
 package.stet doesn't let them look a breed up. The guide, the frame round the game and the

@@ -1,3 +1,4 @@
+import random
 import ./helpers
 import ./judge
 import ./moves
@@ -32,5 +33,24 @@ test "a plain walk bears out the rejection of any theory, for every breed" (theo
     :rejected(it) = judge.judge(theory, breed.rule) else continue
     expect helpers.walk(theory, it.pasture).has(it.square)
       != helpers.walk(breed.rule, it.pasture).has(it.square)
+  }
+}
+
+// Swaps a step of one square for a slide, or the other way round, in the first way's last leg.
+fn with_step_and_slide_swapped(take rule: Rule) -> Rule {
+  edit leg = if edit rule.first.bend is some(bend) { bend.leg } else { rule.first.leg }
+  leg.gait = if leg.gait == :one { :slide } else { :one }
+  rule
+}
+
+// This is the README's first question for the owner.
+test "five breeds have a wrong theory that gives the same counts" (seed: u32) {
+  var rng = random.new(seed)
+  pasture = helpers.random_pasture(edit rng)
+  for id in ["butterfoot", "crookback", "chequerback", "stilehopper", "gryphon"] {
+    truth = find(id)?.rule else panic("it's in the guide")
+    theory = with_step_and_slide_swapped(truth)
+    expect moves.count(theory, pasture) == moves.count(truth, pasture)
+    expect judge.judge(theory, truth) != :accepted
   }
 }
