@@ -19,17 +19,21 @@ table next_step(notes: Size) -> Str? {
 pub view Notebook(findings: Findings, shown: Pasture, on.open: Pasture) {
   live study = findings.study
 
+  // Unlike the findings, these stay as they are when the pasture is saved.
+  live entries = findings.entries
+  live theory = findings.study.theory
+
   <section aria-label="Notebook">
     <h2>"Notebook"</h2>
     <ol>
-      for at, entry in reverse findings.entries key at {
+      for at, entry in reverse @entries key at {
         note = entry.note
         <li>
           <NoteCard
             number={at + 1}
             note={note}
             told={entry.told}
-            theory={@study.theory}
+            theory={@theory}
             is_shown={note.pasture == shown}
             on.open={on.open(note.pasture)}
           />

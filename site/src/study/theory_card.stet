@@ -15,6 +15,10 @@ pub view TheoryCard(
 ) {
   live study = findings.study
 
+  // Unlike the findings, these stay as they are when the pasture is saved.
+  live entries = findings.entries
+  live theory = findings.study.theory
+
   <section class="sheet" aria-label="Your theory">
     <header>
       <h2>
@@ -27,12 +31,12 @@ pub view TheoryCard(
     </header>
     if not @study.is_solved {
       <Builder
-        theory={@study.theory}
+        theory={@theory}
         region={specimen.region}
         on.change={progress.change_theory(specimen, value)}
       />
     }
-    <p class="sentence">{wording.describe(@study.theory, specimen.region)}</p>
+    <p class="sentence">{wording.describe(@theory, specimen.region)}</p>
     if findings.discovery is some(discovery) {
       <p class="muted">{discovery.lore}</p>
       <footer>
@@ -41,7 +45,7 @@ pub view TheoryCard(
       </footer>
     } else {
       <footer>
-        <Agreement entries={findings.entries} theory={@study.theory}/>
+        <Agreement entries={@entries} theory={@theory}/>
         <button class="submit" on.click={on.submit()}>"Test my theory"</button>
       </footer>
       <Shepherd specimen={specimen} study={@study} clue={findings.clue}/>
