@@ -24,24 +24,13 @@ It's written in Stet, whose pages are experimental. It has only been tried in Ch
 
 A host has to serve site/dist at the top of its site, and answer `/sheep/…` with index.html.
 
-## Questions for the owner
+## A limit
 
-The first should be settled before a release.
-
-1. **Should a theory that no count could refute cost the Sharp eye ribbon?** Today it does. A step
-   and a slide each reach one square in every direction that's open, so counts often can't tell them
-   apart. That's so for the Butterfoot, Crookback, Chequerback, Stilehopper and Heather Gryphon, and
-   for about one stray in five. For the Butterfoot, the theory that the page starts with fits every
-   count. The player has only the rumor to go on, or a guess, until a rejection shows a square. Such
-   a rejection could be free, or the page could warn of it. New rules for those sheep would change
-   ones that people have already studied.
-2. **Should a hint cost the Shortest way ribbon for good?** Today a player can follow hints all the
-   way home, start over, repeat the moves and win it "with no hint". Being told of a dead end is
-   free. Forgetting a breed gives a fresh try at every ribbon in any case.
-3. **May a rejection show a square?** The brief has the player learn "only how many". But with a
-   pasture and a count alone, the rejections in the first question would show nothing wrong.
-4. **Should more be undoable?** "Remove the second way", a turn of "Never" and "Start over" each drop
-   parts or moves at once, with no question and no Undo.
+**Some sheep can't be worked out from counts alone.** A step and a slide each reach one square in
+every direction that's open, so counts often can't tell them apart. That's so for the Butterfoot,
+Crookback, Chequerback, Stilehopper and Heather Gryphon, and for about one stray in five. For the
+Butterfoot, the theory that the page starts with fits every count. The player has only the rumor to
+go on, or a guess, until a rejection shows a square, and that rejection still costs Sharp eye.
 
 ## How sheep move
 
@@ -59,8 +48,23 @@ The brief left these open:
   count, and either costs the Sharp eye ribbon.
 - In a homecoming, the sheep are companions to one another. They stay on the board, and may leave the
   fold again until all of them are in it.
-- A hint costs the Shortest way ribbon until the player starts over. Being told that there's no way
-  home costs nothing.
+- A hint costs the Shortest way ribbon until the player starts over, since a ribbon lost for good
+  would put people off asking. Being told that there's no way home costs nothing.
+
+## Undo
+
+Undo brings back exactly what was there, and never undoes another tab's work. It never removes a
+note, a clue or a ribbon, and never wins a ribbon back from a hint, a clue or a rejection.
+
+- **The pasture's** takes back a click, a whole drag, a clearing, or a pasture that a note or a
+  rejection put on the board. The keys are for this one alone.
+- **The theory's** takes back one change for each press: a part chosen, or a second way added or
+  removed, with every part that the change dropped. Choosing the part that's already there is no
+  change. It alters only the theory, and is gone once the rule is found. Its steps last until a
+  reload, or until another tab changes that theory or the breed is forgotten.
+- **A homecoming's** takes back the last move. Straight after "Start over", it brings the journey back
+  as it was, with its moves and whether a hint had been taken. Only the tab that started over has
+  that chance, which ends with the next move or hint in any tab, or on leaving the screen.
 
 ## What's saved
 
