@@ -113,3 +113,16 @@ test "a pasture that hasn't been counted yet outlasts a reload" {
   expect drawn(tab, "fence") == "a1 b2" and tab.name_of(square("f6")) == "f6, the sheep"
   expect tab.is_visible("How many squares can the sheep reach?") and tab.count(css(".note")) == 1
 }
+
+test "a drag that takes pieces away leaves the other kind, and is undone as one step" {
+  (tool, other) = each(("Fence", "Companion"), ("Companion", "Fence"))
+  tab = open_tab("/sheep/catercorner")
+  tab.click(other)
+  pick(tab, "b1")
+  tab.click(tool)
+  pick(tab, "a1 c1")
+  drag_through(tab, "a1 b1 c1")
+  expect (drawn(tab, tool.lower_ascii()), drawn(tab, other.lower_ascii())) == ("", "b1")
+  tab.click("Undo")
+  expect (drawn(tab, tool.lower_ascii()), drawn(tab, other.lower_ascii())) == ("a1 c1", "b1")
+}
