@@ -9,7 +9,7 @@ pub table Tool | label: Str  | key: Str | advice: Str {
   sheep        | "Sheep"     | "3"      | "Choose a square of grass for the sheep to stand on."
 }
 
-type Brush = paint(Tile) | carry
+type Brush = add(Tile) | remove(Tile) | carry
 
 // A press becomes a drag when it reaches a second square. Until then it may still be a click.
 type Gesture = idle | pressed(Square) | dragging(brush: Brush, before: Pasture)
@@ -32,12 +32,13 @@ fn Workbench.brush_for(self, square: Square) -> Brush {
   }
 
   if square == @pasture.sheep { return :carry }
-  :paint(if @pasture.field[square] == tile { :grass } else { tile })
+  if @pasture.field[square] == tile { :remove(tile) } else { :add(tile) }
 }
 
 fn apply(edit pasture: Pasture, brush: Brush, square: Square) {
   match brush {
-    :paint(tile) => pasture.put(square, tile)
+    :add(tile) => pasture.put(square, tile)
+    :remove(tile) => if pasture.field[square] == tile { pasture.put(square, :grass) }
     :carry => pasture.move_sheep(square)
   }
 }
