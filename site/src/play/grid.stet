@@ -36,6 +36,8 @@ pub view Grid(
   }
 
   fn move_cursor(event: KeyEvent) {
+    // The browser has its own uses for these, such as Alt+Left for Back.
+    if event.alt or event.ctrl or event.meta { return }
     direction = arrow(event.key) else return
     event.prevent_default()
     if board.neighbor(@cursor, direction) is some(next) {
