@@ -1,4 +1,4 @@
-import test_tabs { css, open_tab }
+import test_tabs { BrowserTab, css, open_tab }
 import ./player { drawn }
 
 with test_tabs
@@ -114,4 +114,25 @@ test "text that has no studies to read gives a fresh start, and is set aside" {
   tab.store(:local, "sheep", text)
   tab.click("Count")
   expect tab.count(css(".note")) == 1 and tab.stored(:local, "sheep.unread") == text
+}
+
+fn notice(tab: BrowserTab) -> List<Text> { tab.texts(css("[role=alert] p")) }
+
+fn with_unknown_part(id: Str) -> Text {
+  first_release.replace("stray-8", id).replace(`"turn":"right"`, `"turn":"left"`)
+}
+
+test "the guide names a breed whose progress can't be read, until that's dismissed" {
+  tab = open_tab("/")
+  tab.store(:local, "sheep", with_unknown_part("paladin"))
+  tab.reload()
+  expect notice(tab)
+    == ["Your saved progress with the Paladin couldn't be read, so it starts afresh."]
+
+  tab.click("Dismiss")
+  expect notice(tab) == []
+  tab.reload()
+  expect notice(tab) == []
+  tab.visit("/sheep/butterfoot")
+  expect tab.count(css(".note")) == 2
 }
