@@ -1,4 +1,4 @@
-import test_tabs { BrowserTab, css, open_tab }
+import test_tabs { BrowserTab, css, open_blank_tab, open_tab }
 import ./player { drawn }
 
 with test_tabs
@@ -91,15 +91,19 @@ fn spoiled(text: Str) -> List<Text> {
     + ["null", "7", "[]"]
 }
 
+fn save_with(studies: Map<Text, Study>, victims: [Text], damage: Str) -> Text {
+  members =
+    studies.map((id, it) => "\"{id}\":{if victims.has(id) { damage } else { json.encode(it) }}")
+  "\{\"studies\":\{{members.join(",")}}}"
+}
+
 test "whatever is wrong with one study, the others come back whole and are saved again" {
   set_time_limit(2m)
   studies = three_studies()
   victim = studies.keys()[each(0..3)]
   tab = open_tab("/sheep/catercorner")
   for damage in spoiled(json.encode(studies[victim])) {
-    members =
-      studies.map((id, it) => "\"{id}\":{if id == victim { damage } else { json.encode(it) }}")
-    tab.store(:local, "sheep", "\{\"studies\":\{{members.join(",")}}}")
+    tab.store(:local, "sheep", save_with(studies, [victim], damage))
     tab.click("Count")
 
     kept = json.decode<Saved>(tab.stored(:local, "sheep") else "").studies
@@ -135,4 +139,109 @@ test "the guide names a breed whose progress can't be read, until that's dismiss
   expect notice(tab) == []
   tab.visit("/sheep/butterfoot")
   expect tab.count(css(".note")) == 2
+}
+
+fn open_saved(text: Str, address: Str) -> BrowserTab {
+  tab = open_blank_tab()
+  tab.store(:local, "sheep", text)
+  tab.visit(address)
+  tab
+}
+
+const paladin_is_lost =
+  "Your saved progress with the Paladin couldn't be read, so it starts afresh."
+
+const all_is_lost = "Your saved progress couldn't be read, so every breed and stray starts afresh."
+
+test "whatever is wrong with a study, the player is told of that breed alone" {
+  set_time_limit(2m)
+  studies = three_studies()
+  tab = open_tab("/")
+  for damage in spoiled(json.encode(studies["paladin"])) {
+    tab.store(:local, "sheep", save_with(studies, ["paladin"], damage))
+    expect notice(tab) == [paladin_is_lost]
+    tab.click("Dismiss")
+    expect notice(tab) == []
+  }
+}
+
+test "any loss is told on every screen and in every tab, through play, until it's dismissed" {
+  set_time_limit(3m)
+  (text, words) = each(
+    (with_unknown_part("paladin"), paladin_is_lost),
+    (
+      with_unknown_part("stray-7"),
+      "Your saved progress with the Clover Skipper (stray No. 7) couldn't be read, so it starts afresh.",
+    ),
+    (
+      `{"studies":{"gryphon":7,"paladin":{},"catercorner":[],"goat":7,"butterfoot":null}}`,
+      "Your saved progress with the Heather Gryphon, the Catercorner and the Butterfoot couldn't be read, so they start afresh.",
+    ),
+    ("oops", all_is_lost),
+    ("", all_is_lost),
+    (first_release.first_bytes(200), all_is_lost),
+    (`{"studies":[]}`, all_is_lost),
+  )
+  tab = open_saved(text, "/")
+  for address in ["/", "/nowhere", "/sheep/goat", "/sheep/clingwool"] {
+    tab.visit(address)
+    expect notice(tab) == [words]
+  }
+
+  // The text is left as it was until there's something to save.
+  expect tab.stored(:local, "sheep") == text
+
+  tab.click("Count")
+  other = open_tab("/")
+  expect notice(tab) == [words] and notice(other) == [words]
+
+  other.click("Dismiss")
+  expect notice(tab) == [] and notice(other) == []
+  tab.reload()
+  expect notice(tab) == [] and tab.count(css(".note")) == 1
+}
+
+test "a loss is told even by a tab that saves before it has heard of it" {
+  (text, words) = each((with_unknown_part("paladin"), paladin_is_lost), ("oops", all_is_lost))
+  tab = open_tab("/sheep/clingwool")
+  tab.store(:local, "sheep", text, is_heard: false)
+  tab.click("Count")
+  tab.reload()
+  expect notice(tab) == [words]
+}
+
+test "a second loss is told with the first, or alone if that has been dismissed" {
+  is_dismissed = each(false, true)
+  tab = open_saved(with_unknown_part("paladin"), "/sheep/butterfoot?stage=homecoming")
+  tab.click("Hint")
+  expect notice(tab) == [paladin_is_lost]
+  if is_dismissed { tab.click("Dismiss") }
+
+  tab.store(:local, "sheep", (tab.stored(:local, "sheep") else "").replace("slide", "glide"))
+  expect notice(tab) == [
+    if is_dismissed {
+      paladin_is_lost.replace("Paladin", "Butterfoot")
+    } else {
+      "Your saved progress with the Paladin and the Butterfoot couldn't be read, so they start afresh."
+    },
+  ]
+}
+
+test "a loss isn't dismissed before it has been shown" {
+  tab = open_saved(with_unknown_part("paladin"), "/")
+  tab.store(:local, "sheep", "oops", is_heard: false)
+  tab.click("Dismiss")
+  expect notice(tab) == [all_is_lost]
+}
+
+test "there's no notice on a first visit, or when no sheep has lost anything" {
+  tab = open_tab("/sheep/clingwool")
+  expect notice(tab) == []
+  tab.click("Count")
+  expect notice(tab) == []
+  for text in [first_release, `{"studies":{}}`, `{"studies":{"goat":7,"stray-07":7}}`] {
+    tab.store(:local, "sheep", text)
+    tab.reload()
+    expect notice(tab) == []
+  }
 }
