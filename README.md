@@ -72,8 +72,11 @@ note, a clue or a ribbon, and never wins a ribbon back from a hint, a clue or a 
   steps aren't saved. A stray is listed in the guide once anything has been saved for it.
 - Forgetting a breed drops all of its progress.
 - A saved study that can't be read gives that breed a fresh start, and leaves the others alone. Text
-  that can't be read at all does that for every breed. The player isn't told, but the browser keeps
-  the last such text, under `sheep.replaced` or `sheep.unread`.
+  that can't be read at all does that for every breed. The browser keeps the last such text, under
+  `sheep.replaced` or `sheep.unread`.
+- A notice at the top of every screen then names each breed or stray that starts afresh, or says that
+  all do. It outlasts play and reloads until it's dismissed, in any tab, and doesn't return for the
+  same loss.
 - A browser that's killed can lose its last minute of saves, and two tabs that save within a few
   milliseconds can lose one change.
 
@@ -144,6 +147,7 @@ also compare each shortest way with a separate search, which moves by the square
 | rules/specimen.stet | All that the study screen may know of a rule |
 | rules/ways.stet, rules/proofs/ | What the claims mean by a way home, and why the solver finds the shortest |
 | progress.stet | What's saved |
+| layout.stet | The notice of lost progress, above every screen |
 | guide/, study/, homecoming/ | The three screens |
 | play/ | The frame and the board that a study and a homecoming share |
 | art/ | The SVG drawings |
@@ -156,4 +160,5 @@ The page uses Stet's look, icons, dialog, tabs, tooltips, shortcuts and undo. It
 extra/sortable, since pieces are dragged to squares and not into an order, and widgets/list_keys,
 since the board's arrows go in two dimensions. Parts are chosen from a tray and not from
 widgets/menus, so that they stay in sight while the board shows what each one does. There are no
-toasts, since each message belongs beside the board for as long as it's true.
+toasts, since each message belongs beside the board for as long as it's true, and the notice of lost
+progress would cover a phone's controls for as long as it stayed.

@@ -11,8 +11,13 @@ import ./rules/specimen { Findings, Outcome, Specimen }
 import ./rules/strays
 import ./rules/study { Study }
 
-// The keys are the breeds' ids.
-data Saved { studies: Map<Text, Study> = Map() }
+// What couldn't be read: the studies with these ids, or the whole text.
+pub data Loss { ids: List<Text> = [], is_total: Bool = false }
+pub Loss is Json
+
+// The keys are the breeds' ids. `loss` is saved until its notice is dismissed, since the next save
+// replaces the text that showed it.
+data Saved { studies: Map<Text, Study> = Map(), loss: Loss = Loss {} }
 Saved is Json
 
 live saved = storage.slot("sheep", Saved {}, from_text: read_saved)
@@ -22,12 +27,34 @@ fn read_saved(text: Str) -> Saved? {
   if json.try_decode<Saved>(text) is some(whole) { return whole }
 
   doc = json.parse(text) catch _ { return none }
-  var studies = Map<Text, Study>()
+  var rest = Saved { loss: doc.at("loss").decode<Loss>() catch _ { Loss {} } }
   for member in try doc.at("studies").as_object() {
-    studies[member.name] = member.value.decode<Study>() catch _ { continue }
+    rest.studies[member.name] = member.value.decode<Study>() catch _ {
+      rest.loss.ids.push_unique(member.name)
+      continue
+    }
   }
 
-  Saved { studies }
+  rest
+}
+
+// A tab that had a game before the text went bad carries on with that, and has lost nothing.
+live is_all_lost = @saved.is_unreadable and @saved.found is none
+
+// Every change comes through here, so that none can replace unreadable text without a word.
+fn save<R: Owned>(make_change: pure fn(edit Saved) -> R) -> R {
+  @saved.read_again()
+  if @is_all_lost { @saved.change(it => it.loss.is_total = true) }
+  @saved.change(make_change)
+}
+
+pub live loss = if @is_all_lost { Loss { is_total: true } } else { @saved.value.loss }
+
+// Another release may have saved an id that's no sheep of this one's.
+pub fn Loss.names(self) -> List<Text> { @ids.filter_map(id => breeds.name_of(id)) }
+
+pub fn dismiss(shown: Loss) {
+  save(it => if it.loss == shown { it.loss = Loss {} })
 }
 
 fn Saved.study(edit self, id: Str) -> edit Study { @studies.get_or_insert(id, Study()) }
@@ -50,39 +77,37 @@ pub fn strays_met() -> List<strays.Number> {
 
 pub fn findings_on(specimen: Specimen) -> Findings { specimen.findings(saved_study(specimen.id)) }
 
-pub fn forget(specimen: Specimen) { @saved.change(it => _ = it.studies.swap_remove(specimen.id)) }
+pub fn forget(specimen: Specimen) { save(it => _ = it.studies.swap_remove(specimen.id)) }
 
 pub fn lay_out(specimen: Specimen, pasture: Pasture) {
-  @saved.change(it => it.study(specimen.id).lay_out(pasture))
+  save(it => it.study(specimen.id).lay_out(pasture))
 }
 
 pub fn count(specimen: Specimen, pasture: Pasture) {
-  @saved.change(it => _ = it.study(specimen.id).note_down(pasture))
+  save(it => _ = it.study(specimen.id).note_down(pasture))
 }
 
 pub fn change_theory(specimen: Specimen, change: slots.Change) {
-  @saved.change(it => {
+  save(it => {
     edit study = it.study(specimen.id)
     study.set_theory(slots.changed(study.theory, change))
   })
 }
 
-pub fn take_clue(specimen: Specimen) { @saved.change(it => it.study(specimen.id).take_clue()) }
+pub fn take_clue(specimen: Specimen) { save(it => it.study(specimen.id).take_clue()) }
 
 pub fn submit(specimen: Specimen) -> Outcome {
-  @saved.change(it => specimen.submit(edit it.study(specimen.id)))
+  save(it => specimen.submit(edit it.study(specimen.id)))
 }
 
 pub fn make_move(breed: Breed, puzzle: Puzzle, move: Move) -> Bool {
-  @saved.change(it => it.study(breed.id).journey.make(puzzle, move))
+  save(it => it.study(breed.id).journey.make(puzzle, move))
 }
 
 pub fn hint_move(breed: Breed, puzzle: Puzzle) -> Move? {
-  @saved.change(it => it.study(breed.id).journey.hint(puzzle))
+  save(it => it.study(breed.id).journey.hint(puzzle))
 }
 
-pub fn undo_move(breed: Breed) { @saved.change(it => it.study(breed.id).journey.undo()) }
+pub fn undo_move(breed: Breed) { save(it => it.study(breed.id).journey.undo()) }
 
-pub fn start_journey_over(breed: Breed) {
-  @saved.change(it => it.study(breed.id).journey.start_over())
-}
+pub fn start_journey_over(breed: Breed) { save(it => it.study(breed.id).journey.start_over()) }

@@ -1,5 +1,5 @@
 import test_tabs { BrowserTab, css, open_blank_tab, open_tab }
-import ./player { drawn }
+import ./player { drawn, square }
 
 with test_tabs
 
@@ -86,7 +86,9 @@ fn three_studies() -> Map<Text, Study> {
 
 // Every way to give one field of this text, or the whole of it, a value that it can't have.
 fn spoiled(text: Str) -> List<Text> {
-  names = Set.of(text.split_text(`":`).list().filter_map(before => before.cut_last('"').1))
+  // Each piece but the last ends with a field's name.
+  pieces = text.split_text(`":`).list()
+  names = Set.of(pieces[..pieces.size - 1].filter_map(before => before.cut_last('"').1))
   names.keys().map(name => text.replace(`"` + name + `":`, `"` + name + `":"?","was":`))
     + ["null", "7", "[]"]
 }
@@ -201,6 +203,24 @@ test "any loss is told on every screen and in every tab, through play, until it'
   expect notice(tab) == [] and tab.count(css(".note")) == 1
 }
 
+test "a notice that's dismissed before any play doesn't return, even with no room to save" {
+  (text, key) = each((with_unknown_part("paladin"), "sheep.replaced"), ("oops", "sheep.unread"))
+  is_full = each(false, true)
+  tab = open_saved(text, "/sheep/clingwool")
+  tab.set_storage_full(is_full)
+  tab.click("Dismiss")
+  expect not tab.is_visible(css(".alert.warning"))
+
+  // The dismissal is saved along with the next change that can be.
+  if is_full {
+    tab.set_storage_full(false)
+    tab.click("Count")
+  }
+
+  tab.reload()
+  expect notice(tab) == [] and tab.stored(:local, key) == text
+}
+
 test "a loss is told even by a tab that saves before it has heard of it" {
   (text, words) = each((with_unknown_part("paladin"), paladin_is_lost), ("oops", all_is_lost))
   tab = open_tab("/sheep/clingwool")
@@ -213,7 +233,7 @@ test "a loss is told even by a tab that saves before it has heard of it" {
 test "a second loss is told with the first, or alone if that has been dismissed" {
   is_dismissed = each(false, true)
   tab = open_saved(with_unknown_part("paladin"), "/sheep/butterfoot?stage=homecoming")
-  tab.click("Hint")
+  tab.click("Start over")
   expect notice(tab) == [paladin_is_lost]
   if is_dismissed { tab.click("Dismiss") }
 
@@ -229,9 +249,18 @@ test "a second loss is told with the first, or alone if that has been dismissed"
 
 test "a loss isn't dismissed before it has been shown" {
   tab = open_saved(with_unknown_part("paladin"), "/")
-  tab.store(:local, "sheep", "oops", is_heard: false)
+  tab.store(:local, "sheep", with_unknown_part("gryphon"), is_heard: false)
   tab.click("Dismiss")
-  expect notice(tab) == [all_is_lost]
+  expect notice(tab) == [paladin_is_lost.replace("Paladin", "Heather Gryphon")]
+}
+
+test "a tab that still has the game when its text goes bad saves it again, and tells of no loss" {
+  tab = open_saved(first_release, "/sheep/butterfoot")
+  tab.store(:local, "sheep", "oops")
+  expect notice(tab) == []
+  tab.click(square("a1"))
+  tab.reload()
+  expect notice(tab) == [] and tab.count(css(".note")) == 2
 }
 
 test "there's no notice on a first visit, or when no sheep has lost anything" {
@@ -244,4 +273,11 @@ test "there's no notice on a first visit, or when no sheep has lost anything" {
     tab.reload()
     expect notice(tab) == []
   }
+}
+
+test "play goes on when there's no room to save it" {
+  tab = open_saved(each(first_release, "oops"), "/sheep/catercorner")
+  tab.set_storage_full(true)
+  for target in ["Count", square("c3"), "Count"] { tab.click(target) }
+  expect tab.texts(css(".note .count")) == ["9", "12"]
 }

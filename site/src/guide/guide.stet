@@ -2,6 +2,7 @@
 import ../art/figures { Portrait }
 import ../art/hillside { Hillside }
 import ../art/rosette { Rosette }
+import ../layout { Layout }
 import ../progress
 import ../rules/breed { Breed, Region }
 import ../rules/breeds
@@ -9,7 +10,7 @@ import ../rules/ribbons { Ribbon }
 import ../rules/wording
 import ./stray_pen { StrayPen }
 
-pub view Guide() at "/" {
+pub view Guide() at "/" in Layout {
   <title>"How These Sheep Jump"</title>
   <header class="hero">
     <h1>"How These Sheep Jump"</h1>

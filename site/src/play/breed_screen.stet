@@ -5,6 +5,7 @@ import widgets/tabs
 import widgets/tooltips
 import ../art/figures { Portrait }
 import ../homecoming/homecoming_screen { HomecomingScreen }
+import ../layout { Layout }
 import ../progress
 import ../rules/breed { Breed }
 import ../rules/breeds
@@ -16,7 +17,7 @@ pub table Stage | label: Str {
   homecoming    | "Homecoming"
 }
 
-pub view BreedScreen(id: Text, edit stage: Stage = :study) at "/sheep/{id}" {
+pub view BreedScreen(id: Text, edit stage: Stage = :study) at "/sheep/{id}" in Layout {
   live found = breeds.find(id)
 
   if @found is some(breed) { <Game breed={breed} stage={edit @stage}/> } else { <NotFound/> }

@@ -9,6 +9,15 @@ pub fn find(id: Str) -> Breed? {
   listed.first_where(breed => breed.id == id)
 }
 
+// This doesn't make a stray up, which is slow. Strays share names, so theirs come with a number.
+pub fn name_of(id: Str) -> Text? {
+  if strays.number_in(id) is some(number) and strays.id_of(number) == id {
+    return "{strays.name_and_coat(number).0} (stray No. {number})"
+  }
+
+  listed.first_where(breed => breed.id == id)?.name
+}
+
 // This is a function so that package.stet can keep it from the study's views.
 pub fn all() -> [Breed] { listed }
 
