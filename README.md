@@ -98,6 +98,9 @@ clears. Those are only tested, against a separate square-by-square walk.
 - No step of a study loses a note, a disputed square or a clue, or changes an accepted theory. A
   rejection adds only its own pasture and square. A rejection or a clue counts as help, and a count
   doesn't.
+- Undoing a change to the theory, straight after it, gives exactly the theory from before. The
+  theory's Undo alters no note, clue or ribbon, and does nothing once another tab has changed the
+  theory. Going back several steps, and dropping them when a breed is forgotten, are only tested.
 - Until the rule is found, the findings that the study screen is drawn from are the same for any two
   rules that have given the same counts, disputed squares and clues. A clue also tells whether
   there's more to come. Which pasture and square a rejection picks does depend on the rule.

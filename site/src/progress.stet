@@ -10,6 +10,7 @@ import ./rules/slots
 import ./rules/specimen { Findings, Outcome, Specimen }
 import ./rules/strays
 import ./rules/study { Study }
+import ./rules/theory_steps { TheorySteps }
 
 // What couldn't be read: the studies with these ids, or the whole text.
 pub data Loss { ids: List<Text> = [], is_total: Bool = false }
@@ -20,7 +21,11 @@ pub Loss is Json
 data Saved { studies: Map<Text, Study> = Map(), loss: Loss = Loss {} }
 Saved is Json
 
-live saved = storage.slot("sheep", Saved {}, from_text: read_saved)
+live saved =
+  storage.slot("sheep", Saved {}, from_text: read_saved, on.outside_change: drop_stale_steps())
+
+// What this tab can undo of each breed's theory.
+var steps = Map<Text, TheorySteps>()
 
 // A study that can't be read is left out, so that it costs no other breed its progress.
 fn read_saved(text: Str) -> Saved? {
@@ -77,7 +82,10 @@ pub fn strays_met() -> List<strays.Number> {
 
 pub fn findings_on(specimen: Specimen) -> Findings { specimen.findings(saved_study(specimen.id)) }
 
-pub fn forget(specimen: Specimen) { save(it => _ = it.studies.swap_remove(specimen.id)) }
+pub fn forget(specimen: Specimen) {
+  save(it => _ = it.studies.swap_remove(specimen.id))
+  drop_stale_steps()
+}
 
 pub fn lay_out(specimen: Specimen, pasture: Pasture) {
   save(it => it.study(specimen.id).lay_out(pasture))
@@ -88,11 +96,29 @@ pub fn count(specimen: Specimen, pasture: Pasture) {
 }
 
 pub fn change_theory(specimen: Specimen, change: slots.Change) {
-  save(it => {
-    edit study = it.study(specimen.id)
-    study.set_theory(slots.changed(study.theory, change))
+  step_theory(specimen.id, (mine, study) => mine.change(edit study, change))
+}
+
+pub fn undo_theory(specimen: Specimen) {
+  step_theory(specimen.id, (mine, study) => mine.undo(edit study))
+}
+
+pub fn can_undo_theory(specimen: Specimen) -> Bool {
+  @steps.get(specimen.id)?.can_undo(saved_study(specimen.id)) else false
+}
+
+// A save may run its closure twice, so each run has its own copy of the steps.
+fn step_theory(id: Str, step: pure fn(edit TheorySteps, edit Study)) {
+  before = @steps.get(id) else TheorySteps(saved_study(id))
+  @steps[id] = save(it => {
+    var after = before
+    step(edit after, edit it.study(id))
+    after
   })
 }
+
+// A breed that's studied afresh could come to the same theory and revision as it had before.
+fn drop_stale_steps() { @steps.retain((id, it) => it.lead_to(saved_study(id))) }
 
 pub fn take_clue(specimen: Specimen) { save(it => it.study(specimen.id).take_clue()) }
 

@@ -44,6 +44,9 @@ pub type Study {
 
   // The pasture that was last laid out, which may not have been counted.
   pub readonly layout: Pasture? = none,
+
+  // How often the theory has changed, by which a tab can tell that another has been at it.
+  pub readonly revision: Size = 0,
 }
   // Nothing that the player has been told is lost, by these methods or by one that's added later.
   claim every method { keeps_notes(old @notes, @notes) and @clues >= old @clues }
@@ -51,6 +54,11 @@ pub type Study {
   // An accepted theory stays accepted, and stays as it is.
   claim every method {
     if old @is_solved { @is_solved and @theory == old @theory }
+  }
+
+  // No change to the theory goes uncounted.
+  claim every method {
+    @revision >= old @revision and (@theory == old @theory or @revision > old @revision)
   }
 
 // Each note is still in its place, with all of its disputed squares.
@@ -104,11 +112,18 @@ pub fn Study.note_down(edit self, pasture: Pasture) -> ignorable Size {
   @notes.size - 1
 }
 
-pub fn Study.set_theory(edit self, theory: Rule) {
-  claim identical(self, Study { ..old self, theory: @theory })
-  claim @is_solved or @theory == theory
+pub spec fn Study.is_alike_but_for_theory(self, other: Study) -> Bool {
+  identical(self, Study { ..other, theory: @theory, revision: @revision })
+}
 
-  if not @is_solved { @theory = theory }
+pub fn Study.set_theory(edit self, theory: Rule) {
+  claim @is_alike_but_for_theory(old self)
+  claim @is_solved or @theory == theory
+  claim if @theory == old @theory { @revision == old @revision }
+
+  if @is_solved or theory == @theory { return }
+  @theory = theory
+  @revision += 1
 }
 
 pub fn Study.take_clue(edit self) {

@@ -68,6 +68,7 @@ type Step =
   | open_note
   | fit_part
   | add_way
+  | undo_theory
   | ask_shepherd
   | test_theory
 
@@ -83,6 +84,10 @@ fn take_step(tab: BrowserTab, step: Step, edit rng: Rng) {
     :open_note => tab.click(css(".note", showing: "Note 1:"))
     :fit_part => fit(tab, "heading", ["Diagonally", "Any way", "Uphill"][rng.below(3)])
     :add_way => if tab.is_visible("Add a second way") { tab.click("Add a second way") }
+    :undo_theory => {
+      fit(tab, "turn", "90° right")
+      tab.click("Undo theory change")
+    }
     :ask_shepherd => {
       tab.click(css("aside button"))
       if tab.is_visible("Ask the shepherd?") { tab.click("Ask") }

@@ -7,6 +7,7 @@ header, footer {
   margin: 0;
 }
 
+header { column-gap: 0.5rem }
 header label { margin: 0; font-size: 0.88rem }
 .agreement { flex: 1 1 9rem; margin: 0; font-size: 0.92rem; color: var(--muted-foreground) }
 .agreement.wrong { color: var(--wrong) }

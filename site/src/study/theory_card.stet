@@ -1,3 +1,4 @@
+import icons { Icon }
 import widgets/dialog
 import ../progress
 import ../rules/parts { Rule }
@@ -28,6 +29,17 @@ pub view TheoryCard(
         <input type="checkbox" role="switch" checked={edit @shows_tracks}/>
         "Draw it on the pasture"
       </label>
+      // Below the parts it would move as they come and go, and a second press could hit another
+      // button.
+      if not @study.is_solved {
+        <button
+          class="ghost small"
+          disabled={not progress.can_undo_theory(specimen)}
+          on.click={progress.undo_theory(specimen)}
+        >
+          <Icon name={icons.undo_2}/> "Undo theory change"
+        </button>
+      }
     </header>
     if not @study.is_solved {
       <Builder

@@ -1,4 +1,4 @@
-import test_tabs { css, open_tab }
+import test_tabs { BrowserTab, css, open_tab }
 import ../player { drawn, fit, pick }
 
 with test_tabs
@@ -77,4 +77,124 @@ test "a tab that hasn't yet heard of another's part doesn't take it out again" {
   tab.store(:local, "sheep", other.stored(:local, "sheep") else "", is_heard: false)
   fit(tab, "heading", "Diagonally")
   expect tab.texts(css(".sentence")) == ["It sets off diagonally and goes any distance."]
+}
+
+const undo = "Undo theory change"
+const first_theory = "It sets off straight and goes one square."
+
+fn theory(tab: BrowserTab) -> Text { tab.texts(css(".sentence"))[0] }
+
+test "Undo brings back a second way with its parts, and then takes back a change at a time" {
+  tab = open_tab("/sheep/old-riddle")
+  tab.click("Add a second way")
+  fit(tab, "gait", "Two squares", in_second_way: true)
+  tab.click("Remove the second way")
+  tab.click(undo)
+  expect theory(tab)
+    == "{first_theory} Or it sets off straight and goes two squares, jumping nothing on the way."
+  for _ in 0..2 { tab.click(undo) }
+  expect theory(tab) == first_theory and tab.is_disabled(undo)
+}
+
+test "Undo brings back a turn with its leg, but not the ribbon that a rejection cost" {
+  tab = open_tab("/sheep/paladin")
+  fit(tab, "turn", "90° right")
+  fit(tab, "next_gait", "Until blocked")
+  fit(tab, "turn", "Never")
+  for label in ["Test my theory", "Think again", undo] { tab.click(label) }
+
+  words = "{first_theory} Then it turns 90° right and slides until it's blocked, jumping nothing on the way."
+  expect theory(tab) == words and tab.count(css(".note .refused")) == 1
+  tab.reload()
+  expect theory(tab) == words and tab.is_disabled(undo)
+
+  fit(tab, "gait", "Two squares")
+  fit(tab, "jump", "Anything")
+  fit(tab, "turn", "90° either way")
+  fit(tab, "next_gait", "One square")
+  tab.click("Test my theory")
+  tab.click(css("dialog button", text: "Bring the flock home"))
+  expect tab.count(css(".sharp_eye")) == 1 and tab.count(css(".won")) == 0
+}
+
+test "choosing the part that's already there is nothing to undo" {
+  tab = open_tab("/sheep/paladin")
+  fit(tab, "heading", "Straight")
+  expect tab.is_disabled(undo)
+  for _ in 0..2 { fit(tab, "heading", "Uphill") }
+  tab.click(undo)
+  expect theory(tab) == first_theory and tab.is_disabled(undo)
+}
+
+test "the theory's Undo and the pasture's each leave the other's work alone" {
+  tab = open_tab("/sheep/paladin")
+  pick(tab, "a1")
+  fit(tab, "heading", "Uphill")
+  pick(tab, "b1 c1")
+  for key in ["u", "control+z"] { tab.press(key) }
+  expect drawn(tab, "fence") == "a1" and theory(tab) == "It sets off uphill and goes one square."
+  tab.click(undo)
+  expect drawn(tab, "fence") == "a1" and theory(tab) == first_theory
+}
+
+test "each breed has its own steps, which outlast a visit to the guide" {
+  tab = open_tab("/sheep/paladin")
+  fit(tab, "heading", "Uphill")
+  tab.click("Field guide")
+  tab.click("Meet the Catercorner")
+  expect tab.is_disabled(undo)
+  for _ in 0..2 { tab.back() }
+  tab.click(undo)
+  expect theory(tab) == first_theory
+}
+
+test "another tab's change to the theory ends this tab's steps, and its other work doesn't" {
+  (first, second) = (open_tab("/sheep/paladin"), open_tab("/sheep/paladin"))
+  fit(first, "heading", "Diagonally")
+  second.click("Count")
+  fit(second, "heading", "Diagonally")
+  expect first.is_enabled(undo) and second.is_disabled(undo)
+
+  fit(second, "gait", "Two squares")
+  expect first.is_disabled(undo)
+  second.click(undo)
+  for tab in [first, second] {
+    expect theory(tab) == "It sets off diagonally and goes one square." and tab.is_disabled(undo)
+  }
+}
+
+test "a tab that's behind doesn't undo another's theory, even one that was changed back" {
+  (tab, other) = (open_tab("/sheep/paladin"), open_tab("/sheep/paladin", browser: "other"))
+  fit(tab, "heading", "Diagonally")
+  other.store(:local, "sheep", tab.stored(:local, "sheep"))
+  fit(other, "heading", "Uphill")
+  if each(false, true) { fit(other, "heading", "Diagonally") }
+
+  tab.store(:local, "sheep", other.stored(:local, "sheep"), is_heard: false)
+  tab.click(undo)
+  expect theory(tab) == theory(other) and tab.is_disabled(undo)
+}
+
+test "Undo is gone once the rule is found, and has no steps when the breed is studied afresh" {
+  tabs = [open_tab("/sheep/butterfoot"), open_tab("/sheep/butterfoot")]
+  fit(tabs[0], "gait", "Until blocked")
+  expect tabs[0].is_visible(undo)
+  tabs[0].click("Test my theory")
+  tabs[0].press("escape")
+  expect not tabs[0].is_visible(undo)
+
+  forgetful = tabs[each(0, 1)]
+  for label in ["Forget this breed", "Forget"] { forgetful.click(label) }
+  expect tabs[0].is_disabled(undo)
+  fit(tabs[1], "gait", "Until blocked")
+  expect tabs[0].is_disabled(undo)
+}
+
+test "Undo stays under the pointer as the parts come and go" {
+  tab = open_tab("/sheep/old-riddle")
+  tab.resize(each(340, 900, 1280), 1600)
+  place = tab.bounding_box(undo)
+  tab.click("Add a second way")
+  fit(tab, "turn", "90° right")
+  expect tab.bounding_box(undo) == place
 }
