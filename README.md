@@ -66,6 +66,9 @@ note, a clue or a ribbon, and never wins a ribbon back from a hint, a clue or a 
   as it was, with its moves and whether a hint had been taken. Only the tab that started over has
   that chance, which ends with the next move or hint in any tab, or on leaving the screen.
 
+Tabs share one flock, so a homecoming's Undo takes back the last move on its board, whichever tab
+made it. In a tab that hasn't yet heard of another's moves, it only brings the board up to date.
+
 ## What's saved
 
 - Each breed has one saved pasture, so of two tabs' uncounted pastures, the later is kept. Undo's
@@ -115,6 +118,8 @@ clears. Those are only tested, against a separate square-by-square walk.
 - A homecoming is marked as done just by the move that brings the last sheep in. It's marked as the
   shortest just when that took the fewest moves, with no hint since starting over. No step of a
   homecoming takes either mark away.
+- Undoing "Start over" brings back exactly the moves and the hint that it dropped, and does nothing if
+  the journey has changed since. Taking back a move doesn't make up for a hint.
 
 These stop at rules/. Handing them the right breed's study, saving it and drawing it are only tested.
 

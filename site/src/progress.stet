@@ -4,6 +4,7 @@ import storage
 import ./rules/breed { Breed }
 import ./rules/breeds
 import ./rules/flock { Move }
+import ./rules/journey { Abandoned }
 import ./rules/pasture { Pasture }
 import ./rules/puzzle { Puzzle }
 import ./rules/slots
@@ -134,6 +135,18 @@ pub fn hint_move(breed: Breed, puzzle: Puzzle) -> Move? {
   save(it => it.study(breed.id).journey.hint(puzzle))
 }
 
-pub fn undo_move(breed: Breed) { save(it => it.study(breed.id).journey.undo()) }
+// A tab that's behind doesn't take back a move that it hasn't shown.
+pub fn undo_move(breed: Breed, shown: [Move]) {
+  save(it => {
+    edit journey = it.study(breed.id).journey
+    if journey.moves == shown { journey.undo() }
+  })
+}
 
-pub fn start_journey_over(breed: Breed) { save(it => it.study(breed.id).journey.start_over()) }
+pub fn start_journey_over(breed: Breed) -> Abandoned? {
+  save(it => it.study(breed.id).journey.start_over())
+}
+
+pub fn bring_journey_back(breed: Breed, abandoned: Abandoned) {
+  save(it => it.study(breed.id).journey.bring_back(abandoned))
+}

@@ -4,7 +4,7 @@ import ../progress
 import ../rules/board { Square }
 import ../rules/breed { Breed }
 import ../rules/flock { Move }
-import ../rules/journey { Journey }
+import ../rules/journey { Abandoned, Journey }
 import ../rules/puzzle { Puzzle }
 import ../rules/wording
 import ./flock_board { FlockBoard }
@@ -17,16 +17,18 @@ pub view HomecomingScreen(breed: Breed) {
 
   // A remark is about the journey as it was then, and isn't shown once that has changed.
   var last_remark: (Journey, Remark)? = none
+  var abandoned: Abandoned? = none
 
   live puzzle = breed.homecoming()
   live study = progress.study_of(breed)
   live journey = @study.journey
+  live can_bring_back = @abandoned is some(it) and @journey.can_bring_back(it)
   live flock = @journey.flock(@puzzle)
   live is_home = @flock.is_in(@puzzle.fold)
   live chosen_square = @flock.squares[@chosen]
   live remark: Remark? = match @last_remark {
     some((_, :out_of_reach(move))) if move.from != @chosen_square => none
-    some((then, said)) if then == @journey => said
+    some((then, said)) if then.is_at_same_point(@journey) => said
     else => none
   }
 
@@ -41,6 +43,14 @@ pub view HomecomingScreen(breed: Breed) {
     @last_remark = if is_made { none } else { (@journey, :out_of_reach(move)) }
   }
 
+  fn undo() {
+    if @can_bring_back and @abandoned is some(it) {
+      progress.bring_journey_back(breed, it)
+    } else {
+      progress.undo_move(breed, @journey.moves)
+    }
+  }
+
   fn ask_for_hint() {
     if progress.hint_move(breed, @puzzle) is some(move) {
       @chosen = @flock.squares.find(move.from) else @chosen
@@ -52,12 +62,12 @@ pub view HomecomingScreen(breed: Breed) {
 
   <section class="board-side" aria-label="Bring the flock home">
     <div class="toolbar">
-      <button disabled={@journey.moves.is_empty()} on.click={progress.undo_move(breed)}>
+      <button disabled={@journey.moves.is_empty() and not @can_bring_back} on.click={undo()}>
         <Icon name={icons.undo_2}/>"Undo"
       </button>
       <button
-        disabled={@journey.moves.is_empty() and not @journey.was_helped}
-        on.click={progress.start_journey_over(breed)}
+        disabled={@journey.is_fresh()}
+        on.click={@abandoned = progress.start_journey_over(breed)}
       >
         <Icon name={icons.rotate_ccw}/>"Start over"
       </button>

@@ -78,7 +78,55 @@ test "moves outlast a reload, and can be undone one by one or all at once" {
   tab.click("Undo")
   expect drawn(tab, "sheep") == "e1 f1" and tally(tab)[1] == "2"
   tab.click("Start over")
-  expect drawn(tab, "sheep") == "e2 f3" and tab.is_disabled("Undo")
+  expect drawn(tab, "sheep") == "e2 f3" and tally(tab)[1] == "0"
+}
+
+test "Undo brings back a journey that was started over, and then takes back its moves" {
+  tab = open_homecoming()
+  pick(tab, "f1 e2 e1")
+  tab.click("Start over")
+
+  // A move that's refused is no move.
+  pick(tab, "e2 c2")
+  for (sheep, moves) in [("e1 f1", "2"), ("e2 f1", "1"), ("e2 f3", "0")] {
+    tab.click("Undo")
+    expect (drawn(tab, "sheep"), tally(tab)[1]) == (sheep, moves)
+  }
+
+  expect tab.is_disabled("Undo")
+}
+
+test "a move or a hint in either tab ends the chance to bring a journey back" {
+  tabs = [open_homecoming(), open_tab("/sheep/butterfoot?stage=homecoming")]
+  (tab, actor) = (tabs[0], tabs[each(0, 1)])
+  pick(tab, "f3 f1 e2 e1")
+  tab.click("Start over")
+  expect tab.is_enabled("Undo") and tabs[1].is_disabled("Undo")
+
+  if each(false, true) {
+    actor.click("Hint")
+  } else {
+    pick(actor, "f3 f1")
+    tab.click("Undo")
+  }
+
+  expect (drawn(tab, "sheep"), tally(tab)[1]) == ("e2 f3", "0") and tab.is_disabled("Undo")
+}
+
+test "in a tab that's behind, Undo leaves the other tab's journey as it is" {
+  set_time_limit(2m)
+  (tab, other) = (open_homecoming(), open_tab("/", browser: "other"))
+  pick(tab, "f3 f1")
+  if each(false, true) { tab.click("Start over") }
+  other.store(:local, "sheep", tab.stored(:local, "sheep"))
+  other.visit("/sheep/butterfoot?stage=homecoming")
+  pick(other, "e2 e1")
+  if each(false, true) { other.click("Start over") }
+
+  tab.store(:local, "sheep", other.stored(:local, "sheep"), is_heard: false)
+  tab.click("Undo")
+  expect tab.stored(:local, "sheep") == other.stored(:local, "sheep")
+  expect drawn(tab, "sheep") == drawn(other, "sheep")
 }
 
 test "a hint chooses the sheep and marks its square, until the flock moves" {

@@ -1,5 +1,5 @@
 import test_tabs { BrowserTab, css, open_tab }
-import ../player { butterfoot_way, pick, solve_butterfoot }
+import ../player { butterfoot_way, drawn, pick, solve_butterfoot }
 
 with test_tabs
 
@@ -39,6 +39,23 @@ test "a clue and a hint each cost their ribbon" {
   tab.click("Hint")
   pick(tab, butterfoot_way)
   expect won(tab) == ["all_home"]
+}
+
+test "a journey that's brought back wins what it would have won, and keeps its ribbons" {
+  (has_hint, ribbons) = each((false, "sharp_eye all_home shortest"), (true, "sharp_eye all_home"))
+  tab = open_tab("/")
+  solve_butterfoot(tab)
+  if has_hint { tab.click("Hint") }
+  pick(tab, "f3 f1 e2 e1 e1 b1 f1 c1 b1 b7")
+  for label in ["Start over", "Undo"] { tab.click(label) }
+  expect drawn(tab, "sheep") == "b7 c1" and tab.texts(css(".tally dd"))[1] == "5"
+  pick(tab, "c1 c7")
+  expect won(tab).join(" ") == ribbons
+
+  for label in ["Start over", "Undo"] { tab.click(label) }
+  expect tab.is_visible("Home in 6 moves") and won(tab).join(" ") == ribbons
+  tab.click("Undo")
+  expect won(tab).join(" ") == ribbons
 }
 
 test "the guide shows the ribbons, and only the rules that have been found" {

@@ -13,6 +13,9 @@ pub type Journey {
   // These two outlast starting over.
   pub readonly has_come_home: Bool = false,
   pub readonly has_found_shortest: Bool = false,
+
+  // How often the journey has changed, by which a tab can tell that another has been at it.
+  revision: Size = 0,
 }
   // A ribbon is never taken away, and only a move can win one.
   claim every method except [make] {
@@ -24,7 +27,15 @@ pub type Journey {
     if old @was_helped { @was_helped }
   }
 
+  // No change to the journey goes uncounted.
+  claim every method {
+    @revision >= old @revision and (@is_at_same_point(old self) or @revision > old @revision)
+  }
+
 pub Journey is Json
+
+// What starting over dropped, and the revision that it left. It isn't saved.
+pub type Abandoned { moves: List<Move>, was_helped: Bool, revision: Size }
 
 pub fn Journey.new() -> Journey {
   claim result.moves.is_empty()
@@ -32,6 +43,12 @@ pub fn Journey.new() -> Journey {
 
   Journey {}
 }
+
+pub fn Journey.is_at_same_point(self, other: Journey) -> Bool {
+  @moves == other.moves and @was_helped == other.was_helped
+}
+
+pub fn Journey.is_fresh(self) -> Bool { @moves.is_empty() and not @was_helped }
 
 pub fn Journey.flock(self, puzzle: Puzzle) -> Flock {
   claim result == puzzle.start.after_all(puzzle.rule, @moves)
@@ -73,6 +90,7 @@ pub fn Journey.make(edit self, puzzle: Puzzle, move: Move) -> Bool {
   var flock = @flock(puzzle)
   if flock.is_in(puzzle.fold) or not flock.make(puzzle.rule, move) { return false }
   @moves.push(move)
+  @revision += 1
   if flock.is_in(puzzle.fold) {
     @has_come_home = true
     if @moves.size <= puzzle.solution.size and not @was_helped { @has_found_shortest = true }
@@ -84,14 +102,42 @@ pub fn Journey.make(edit self, puzzle: Puzzle, move: Move) -> Bool {
 pub fn Journey.undo(edit self) {
   claim @moves == (old @moves)[..max((old @moves).size - 1, 0)] and @was_helped == old @was_helped
 
-  @moves.pop()
+  if @moves.pop() is not none { @revision += 1 }
 }
 
-pub fn Journey.start_over(edit self) {
+// Returns none if there was nothing to drop.
+pub fn Journey.start_over(edit self) -> ignorable Abandoned? {
   claim @moves.is_empty() and not @was_helped
+  claim match result {
+    some(it) => it.moves == old @moves and it.was_helped == old @was_helped and @can_bring_back(it)
+    none => identical(self, old self)
+  }
 
-  @moves.clear()
-  @was_helped = false
+  if @is_fresh() { return none }
+  @revision += 1
+  Abandoned {
+    moves: replace(edit @moves, []),
+    was_helped: replace(edit @was_helped, false),
+    revision: @revision,
+  }
+}
+
+pub fn Journey.can_bring_back(self, abandoned: Abandoned) -> Bool {
+  @revision == abandoned.revision and @is_fresh()
+}
+
+pub fn Journey.bring_back(edit self, abandoned: Abandoned) {
+  claim if (old self).can_bring_back(abandoned) {
+    @moves == abandoned.moves and @was_helped == abandoned.was_helped
+  }
+
+  // No move or hint since starting over is lost, whichever tab it came from.
+  claim if old @revision != abandoned.revision { identical(self, old self) }
+
+  if not @can_bring_back(abandoned) { return }
+  @moves = abandoned.moves
+  @was_helped = abandoned.was_helped
+  @revision += 1
 }
 
 // The first move of a shortest way home, or none if the flock is home or can't get there.
@@ -111,5 +157,6 @@ pub fn Journey.hint(edit self, puzzle: Puzzle) -> Move? {
   way = try solver.shortest_way(puzzle.rule, @flock(puzzle), puzzle.fold)
   move = try way.first()
   @was_helped = true
+  @revision += 1
   move
 }

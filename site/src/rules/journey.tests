@@ -79,3 +79,36 @@ test "asking for a hint at home gives none, and so costs nothing" {
   for move in [front, back] { expect journey.make(lane(), move) }
   expect journey.hint(lane()) is none and not journey.was_helped
 }
+
+type Step = move | hint | undo | start_over | bring_back
+
+test "whatever comes between, a journey is brought back just if nothing has changed since" (
+  before: List<Step>,
+  between: List<Step>,
+) {
+  puzzle = lane()
+  var journey = Journey(), others: Abandoned? = none
+  for step in before { take_step(edit journey, edit others, step, puzzle) }
+
+  left = copy journey
+  abandoned = journey.start_over() else return
+  var is_untouched = true
+  for step in between {
+    take_step(edit journey, edit others, step, puzzle)
+    if journey.was_helped or not journey.moves.is_empty() { is_untouched = false }
+  }
+
+  expected = if is_untouched { left } else { copy journey }
+  journey.bring_back(abandoned)
+  expect (journey.moves, journey.was_helped) == (expected.moves, expected.was_helped)
+}
+
+fn take_step(edit journey: Journey, edit abandoned: Abandoned?, step: Step, puzzle: Puzzle) {
+  match step {
+    :move => _ = journey.make(puzzle, if journey.moves.is_empty() { front } else { back })
+    :hint => _ = journey.hint(puzzle)
+    :undo => journey.undo()
+    :start_over => abandoned = journey.start_over()
+    :bring_back => if abandoned is some(it) { journey.bring_back(it) }
+  }
+}
