@@ -1,4 +1,5 @@
 // The board that both halves of the game are played on: a drawing, under a button for each square.
+import ../art/frame { Frame }
 import ../art/ground { Grass, Tufts }
 import ../rules/board { Direction, Square }
 
@@ -46,10 +47,7 @@ pub view Grid(
   }
 
   <div class="board">
-    <div class="rows" aria-hidden="true">
-      for row in 0..board.side { <span>{board.row_name(row)}</span> }
-    </div>
-    <div class="field">
+    <Frame>
       <svg viewBox="0 0 {ground.width} {ground.width}" aria-hidden="true">
         <Grass/>
         <Tufts/>
@@ -78,9 +76,6 @@ pub view Grid(
           ></button>
         }
       </div>
-    </div>
-    <div class="files" aria-hidden="true">
-      for column in 0..board.side { <span>{board.column_name(column)}</span> }
-    </div>
+    </Frame>
   </div>
 }

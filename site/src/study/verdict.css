@@ -1,4 +1,5 @@
-.evidence { width: min(100%, 19rem, 42dvh); border: 5px solid #4a7439; border-radius: 12px }
+.evidence { width: min(100%, 20rem, max(42dvh, 10rem)) }
+svg { display: block; width: 100% }
 .finding { font-weight: 600 }
 .delighted { width: 9rem; margin-top: 1.4rem; animation: bounce 420ms ease-out 6 alternate }
 

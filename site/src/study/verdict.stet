@@ -1,6 +1,7 @@
 // What the player is shown when a theory has been judged.
 import widgets/dialog
 import ../art/figures { Portrait, Sheep }
+import ../art/frame { Frame }
 import ../art/ground { Grass, Pieces }
 import ../art/tracks { Ruling, Tracks }
 import ../rules/board
@@ -20,13 +21,17 @@ pub view Rejection(coat: Coat, theory: Rule, refutation: Refutation, on.close) {
   <dialog.Dialog aria-label="Not quite" on.close={on.close()}>
     <div class="verdict">
       <h2>"Not quite"</h2>
-      <svg class="evidence" viewBox="0 0 {ground.width} {ground.width}" aria-hidden="true">
-        <Grass/>
-        <Tracks from={@pasture.sheep} moves={@predicted}/>
-        <Pieces field={@pasture.field}/>
-        <g transform={ground.place(@pasture.sheep)}><Sheep coat={coat}/></g>
-        <Ruling square={refutation.square} can_reach={@can_reach}/>
-      </svg>
+      <div class="evidence">
+        <Frame>
+          <svg viewBox="0 0 {ground.width} {ground.width}" aria-hidden="true">
+            <Grass/>
+            <Tracks from={@pasture.sheep} moves={@predicted}/>
+            <Pieces field={@pasture.field}/>
+            <g transform={ground.place(@pasture.sheep)}><Sheep coat={coat}/></g>
+            <Ruling square={refutation.square} can_reach={@can_reach}/>
+          </svg>
+        </Frame>
+      </div>
       <p class="finding">
         if @can_reach {
           "Here the sheep can reach {@square}, but your theory says that it can't."

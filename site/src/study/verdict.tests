@@ -1,4 +1,4 @@
-import test_tabs { css, open_tab }
+import test_tabs { css, open_tab, wait }
 import ../player { drawn, fit, pick }
 
 with test_tabs
@@ -75,4 +75,21 @@ test "the two ways of moving may be given in either order" {
   fit(tab, "heading", "Diagonally", in_second_way: true)
   tab.click("Test my theory")
   expect tab.has_text(css("dialog"), "You put it differently")
+}
+
+test "a rejection's picture has letters and numbers, in line with the square that it names" {
+  tab = open_tab("/sheep/catercorner")
+  (width, height) = each((1280, 800), (340, 700), (932, 320))
+  tab.resize(width, height)
+  fit(tab, "heading", "Diagonally")
+  tab.click("Test my theory")
+  expect tab.has_text(css("dialog"), "can reach f6")
+  expect tab.texts(css(".evidence span")).join("") == "7654321abcdefg"
+
+  wait(1s)
+  mark = tab.bounding_box(css(".evidence .reached"))
+  letter = tab.bounding_box(css(".evidence span", text: "f"))
+  number = tab.bounding_box(css(".evidence span", text: "6"))
+  expect mark.x < letter.x + letter.width / 2.0 < mark.x + mark.width
+  expect mark.y < number.y + number.height / 2.0 < mark.y + mark.height
 }
