@@ -37,6 +37,7 @@
 .builder :global([role="tab"]:has(.second-way[data-place="heading"])) { grid-column-start: 1 }
 
 .builder :global([role="tabpanel"]) {
+  container-type: inline-size;
   margin: 0;
   padding: 0.55rem;
   border-radius: 12px;
@@ -57,7 +58,12 @@
 .slot { width: 100% }
 .slot small { font-size: 0.72rem; font-weight: 400; color: var(--muted-foreground) }
 
-.tray { display: grid; grid-template-columns: repeat(auto-fit, minmax(5rem, 1fr)); gap: 0.35rem }
+.tray { display: grid; grid-auto-flow: column; grid-auto-columns: 1fr; gap: 0.35rem }
+
+/* Six parts take two rows of three, unless each can have 5rem of one row. */
+@container (width < 31.75rem) {
+  .tray:has(> :nth-child(6)) { grid-auto-flow: row; grid-template-columns: repeat(3, 1fr) }
+}
 
 .tray button {
   justify-content: start;
@@ -72,6 +78,5 @@
 .meaning { margin: 0.5rem 0.2rem 0; font-size: 0.88rem }
 
 @media (width < 36rem), (56rem <= width < 68rem) {
-  .builder :global([role="tablist"]), .tray { grid-template-columns: repeat(3, 1fr) }
-  .tray:has(> :nth-child(4):last-child) { grid-template-columns: repeat(4, 1fr) }
+  .builder :global([role="tablist"]) { grid-template-columns: repeat(3, 1fr) }
 }
