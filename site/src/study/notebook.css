@@ -29,6 +29,7 @@ li { display: grid; margin: 0 }
   display: flex;
   flex-wrap: wrap;
   gap: 0.15rem 0;
+  align-content: start;
   align-items: center;
   justify-content: space-between;
   padding: 0.35rem 0.35rem 0.15rem;
@@ -42,7 +43,7 @@ li { display: grid; margin: 0 }
 svg { width: 100%; height: auto; border-radius: 6px }
 .count { padding-left: 0.2rem; font: 700 1.3rem/1.3 var(--font-heading) }
 .fit { display: flex; gap: 0.1rem; align-items: center; font-size: 0.8rem; color: var(--primary-text) }
-.fit.wrong { font-weight: 600; color: var(--wrong) }
+.fit.wrong { padding-bottom: 0.1rem; font-size: 0.75rem; font-weight: 600; line-height: 1.15; color: var(--wrong) }
 
 .fence { fill: #8a5526 }
 .companion { fill: #6b6259; stroke: #e6dac8; stroke-width: 12 }

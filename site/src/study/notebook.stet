@@ -61,7 +61,7 @@ view NoteCard(number: Int, note: Note, told: Answer, theory: Rule, is_shown: Boo
 
 // The first thing that the theory has wrong, if there is one.
 fn objection(told: Answer, predicted: Answer) -> Text? {
-  if predicted.count != told.count { return "not {predicted.count}" }
+  if predicted.count != told.count { return "your theory says {predicted.count}" }
   (square, can_reach) = try told.rulings.first_where(ruling => not predicted.rulings.has(ruling))
   "{if can_reach { "also" } else { "not" }} {board.name_of(square)}"
 }

@@ -68,7 +68,7 @@ test "each note says whether the theory fits it" {
   expect tab.texts(css(".note .fit")) == ["fits", "fits", "fits"]
 
   fit(tab, "gait", "Two squares")
-  expect tab.texts(css(".note .fit")) == ["fits", "not 3", "fits"]
+  expect tab.texts(css(".note .fit")) == ["fits", "your theory says 3", "fits"]
 }
 
 test "a tab that hasn't yet heard of another's part doesn't take it out again" {
