@@ -11,8 +11,9 @@ work out its rule by counting.
 
 There are twelve breeds, and 9,999 strays that are made up from the number in their address.
 Progress is saved in the browser, along with the pasture that you last laid out for each breed.
-Click, tap or, with a mouse, drag. On the board, the arrow keys and Enter work too, and while you
-study, 1, 2 and 3 choose a tool, C counts and U undoes.
+Click, tap or, with a mouse, drag. A drag that takes pieces away takes only the tool's own kind. On
+the board, the arrow keys and Enter work too, and while you study, 1, 2 and 3 choose a tool, C counts
+and U undoes. The board leaves an arrow with Alt, Control or Meta to the browser.
 
 It's written in Stet, whose pages are experimental. It has only been tried in Chromium.
 
@@ -73,13 +74,16 @@ made it. In a tab that hasn't yet heard of another's moves, it only brings the b
 
 - Each breed has one saved pasture, so of two tabs' uncounted pastures, the later is kept. Undo's
   steps aren't saved. A stray is listed in the guide once anything has been saved for it.
+- Each theory and journey is saved with a count of its changes, by which a tab knows that its Undo no
+  longer applies.
 - Forgetting a breed drops all of its progress.
 - A saved study that can't be read gives that breed a fresh start, and leaves the others alone. Text
   that can't be read at all does that for every breed. The browser keeps the last such text, under
   `sheep.replaced` or `sheep.unread`.
 - A notice at the top of every screen then names each breed or stray that starts afresh, or says that
   all do. It outlasts play and reloads until it's dismissed, in any tab, and doesn't return for the
-  same loss.
+  same loss. A tab that had a game open when the whole text went bad carries on with that game, and
+  has no loss to tell of.
 - A browser that's killed can lose its last minute of saves, and two tabs that save within a few
   milliseconds can lose one change.
 
@@ -140,6 +144,7 @@ true rule, and has to end with every sheep in the fold.
 - That the guide and the frame give nothing away, and that the homecoming stays shut until the rule
   is found. One test compares the pages of strays that look alike and move differently.
 - How a rule is put into words, and cut into clues.
+- What a click or a drag does to a pasture, the pasture's Undo, and the notice of lost progress.
 - Which ribbons are shown, saving, and all that the page draws and says. One test plays all twelve
   breeds to the end through the page's own controls.
 
