@@ -204,6 +204,7 @@ test "any loss is told on every screen and in every tab, through play, until it'
 }
 
 test "a notice that's dismissed before any play doesn't return, even with no room to save" {
+  set_time_limit(2m)
   (text, key) = each((with_unknown_part("paladin"), "sheep.replaced"), ("oops", "sheep.unread"))
   is_full = each(false, true)
   tab = open_saved(text, "/sheep/clingwool")

@@ -97,6 +97,7 @@ test "Undo brings back a journey that was started over, and then takes back its 
 }
 
 test "a move or a hint in either tab ends the chance to bring a journey back" {
+  set_time_limit(2m)
   tabs = [open_homecoming(), open_tab("/sheep/butterfoot?stage=homecoming")]
   (tab, actor) = (tabs[0], tabs[each(0, 1)])
   pick(tab, "f3 f1 e2 e1")

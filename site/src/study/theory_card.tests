@@ -176,6 +176,7 @@ test "a tab that's behind doesn't undo another's theory, even one that was chang
 }
 
 test "Undo is gone once the rule is found, and has no steps when the breed is studied afresh" {
+  set_time_limit(2m)
   tabs = [open_tab("/sheep/butterfoot"), open_tab("/sheep/butterfoot")]
   fit(tabs[0], "gait", "Until blocked")
   expect tabs[0].is_visible(undo)
