@@ -69,6 +69,7 @@ note, a clue or a ribbon, and never wins a ribbon back from a hint, a clue or a 
 
 Tabs share one flock, so a homecoming's Undo takes back the last move on its board, whichever tab
 made it. In a tab that hasn't yet heard of another's moves, it only brings the board up to date.
+Each tab has its own pasture, and one that Undo brings back is saved like any other.
 
 ## What's saved
 
