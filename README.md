@@ -3,16 +3,18 @@
 A board puzzle for the browser. Each breed of sheep moves like a piece from an unknown game, and you
 work out its rule by counting.
 
-1. **Count.** Lay out fences and companions on a 7 by 7 pasture, and move the sheep if you like.
-   Count tells you how many squares it could reach in one move, but not which.
+1. **Count.** Lay out fences, companions and clover on a 7 by 7 pasture, and move the sheep if you
+   like. Count tells you how many squares it could reach in one move, and how many of those have
+   clover, but not which.
 2. **Work it out.** Assemble a theory from movement parts. The board draws your theory's moves, and
-   the notebook marks each count that it goes against. Test it when you're ready.
+   the notebook marks each count that it goes against. Ask "Could it be anything else?" until nothing
+   else fits, and then test it.
 3. **Bring them home.** Use the rule to get a flock onto the straw, in as few moves as you can.
 
 There are twelve breeds, and 9,999 strays that are made up from the number in their address.
 Progress is saved in the browser, along with the pasture that you last laid out for each breed.
 Click, tap or, with a mouse, drag. A drag that takes pieces away takes only the tool's own kind. On
-the board, the arrow keys and Enter work too, and while you study, 1, 2 and 3 choose a tool, C counts
+the board, the arrow keys and Enter work too, and while you study, 1 to 4 choose a tool, C counts
 and U undoes. The board leaves an arrow with Alt, Control or Meta to the browser.
 
 It's written in Stet, whose pages are experimental. It has only been tried in Chromium.
@@ -24,14 +26,6 @@ It's written in Stet, whose pages are experimental. It has only been tried in Ch
     stet release                      # writes the site to site/dist
 
 A host has to serve site/dist at the top of its site, and answer `/sheep/…` with index.html.
-
-## A limit
-
-**Some sheep can't be worked out from counts alone.** A step and a slide each reach one square in
-every direction that's open, so counts often can't tell them apart. That's so for the Butterfoot,
-Crookback, Chequerback, Stilehopper and Heather Gryphon, and for about one stray in five. For the
-Butterfoot, the theory that the page starts with fits every count. The player has only the rumor to
-go on, or a guess, until a rejection shows a square, and that rejection still costs Sharp eye.
 
 ## How sheep move
 
@@ -52,13 +46,37 @@ The brief left these open:
 - A hint costs the Shortest way ribbon until the player starts over, since a ribbon lost for good
   would put people off asking. Being told that there's no way home costs nothing.
 
+## Clover
+
+- Clover is planted and taken away as fences are. It replaces a fence or a companion, and they
+  replace it. The sheep can't be placed on it, nor it under the sheep.
+- For moving, it's grass: a sheep may land on it, turn on it and pass it.
+- A pasture with clover has two numbers, and a theory fits its note only if both agree. Pastures that
+  differ only in clover are separate notes.
+- It costs no ribbon. Rejections and homecomings have none.
+
+## Could it be anything else?
+
+The button is offered while the rule isn't found, the notebook isn't empty, and the theory fits every
+note. A *rival* is a theory that can be built from the region's parts, fits every note and its
+disputed squares, and gives different moves from the player's in some pasture. Clues play no part.
+
+- With no rival, nothing else fits. The player still has to test the theory.
+- Otherwise the board gets an uncounted pasture, for which the theory and a rival give different
+  numbers. It's the one that would reject the theory if that rival were the truth, with one patch of
+  clover if their totals there are equal. The rival is never shown.
+- Asking costs no ribbon, and alters neither the theory nor the notebook. The same region, theory and
+  notebook always get the same answer, within two seconds.
+- The answer goes when the theory or the notebook changes, in any tab. "Another theory fits too" also
+  goes when its pasture leaves the board. Neither comes back with an Undo, or outlasts the screen.
+
 ## Undo
 
 Undo brings back exactly what was there, and never undoes another tab's work. It never removes a
 note, a clue or a ribbon, and never wins a ribbon back from a hint, a clue or a rejection.
 
-- **The pasture's** takes back a click, a whole drag, a clearing, or a pasture that a note or a
-  rejection put on the board. The keys are for this one alone.
+- **The pasture's** takes back a click, a whole drag, a clearing, or a pasture that a note, a
+  rejection or an answer put on the board. The keys are for this one alone.
 - **The theory's** takes back one change for each press: a part chosen, or a second way added or
   removed, with every part that the change dropped. Choosing the part that's already there is no
   change. It alters only the theory, and is gone once the rule is found. Its steps last until a
