@@ -113,6 +113,19 @@ pub view Fence() {
   </g>
 }
 
+// The bed is the color of clover in flower, since leaves alone would be lost in the grass. The leaves
+// reach well past a ring that's drawn on them.
+pub view Clover() {
+  <rect class="clover-bed" x="-45" y="-45" width="90" height="90" rx="24"/>
+  for angle in [45, 135, 225, 315] {
+    <path
+      class="clover-leaf"
+      transform="rotate({angle})"
+      d="M 0 0 C -30 -22 -16 -50 0 -36 C 16 -50 30 -22 0 0 Z"
+    />
+  }
+}
+
 // One sheep as a picture of its own.
 pub view Portrait(coat: Coat) {
   <svg class="portrait" viewBox="-52 -50 104 96" aria-hidden="true">

@@ -1,6 +1,7 @@
 // A field seen from above. Each square is 100 wide, and the board's top left corner is the origin.
 import ../rules/board { Field, Square }
-import ./figures { Companion, Fence }
+import ../rules/pasture { Planting }
+import ./figures { Clover, Companion, Fence }
 
 pub const width = board.side * 100
 
@@ -41,6 +42,13 @@ pub view Pieces(field: Field) {
     >
       if field[square] == :fence { <Fence/> } else { <Companion/> }
     </g>
+  }
+}
+
+// These lie flat, so they're drawn before the tracks that cross them.
+pub view Patches(clover: Planting) {
+  for square in board.all_squares() if clover[square] {
+    <g class="clover" data-square={board.name_of(square)} transform={place(square)}><Clover/></g>
   }
 }
 

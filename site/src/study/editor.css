@@ -1,4 +1,4 @@
-.toolbar { display: flex; gap: 0.15rem; align-items: center }
+.toolbar { container-type: inline-size; display: flex; gap: 0.15rem; align-items: center }
 .tools { display: flex; flex: 1; gap: 0.35rem }
 .tools button { gap: 0.3rem; height: 2.6rem; padding: 0 0.7rem 0 0.4rem; background: var(--card) }
 .tools svg { flex: none; width: 2.1rem; height: 2.1rem; border-radius: 7px; background: light-dark(transparent, var(--grass)) }
@@ -19,6 +19,14 @@
   from { scale: 0 }
 }
 
+/* Over a small board the words go under the pictures, and take no height from the board. */
+@container (width < 34rem) {
+  .tools button { flex: auto; flex-direction: column; gap: 0; padding: 0 0.2rem; font-size: 0.8rem; line-height: 1.1 }
+  .tools svg { width: 1.5rem; height: 1.5rem }
+}
+
 @media (width < 30rem) {
-  .tools button { flex: 1; flex-direction: column; gap: 0; height: auto; padding: 0.2rem; font-size: 0.8rem }
+  .tools { gap: 0.2rem }
+  .tools button { height: auto; padding: 0.2rem; line-height: 1.4 }
+  .tools svg { width: 2.1rem; height: 2.1rem }
 }

@@ -1,7 +1,7 @@
 // The board on which a pasture is laid out, and the tools for it.
 import icons { Icon }
-import ../art/figures { Companion, Fence, Shadow, Sheep }
-import ../art/ground { Pieces }
+import ../art/figures { Clover, Companion, Fence, Shadow, Sheep }
+import ../art/ground { Patches, Pieces }
 import ../art/tracks { Ruling, Tracks }
 import ../play/grid { Grid }
 import ../rules/board
@@ -17,8 +17,9 @@ pub view Editor(edit bench: Workbench, coat: Coat, answer: Answer?, predicted: [
   live pasture = @bench.pasture
   live contents = board.all_squares().map(square => {
     if square == @pasture.sheep { return "the sheep" }
-    if predicted.any(route => route.to == square) { return "grass, in your theory's reach" }
-    "{@pasture.field[square].name}"
+    cover = @pasture.cover(square).name
+    if predicted.any(route => route.to == square) { return "{cover}, in your theory's reach" }
+    "{cover}"
   })
 
   <Toolbar bench={edit @bench} coat={coat}/>
@@ -29,6 +30,7 @@ pub view Editor(edit bench: Workbench, coat: Coat, answer: Answer?, predicted: [
     on.enter={@bench.enter(value)}
     on.release={@bench.release()}
   >
+    <Patches clover={@pasture.clover}/>
     <Tracks from={@pasture.sheep} moves={predicted}/>
     <Pieces field={@pasture.field}/>
     <g
@@ -72,6 +74,7 @@ view Toolbar(edit bench: Workbench, coat: Coat) {
               :fence => <Fence/>
               :companion => <Companion/>
               :sheep => <Sheep coat={coat}/>
+              :clover => <Clover/>
             }
           </svg>
           {tool.label}

@@ -12,6 +12,11 @@ fn drag_through(tab: BrowserTab, names: Str) {
   tab.pointer_up()
 }
 
+// The fences, the companions and the clover.
+fn pieces(tab: BrowserTab) -> (Text, Text, Text) {
+  (drawn(tab, "fence"), drawn(tab, "companion"), drawn(tab, "clover"))
+}
+
 test "a tool adds its piece, takes it away again, and replaces the other kind" {
   tab = open_tab("/sheep/catercorner")
   pick(tab, "a1 b2 c3 b2")
@@ -125,4 +130,60 @@ test "a drag that takes pieces away leaves the other kind, and is undone as one 
   expect (drawn(tab, tool.lower_ascii()), drawn(tab, other.lower_ascii())) == ("", "b1")
   tab.click("Undo")
   expect (drawn(tab, tool.lower_ascii()), drawn(tab, other.lower_ascii())) == ("a1 c1", "b1")
+}
+
+test "clover is dragged over pieces and pulled up round them, and the sheep won't stand on it" {
+  tab = open_tab("/sheep/catercorner")
+  pick(tab, "a1")
+  tab.click("Companion")
+  pick(tab, "b1")
+  tab.press("4")
+  drag_through(tab, "a1 b1 c1")
+  expect pieces(tab) == ("", "", "a1 b1 c1")
+
+  tab.click("Fence")
+  pick(tab, "b1")
+  tab.click("Clover")
+  drag_through(tab, "a1 b1 c1")
+  expect pieces(tab) == ("b1", "", "")
+  tab.click("Undo")
+  expect pieces(tab) == ("b1", "", "a1 c1")
+
+  tab.click("Sheep")
+  pick(tab, "a1")
+  for _ in 0..2 {
+    expect pieces(tab) == ("b1", "", "a1 c1") and tab.name_of(square("d4")) == "d4, the sheep"
+    tab.reload()
+  }
+}
+
+test "clover is planted by the keyboard, named on its square, and cleared with the rest" {
+  tab = open_tab("/sheep/catercorner")
+  tab.focus(square("d5"))
+  for key in ["4", "enter", "up", "enter", "up", "enter", "enter"] { tab.press(key) }
+  expect ["d5", "d6", "d7"].map(name => tab.name_of(square(name)))
+    == ["d5, clover, in your theory's reach", "d6, clover", "d7, grass"]
+
+  tab.click("Clear the pasture")
+  expect drawn(tab, "clover") == ""
+  tab.click("Undo")
+  drag_through(tab, "c4 d4 e4")
+  expect drawn(tab, "clover") == "c4 d5 d6 e4" and drawn(tab, "ring") == "c4 d3 d5 e4"
+}
+
+test "the four tools share one row with Undo and Clear, in a window of any width" {
+  set_time_limit(2m)
+  tab = open_tab("/sheep/catercorner")
+  for width in [340, 479, 480, 560, 895, 896, 1280] {
+    for height in [500, 700, 768, 800, 1080] {
+      tab.resize(width, height)
+      (boxes, board) = (tab.bounding_boxes(css(".toolbar button")), tab.bounding_box(css(".board")))
+      expect boxes.size == 6 and boxes[5].x + boxes[5].width < board.x + board.width + 1.0
+      for at in 1..6 {
+        expect boxes[at].x > boxes[at - 1].x + boxes[at - 1].width - 1.0
+      }
+
+      expect not tab.overflows_horizontally(css(".toolbar button, html"))
+    }
+  }
 }

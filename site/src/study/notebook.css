@@ -47,6 +47,7 @@ svg { width: 100%; height: auto; border-radius: 6px }
 
 .fence { fill: #8a5526 }
 .companion { fill: #6b6259; stroke: #e6dac8; stroke-width: 12 }
+.clover { fill: #c2279b }
 .sheep { fill: white; stroke: #2c2522; stroke-width: 16 }
 
 @keyframes pin {

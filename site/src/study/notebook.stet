@@ -66,16 +66,20 @@ fn objection(told: Answer, predicted: Answer) -> Text? {
   "{if can_reach { "also" } else { "not" }} {board.name_of(square)}"
 }
 
+const four_leaves =
+  "M -22 -22 a 23 23 0 1 1 44 0 a 23 23 0 1 1 0 44 a 23 23 0 1 1 -44 0 a 23 23 0 1 1 0 -44 z"
+
 // The figures would be smudges at this size, so a sketch uses plain shapes.
 view Sketch(pasture: Pasture, told: Answer) {
   <svg viewBox="0 0 {ground.width} {ground.width}" aria-hidden="true">
     <Grass/>
     for square in board.all_squares() {
       (x, y) = (ground.x_of(square), ground.y_of(square))
-      match pasture.field[square] {
+      match pasture.cover(square) {
         :grass => {}
         :fence => <rect class="fence" x={x - 42} y={y - 42} width="84" height="84" rx="12"/>
         :companion => <circle class="companion" cx={x} cy={y} r="38"/>
+        :clover => <path class="clover" transform={ground.place(square)} d={four_leaves}/>
       }
     }
     <circle class="sheep" transform={ground.place(pasture.sheep)} r="40"/>

@@ -85,3 +85,14 @@ test "two tabs that are each rejected keep one another's notes, squares and clue
   expect second.texts(css(".note .count")) == ["12", "9"]
   expect second.texts(css("aside p")) == ["“It sets off diagonally…”"]
 }
+
+test "a note sketches its clover, and puts it back on the board" {
+  tab = open_tab("/sheep/clingwool")
+  tab.click("Clover")
+  pick(tab, "b7")
+  for label in ["Count", "Clear the pasture", "Count"] { tab.click(label) }
+  tab.reload()
+  expect tab.attribute(css(".note .clover"), "transform") == "translate(150 50)"
+  tab.click(css(".note", showing: "Note 1"))
+  expect drawn(tab, "clover") == "b7"
+}

@@ -77,7 +77,7 @@ fn take_step(tab: BrowserTab, step: Step, edit rng: Rng) {
   match step {
     :place => pick(tab, here)
     :drag => tab.drag(square(here), square(there))
-    :change_tool => tab.click(["Fence", "Companion", "Sheep"][rng.below(3)])
+    :change_tool => tab.click(["Fence", "Companion", "Sheep", "Clover"][rng.below(4)])
     :undo => if tab.is_enabled("Undo") { tab.click("Undo") }
     :clear => if tab.is_enabled("Clear the pasture") { tab.click("Clear the pasture") }
     :count => tab.click("Count")

@@ -1,15 +1,16 @@
 // The pasture that's being laid out, with the tool in hand and the changes that can be undone.
 import extra/undo { History }
-import ../rules/board { Square, Tile }
-import ../rules/pasture { Pasture }
+import ../rules/board { Square }
+import ../rules/pasture { Cover, Pasture }
 
 pub table Tool | label: Str  | key: Str | advice: Str {
   fence        | "Fence"     | "1"      | "Choose a square to put up a fence, or to take one down."
   companion    | "Companion" | "2"      | "Choose a square to add a companion, or to send one away."
   sheep        | "Sheep"     | "3"      | "Choose a square of grass for the sheep to stand on."
+  clover       | "Clover"    | "4"      | "Choose a square to plant clover, or to pull it up. A count then also says how many clover squares are in reach."
 }
 
-type Brush = add(Tile) | remove(Tile) | carry
+type Brush = add(Cover) | remove(Cover) | carry
 
 // A press becomes a drag when it reaches a second square. Until then it may still be a click.
 type Gesture = idle | pressed(Square) | dragging(brush: Brush, before: Pasture)
@@ -25,20 +26,21 @@ pub fn Workbench.new(take pasture: Pasture) -> Workbench { Workbench { pasture }
 
 // A tool takes away its own kind of piece, and replaces any other.
 fn Workbench.brush_for(self, square: Square) -> Brush {
-  tile = match @tool {
-    :fence => Tile.fence
-    :companion => Tile.companion
+  cover = match @tool {
+    :fence => Cover.fence
+    :companion => Cover.companion
+    :clover => Cover.clover
     :sheep => return :carry
   }
 
   if square == @pasture.sheep { return :carry }
-  if @pasture.field[square] == tile { :remove(tile) } else { :add(tile) }
+  if @pasture.cover(square) == cover { :remove(cover) } else { :add(cover) }
 }
 
 fn apply(edit pasture: Pasture, brush: Brush, square: Square) {
   match brush {
-    :add(tile) => pasture.put(square, tile)
-    :remove(tile) => if pasture.field[square] == tile { pasture.put(square, :grass) }
+    :add(cover) => pasture.put(square, cover)
+    :remove(cover) => if pasture.cover(square) == cover { pasture.put(square, :grass) }
     :carry => pasture.move_sheep(square)
   }
 }

@@ -4,14 +4,15 @@ import ../rules/board
 type Column = Int where 0 <= it < board.side
 
 test "a drag adds or takes away the tool's own kind, and changes nothing else" (
-  tiles: [Tile; 7],
+  covers: [Cover; 7],
   sheep: Column,
   start: Column,
   rest: List<Column>,
 ) {
-  (tool, kind) = each((Tool.fence, Tile.fence), (Tool.companion, Tile.companion))
+  (tool, kind) =
+    each((Tool.fence, Cover.fence), (Tool.companion, Cover.companion), (Tool.clover, Cover.clover))
   var before = Pasture(board.empty_field(), sheep)
-  for square, tile in tiles { before.put(square, tile) }
+  for square, cover in covers { before.put(square, cover) }
 
   var bench = Workbench(before)
   bench.tool = tool
@@ -21,19 +22,20 @@ test "a drag adds or takes away the tool's own kind, and changes nothing else" (
 
   // A press that stays on its square isn't a drag, and one on the sheep only carries it.
   is_drag = start != sheep and rest.any(square => square != start)
-  for square, tile in before.field {
+  for square in board.all_squares() {
+    cover = before.cover(square)
     is_crossed = is_drag and square != sheep and (square == start or rest.any(it => it == square))
     expected = if not is_crossed {
-      tile
-    } else if before.field[start] != kind {
+      cover
+    } else if before.cover(start) != kind {
       kind
-    } else if tile == kind {
-      Tile.grass
+    } else if cover == kind {
+      Cover.grass
     } else {
-      tile
+      cover
     }
 
-    expect bench.pasture.field[square] == expected
+    expect bench.pasture.cover(square) == expected
   }
 
   bench.undo()
