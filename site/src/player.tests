@@ -8,6 +8,12 @@ pub fn pick(tab: BrowserTab, names: Str) {
   for name in names.split(' ') { tab.click(square(name)) }
 }
 
+// Takes up a tool, and uses it on these squares.
+pub fn put(tab: BrowserTab, tool: Str, names: Str) {
+  tab.click(tool)
+  pick(tab, names)
+}
+
 // The squares of the board on which something of this class is drawn.
 pub fn drawn(tab: BrowserTab, class: Str) -> Text {
   var names = List<Text>()

@@ -43,8 +43,8 @@ fn with_step_and_slide_swapped(take rule: Rule) -> Rule {
   rule
 }
 
-// This is the README's first question for the owner.
-test "five breeds have a wrong theory that gives the same counts" (seed: u32) {
+// This is why there's clover.
+test "five breeds have a wrong theory that gives the same totals" (seed: u32) {
   var rng = random.new(seed)
   pasture = helpers.random_pasture(edit rng)
   for id in ["butterfoot", "crookback", "chequerback", "stilehopper", "gryphon"] {

@@ -83,6 +83,8 @@ pub fn random_pasture(edit rng: Rng) -> Pasture {
     pasture.put(rng.below(49), if rng.chance(0.5) { :fence } else { :companion })
   }
 
+  for _ in 0..rng.below(20) { pasture.put(rng.below(49), :clover) }
+
   pasture
 }
 

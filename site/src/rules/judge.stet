@@ -19,6 +19,9 @@ pub fn judge(theory: Rule, truth: Rule) -> Verdict {
     can_reach(theory, it.pasture, it.square) != can_reach(truth, it.pasture, it.square)
   }
 
+  // It shows a square, so it has no need of clover.
+  claim if result is :rejected(it) { not it.pasture.has_clover() }
+
   // An accepted theory will never mislead the player, in any pasture.
   claim if result is :accepted {
     every pasture: Pasture {
@@ -52,6 +55,8 @@ fn extra_moves(rule: Rule, other: Rule, sheep: Square) -> List<Dispute> {
   claim every it in result {
     can_reach(rule, it.pasture, it.square) and not can_reach(other, it.pasture, it.square)
   }
+
+  claim every it in result { not it.pasture.has_clover() }
 
   claim if result.is_empty() {
     every pasture: Pasture {
@@ -88,6 +93,8 @@ fn pasture_for(route: Route, others: [Route], sheep: Square) -> Pasture? {
   claim if result is some(it) {
     it.sheep == sheep and route.is_open(it.field) and not leads_to(others, it.field, route.to)
   }
+
+  claim if result is some(it) { not it.has_clover() }
 
   claim if result is none {
     every it: Pasture {

@@ -1,4 +1,4 @@
-// Where a sheep can get to in one move, and the count that the player is told.
+// Where a sheep can get to in one move, and the counts that the player is told.
 import ./board { Square }
 import ./parts { Rule }
 import ./pasture { Pasture }
@@ -46,4 +46,26 @@ pub fn count(rule: Rule, pasture: Pasture) -> Int {
 
   possible = routes.routes_from(rule, pasture.sheep)
   board.all_squares().count(to => leads_to(possible, pasture.field, to))
+}
+
+// How many of the squares that can be reached have clover.
+pub fn count_clover(rule: Rule, pasture: Pasture) -> Int {
+  claim result
+    == board.all_squares().count(to => pasture.clover[to] and can_reach(rule, pasture, to))
+  claim 0 <= result <= count(rule, pasture)
+
+  if not pasture.has_clover() { return 0 }
+  possible = routes.routes_from(rule, pasture.sheep)
+  board.all_squares().count(to => pasture.clover[to] and leads_to(possible, pasture.field, to))
+}
+
+// Planting clover on grass, or pulling it up, never changes where a sheep can go.
+pub proof fn clover_is_grass(rule: Rule, one: Pasture, other: Pasture, to: Square) {
+  require one.sheep == other.sheep
+  require every square: Square {
+    one.cover(square) == other.cover(square)
+      or (one.cover(square) is :grass | :clover and other.cover(square) is :grass | :clover)
+  }
+
+  claim can_reach(rule, one, to) == can_reach(rule, other, to)
 }

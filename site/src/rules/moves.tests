@@ -60,6 +60,7 @@ test "the moves and their count match a plain walk" (rule: Rule, seed: u32) {
     expected = helpers.walk(rule, pasture)
     expect moves(rule, pasture).map(route => route.to).sorted() == expected
     expect count(rule, pasture) == expected.size
+    expect count_clover(rule, pasture) == expected.count(to => pasture.cover(to) == :clover)
     expect not expected.has(pasture.sheep)
   }
 }

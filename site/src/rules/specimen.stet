@@ -70,6 +70,7 @@ pub proof fn gives_no_more_away(study: Study, one: Specimen, other: Specimen) {
   require not study.is_solved
   require every note in study.notes {
     moves.count(one.rule, note.pasture) == moves.count(other.rule, note.pasture)
+      and moves.count_clover(one.rule, note.pasture) == moves.count_clover(other.rule, note.pasture)
       and every to in note.disputed {
         can_reach(one.rule, note.pasture, to) == can_reach(other.rule, note.pasture, to)
       }

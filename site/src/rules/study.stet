@@ -12,15 +12,18 @@ import ./pasture { Pasture }
 // from the true rule whenever they're shown.
 pub data Note { pasture: Pasture, disputed: List<Square> = [] }
 
-// What a rule says about a note: the count, and whether each disputed square can be reached.
-pub data Answer { count: Int, rulings: List<(Square, Bool)> }
+// What a rule says about a note: the count, how many of those squares have clover, and whether each
+// disputed square can be reached.
+pub data Answer { count: Int, with_clover: Int, rulings: List<(Square, Bool)> }
 
 pub fn Note.answer(self, rule: Rule) -> Answer {
   claim result.count == moves.count(rule, @pasture) and result.rulings.size == @disputed.size
+  claim result.with_clover == moves.count_clover(rule, @pasture)
   claim every at, to in @disputed { result.rulings[at] == (to, can_reach(rule, @pasture, to)) }
 
   Answer {
     count: moves.count(rule, @pasture),
+    with_clover: moves.count_clover(rule, @pasture),
     rulings: @disputed.map(to => (to, can_reach(rule, @pasture, to))),
   }
 }

@@ -42,6 +42,7 @@ li { display: grid; margin: 0 }
 .note[aria-current="true"] { border-color: var(--primary); box-shadow: 0 0 0 2px var(--primary) }
 svg { width: 100%; height: auto; border-radius: 6px }
 .count { padding-left: 0.2rem; font: 700 1.3rem/1.3 var(--font-heading) }
+.with-clover { width: 100%; padding-left: 0.2rem; font-size: 0.8rem; font-weight: 600; line-height: 1.15; text-align: start; color: light-dark(#9c1c7c, #f3b8e0) }
 .fit { display: flex; gap: 0.1rem; align-items: center; font-size: 0.8rem; color: var(--primary-text) }
 .fit.wrong { padding-bottom: 0.1rem; font-size: 0.75rem; font-weight: 600; line-height: 1.15; color: var(--wrong) }
 

@@ -51,6 +51,10 @@ view NoteCard(number: Int, note: Note, told: Answer, theory: Rule, is_shown: Boo
     <span class="sr-only">"Note {number}: "</span>
     <Sketch pasture={note.pasture} told={told}/>
     <span class="count">{told.count}</span>
+    if note.pasture.has_clover() {
+      <span class="sr-only">", "</span>
+      <span class="with-clover">"{told.with_clover} with clover"</span>
+    }
     if objection(told, note.answer(theory)) is some(words) {
       <span class="fit wrong"><Icon name={icons.x}/>{words}</span>
     } else {
@@ -62,6 +66,10 @@ view NoteCard(number: Int, note: Note, told: Answer, theory: Rule, is_shown: Boo
 // The first thing that the theory has wrong, if there is one.
 fn objection(told: Answer, predicted: Answer) -> Text? {
   if predicted.count != told.count { return "your theory says {predicted.count}" }
+  if predicted.with_clover != told.with_clover {
+    return "right total, but your theory says {predicted.with_clover} with clover"
+  }
+
   (square, can_reach) = try told.rulings.first_where(ruling => not predicted.rulings.has(ruling))
   "{if can_reach { "also" } else { "not" }} {board.name_of(square)}"
 }

@@ -1,5 +1,5 @@
 import test_tabs { css, open_tab }
-import ../player { drawn, fit, pick }
+import ../player { drawn, fit, pick, put }
 
 with test_tabs
 
@@ -88,11 +88,61 @@ test "two tabs that are each rejected keep one another's notes, squares and clue
 
 test "a note sketches its clover, and puts it back on the board" {
   tab = open_tab("/sheep/clingwool")
-  tab.click("Clover")
-  pick(tab, "b7")
+  put(tab, "Clover", "b7")
   for label in ["Count", "Clear the pasture", "Count"] { tab.click(label) }
   tab.reload()
   expect tab.attribute(css(".note .clover"), "transform") == "translate(150 50)"
   tab.click(css(".note", showing: "Note 1"))
   expect drawn(tab, "clover") == "b7"
+}
+
+test "clover tells the Butterfoot's slide from a step" {
+  tab = open_tab("/sheep/butterfoot")
+  put(tab, "Clover", "d5 d7 g4")
+  expect tab.texts(css(".prediction")) == ["Your theory says 4, and 1 with clover."]
+  tab.click("Count")
+  expect tab.is_visible("The sheep can reach 4 squares, 2 with clover.")
+  expect tab.texts(css(".note :is(.count, .with-clover, .fit)"))
+    == ["4", "2 with clover", "right total, but your theory says 1 with clover"]
+  expect tab.is_visible("It goes against 1 of your notes.")
+
+  fit(tab, "gait", "Until blocked")
+  expect tab.texts(css(".prediction")) == ["Your theory says 4, and 2 with clover."]
+  expect tab.texts(css(".note .fit")) == ["fits"]
+  expect tab.is_visible("It fits everything in your notebook.")
+
+  fit(tab, "gait", "Any distance")
+  expect tab.texts(css(".note .fit")) == ["your theory says 12"]
+}
+
+test "clover that two routes end on counts once, and a sheep can turn on it" {
+  tab = open_tab("/sheep/faintheart")
+  pick(tab, "g6 f7")
+  put(tab, "Clover", "d6 e6 f6")
+  tab.click("Count")
+  expect tab.is_visible("The sheep can reach 7 squares, 1 with clover.")
+}
+
+test "a sheep can hop onto clover, but not over it" {
+  tab = open_tab("/sheep/clingwool")
+  put(tab, "Companion", "d5")
+  put(tab, "Clover", "d6 e4")
+  tab.click("Count")
+  expect tab.is_visible("The sheep can reach 1 square, 1 with clover.")
+}
+
+test "pastures that differ only in clover are separate notes, and a rejection has none" {
+  tab = open_tab("/sheep/butterfoot")
+  tab.click("Count")
+  expect tab.is_visible("The sheep can reach 4 squares.")
+  put(tab, "Clover", "d5")
+  expect tab.is_visible("How many squares can the sheep reach?")
+  tab.click("Count")
+  expect tab.is_visible("The sheep can reach 4 squares, 0 with clover.")
+  expect tab.count(css(".note")) == 2
+
+  for label in ["Test my theory", "Think again"] { tab.click(label) }
+  expect drawn(tab, "clover") == "" and drawn(tab, "fence") == ""
+  expect tab.count(css(".note")) == 2 and tab.count(css(".note:has(.reached, .refused)")) == 1
+  expect tab.count(css(".note:has(.clover):has(.reached, .refused)")) == 0
 }

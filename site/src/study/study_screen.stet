@@ -7,7 +7,7 @@ import ../rules/parts { Rule }
 import ../rules/pasture { Pasture }
 import ../rules/routes { Route }
 import ../rules/specimen { Outcome, Specimen }
-import ../rules/study { Answer }
+import ../rules/study { Answer, Note }
 import ./editor { Editor }
 import ./notebook { Notebook }
 import ./theory_card { TheoryCard }
@@ -40,6 +40,7 @@ pub view StudyScreen(specimen: Specimen, on.go_home) {
   // The count is a secret until it's asked for.
   live answer = @study.note_on(@bench.pasture).map(at => @findings.entries[at].told)
   live predicted = moves.moves(@study.theory, @bench.pasture)
+  live prediction = Note { pasture: @bench.pasture }.answer(@study.theory)
   live tracks: List<Route> = if @shows_tracks { @predicted } else { [] }
 
   // Just looking at a sheep saves nothing, or every stray that was passed over would be listed.
@@ -74,7 +75,8 @@ pub view StudyScreen(specimen: Specimen, on.go_home) {
     <Editor bench={edit @bench} coat={specimen.coat} answer={@answer} predicted={@tracks}/>
     <Counter
       answer={@answer}
-      predicted={@predicted.size}
+      predicted={@prediction}
+      has_clover={@bench.pasture.has_clover()}
       on.count={progress.count(specimen, @bench.pasture)}
     />
   </section>
@@ -107,12 +109,14 @@ pub view StudyScreen(specimen: Specimen, on.go_home) {
 }
 
 // The button is never disabled, since that would drop the keyboard's focus as it's pressed.
-view Counter(answer: Answer?, predicted: Int, on.count) {
+view Counter(answer: Answer?, predicted: Answer, has_clover: Bool, on.count) {
   <div class="counter">
     <div>
       <p role="status">
         if answer is some(told) {
-          "The sheep can reach " <strong>{told.count.with_noun("square", "squares")}</strong> "."
+          "The sheep can reach " <strong>{told.count.with_noun("square", "squares")}</strong>
+          if has_clover { ", " <strong>"{told.with_clover} with clover"</strong> }
+          "."
           for (square, can_reach) in told.rulings key square {
             " It {if can_reach { "can" } else { "can't" }} reach {board.name_of(square)}."
           }
@@ -120,7 +124,11 @@ view Counter(answer: Answer?, predicted: Int, on.count) {
           "How many squares can the sheep reach?"
         }
       </p>
-      <p class="prediction">"Your theory says " <strong>{predicted}</strong> "."</p>
+      <p class="prediction">
+        "Your theory says " <strong>{predicted.count}</strong>
+        if has_clover { ", and " <strong>{predicted.with_clover}</strong> " with clover" }
+        "."
+      </p>
     </div>
     <button
       class.primary={answer is none}
