@@ -1,9 +1,8 @@
 import test_tabs { BrowserTab, becomes_true, css, open_blank_tab, open_tab, wait }
-import ./player { drawn, fit, pick, solve_butterfoot, square }
+import ./player { assemble, drawn, is_in_window, pick, solve_butterfoot, square }
 import ./rules/board
 import ./rules/breed { Breed }
 import ./rules/breeds
-import ./rules/slots
 import ./rules/strays
 import ./rules/wording
 
@@ -59,11 +58,7 @@ test "the game fits a phone, and can be played by touch" {
 
 // Assembles the true rule with the page's own controls, and then clicks through its solution.
 fn play(tab: BrowserTab, breed: Breed) {
-  if breed.rule.second is not none { tab.click("Add a second way") }
-  for slot in slots.slots_of(breed.rule, breed.region) {
-    fit(tab, slot.place.name, wording.label(slot.part), in_second_way: slot.is_second_way)
-  }
-
+  assemble(tab, breed.rule, breed.region)
   words = wording.describe(breed.rule, breed.region)
   tab.click("Test my theory")
   expect tab.texts(css("dialog .sentence")) == [words]
@@ -102,11 +97,6 @@ test "no run of random steps breaks either half of the game" {
   friend = open_tab("/", browser: "friend")
   solve_butterfoot(friend)
   friend.run_random_steps(80)
-}
-
-fn is_in_window(tab: BrowserTab, target: Str, height: Int) -> Bool {
-  box = tab.bounding_box(target)
-  box.y > -1.0 and box.y + box.height < F64(height) + 1.0
 }
 
 // A long notebook lets the page scroll a long way past the board.

@@ -1,5 +1,9 @@
 // What a player does and sees, for the page tests to share.
 import test_tabs { BrowserTab, css }
+import ./rules/breed { Region }
+import ./rules/parts { Rule }
+import ./rules/slots
+import ./rules/wording
 
 pub fn square(name: Str) -> Text { css("#square-{name}") }
 
@@ -28,11 +32,23 @@ pub fn drawn(tab: BrowserTab, class: Str) -> Text {
   names.join(" ")
 }
 
+pub fn is_in_window(tab: BrowserTab, target: Str, height: Int) -> Bool {
+  box = tab.bounding_box(target)
+  box.y > -1.0 and box.y + box.height < F64(height) + 1.0
+}
+
 // Opens one of the theory's slots, and puts a part in it.
 pub fn fit(tab: BrowserTab, place: Str, part: Str, in_second_way: Bool = false) {
   way = if in_second_way { ".second-way" } else { ":not(.second-way)" }
   tab.click(css("[role=tab]:has(.slot{way}[data-place={place}])"))
   tab.click(css(".tray button", text: part))
+}
+
+pub fn assemble(tab: BrowserTab, rule: Rule, region: Region) {
+  if rule.second is not none { tab.click("Add a second way") }
+  for slot in slots.slots_of(rule, region) {
+    fit(tab, slot.place.name, wording.label(slot.part), in_second_way: slot.is_second_way)
+  }
 }
 
 // Works out the Butterfoot's rule, and goes on to its homecoming.

@@ -7,6 +7,7 @@ import ./rules/flock { Move }
 import ./rules/journey { Abandoned }
 import ./rules/pasture { Pasture }
 import ./rules/puzzle { Puzzle }
+import ./rules/rivals { Asked }
 import ./rules/slots
 import ./rules/specimen { Findings, Outcome, Specimen }
 import ./rules/strays
@@ -120,6 +121,14 @@ fn step_theory(id: Str, step: pure fn(edit TheorySteps, edit Study)) {
 
 // A breed that's studied afresh could come to the same theory and revision as it had before.
 fn drop_stale_steps() { @steps.retain((id, it) => it.lead_to(saved_study(id))) }
+
+// Nothing is saved. It's none if another tab has meanwhile left nothing to ask.
+pub fn ask_for_rival(specimen: Specimen) -> Asked? {
+  @saved.read_again()
+  Findings { study, entries, .. } = findings_on(specimen)
+  if study.is_solved or not rivals.may_ask(study.theory, entries) { return none }
+  Asked(rivals.ask(specimen.region, study.theory, entries), study)
+}
 
 pub fn take_clue(specimen: Specimen) { save(it => it.study(specimen.id).take_clue()) }
 

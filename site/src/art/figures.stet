@@ -113,8 +113,8 @@ pub view Fence() {
   </g>
 }
 
-// The bed is the color of clover in flower, since leaves alone would be lost in the grass. The leaves
-// reach well past a ring that's drawn on them.
+// The bed is the color of clover in flower, since leaves alone would be lost in the grass. The
+// leaves reach well past a ring that's drawn on them.
 pub view Clover() {
   <rect class="clover-bed" x="-45" y="-45" width="90" height="90" rx="24"/>
   for angle in [45, 135, 225, 315] {

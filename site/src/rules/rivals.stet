@@ -7,9 +7,14 @@ import ./moves
 import ./parts { Rule }
 import ./pasture { Pasture }
 import ./specimen { Entry }
+import ./study { Note, Study }
 
 // The rival stays in this file, so that no view can show it.
 pub type Reply = nothing_else | count_this(Pasture)
+
+pub fn may_ask(theory: Rule, entries: [Entry]) -> Bool {
+  not entries.is_empty() and entries.all(entry => entry.note.fits(theory, entry.told))
+}
 
 pub fn ask(region: Region, theory: Rule, entries: [Entry]) -> Reply {
   (rival, dispute) = find_rival(region, theory, entries) else return :nothing_else
@@ -39,4 +44,19 @@ fn telling_apart(theory: Rule, rival: Rule, dispute: Dispute) -> Pasture {
   }
 
   pasture
+}
+
+// A reply, with what it was about. It isn't saved.
+pub type Asked { pub readonly reply: Reply, theory: Rule, revision: Size, notes: List<Note> }
+
+pub fn Asked.new(reply: Reply, study: Study) -> Asked {
+  Asked { reply, theory: study.theory, revision: study.revision, notes: study.notes }
+}
+
+// The reply, for as long as it applies. `shown` is the pasture that's on the board.
+pub fn Asked.standing_reply(self, study: Study, shown: Pasture) -> Reply? {
+  if study.is_solved or study.notes != @notes { return none }
+  if study.theory != @theory or study.revision != @revision { return none }
+  if @reply is :count_this(pasture) and pasture != shown { return none }
+  @reply
 }

@@ -1,5 +1,4 @@
 import random
-import ./board
 import ./breed { Breed }
 import ./breeds
 import ./helpers { either, plain }

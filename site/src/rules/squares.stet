@@ -14,7 +14,11 @@ pub fn Squares.new() -> Squares {
 }
 
 pub fn Squares.has(self, square: Square) -> Bool {
-  if square < low_bits { (@low >> square) & 1 == 1 } else { (@high >> (square - low_bits)) & 1 == 1 }
+  if square < low_bits {
+    (@low >> square) & 1 == 1
+  } else {
+    (@high >> (square - low_bits)) & 1 == 1
+  }
 }
 
 pub fn Squares.add(edit self, square: Square) {

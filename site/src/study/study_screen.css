@@ -1,6 +1,7 @@
 .counter {
   display: flex;
-  gap: 0.8rem;
+  flex-wrap: wrap;
+  gap: 0 0.8rem;
   align-items: center;
   padding: 0.5rem 0.6rem 0.5rem 1rem;
   border: 1px solid var(--border);
@@ -10,6 +11,9 @@
 
 .counter > div { flex: 1 }
 .counter p { margin: 0; line-height: 1.35 }
+.counter strong { white-space: nowrap }
+.counter .invitation { width: 100%; font-size: 0.92rem; font-weight: 600; color: var(--theory) }
+.counter .invitation:not(:empty) { margin-bottom: 0.3rem }
 .prediction { font-size: 0.92rem; color: var(--theory) }
 
 /* This ring is the key to the ones on the board. */

@@ -5,6 +5,7 @@ import ../rules/board
 import ../rules/moves
 import ../rules/parts { Rule }
 import ../rules/pasture { Pasture }
+import ../rules/rivals { Asked }
 import ../rules/routes { Route }
 import ../rules/specimen { Outcome, Specimen }
 import ../rules/study { Answer, Note }
@@ -37,6 +38,9 @@ pub view StudyScreen(specimen: Specimen, on.go_home) {
   // The theory is kept with its verdict, since another tab may change it while that's showing.
   var judged: (Rule, Outcome)? = none
 
+  var asked: Asked? = none
+  live reply = @asked?.standing_reply(@study, @bench.pasture)
+
   // The count is a secret until it's asked for.
   live answer = @study.note_on(@bench.pasture).map(at => @findings.entries[at].told)
   live predicted = moves.moves(@study.theory, @bench.pasture)
@@ -48,6 +52,13 @@ pub view StudyScreen(specimen: Specimen, on.go_home) {
     restart on @bench.pasture
 
     if @bench.pasture != @study.pasture() { progress.lay_out(specimen, @bench.pasture) }
+  }
+
+  // A reply that has gone doesn't come back with an Undo.
+  task drop_old_reply {
+    restart on @reply
+
+    if @reply is none { @asked = none }
   }
 
   fn submit() {
@@ -65,10 +76,20 @@ pub view StudyScreen(specimen: Specimen, on.go_home) {
     }
   }
 
-  // On a phone, the notebook is a long way below the board.
-  fn open_note(pasture: Pasture) {
+  // On a phone, the theory and the notebook are a long way below the board.
+  fn show(pasture: Pasture) {
     @bench.lay_out(pasture)
     Window.scroll_into_view("bench")
+  }
+
+  fn ask() {
+    @asked = progress.ask_for_rival(specimen)
+    if @asked?.reply is some(:count_this(pasture)) {
+      show(pasture)
+
+      // A low window hasn't room for all of the bench.
+      Window.scroll_into_view("counter")
+    }
   }
 
   <section id="bench" class="board-side" aria-label="Lay out a pasture" on.keydown={hear(event)}>
@@ -77,6 +98,7 @@ pub view StudyScreen(specimen: Specimen, on.go_home) {
       answer={@answer}
       predicted={@prediction}
       has_clover={@bench.pasture.has_clover()}
+      is_invited={@reply is some(:count_this(_))}
       on.count={progress.count(specimen, @bench.pasture)}
     />
   </section>
@@ -85,10 +107,12 @@ pub view StudyScreen(specimen: Specimen, on.go_home) {
       specimen={specimen}
       findings={@findings}
       shows_tracks={edit @shows_tracks}
+      is_sure={@reply == :nothing_else}
+      on.ask={ask()}
       on.submit={submit()}
       on.go_home={on.go_home()}
     />
-    <Notebook findings={@findings} shown={@bench.pasture} on.open={open_note(value)}/>
+    <Notebook findings={@findings} shown={@bench.pasture} on.open={show(value)}/>
   </div>
   match @judged {
     none => {}
@@ -109,8 +133,13 @@ pub view StudyScreen(specimen: Specimen, on.go_home) {
 }
 
 // The button is never disabled, since that would drop the keyboard's focus as it's pressed.
-view Counter(answer: Answer?, predicted: Answer, has_clover: Bool, on.count) {
-  <div class="counter">
+view Counter(answer: Answer?, predicted: Answer, has_clover: Bool, is_invited: Bool, on.count) {
+  <div id="counter" class="counter">
+    <p class="invitation" role="status">
+      if is_invited {
+        "Another theory fits too. Count this pasture to tell them apart."
+      }
+    </p>
     <div>
       <p role="status">
         if answer is some(told) {
@@ -126,7 +155,9 @@ view Counter(answer: Answer?, predicted: Answer, has_clover: Bool, on.count) {
       </p>
       <p class="prediction">
         "Your theory says " <strong>{predicted.count}</strong>
-        if has_clover { ", and " <strong>{predicted.with_clover}</strong> " with clover" }
+        if has_clover {
+          ", and " <strong>{predicted.with_clover}</strong> " with clover"
+        }
         "."
       </p>
     </div>

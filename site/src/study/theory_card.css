@@ -13,3 +13,5 @@ header label { margin: 0; font-size: 0.88rem }
 .agreement.wrong { color: var(--wrong) }
 .submit { height: 2.6rem; font-weight: 700; color: white; background: #3554b8 }
 .submit:hover { background: #2a459c }
+.doubt { display: flex; flex-wrap: wrap; gap: 0.3rem 1rem; align-items: center }
+.doubt p { margin: 0; font-size: 0.92rem; font-weight: 600; color: var(--primary-text) }

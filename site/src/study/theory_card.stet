@@ -2,15 +2,19 @@ import icons { Icon }
 import widgets/dialog
 import ../progress
 import ../rules/parts { Rule }
+import ../rules/rivals
 import ../rules/specimen { Entry, Findings, Specimen }
 import ../rules/wording
 import ./builder { Builder }
 import ./shepherd { Shepherd }
 
+// `is_sure` says that the player has asked, and that nothing else fits.
 pub view TheoryCard(
   specimen: Specimen,
   findings: Findings,
   edit shows_tracks: Bool,
+  is_sure: Bool,
+  on.ask,
   on.submit,
   on.go_home,
 ) {
@@ -19,6 +23,7 @@ pub view TheoryCard(
   // Unlike the findings, these stay as they are when the pasture is saved.
   live entries = findings.entries
   live theory = findings.study.theory
+  live may_ask = rivals.may_ask(@theory, @entries)
 
   <section class="sheet" aria-label="Your theory">
     <header>
@@ -60,6 +65,13 @@ pub view TheoryCard(
         <Agreement entries={@entries} theory={@theory}/>
         <button class="submit" on.click={on.submit()}>"Test my theory"</button>
       </footer>
+      // This comes and goes as the player counts, so "Test my theory" mustn't move into its place.
+      if @may_ask {
+        <div class="doubt">
+          <button on.click={on.ask()}>"Could it be anything else?"</button>
+          <p role="status">if is_sure { "Nothing else fits your notebook." }</p>
+        </div>
+      }
       <Shepherd specimen={specimen} study={@study} clue={findings.clue}/>
     }
   </section>

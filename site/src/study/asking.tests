@@ -1,0 +1,182 @@
+// "Could it be anything else?", as the player meets it.
+import test_tabs { BrowserTab, becomes_true, css, open_tab }
+import ../player { assemble, drawn, fit, pick, square }
+import ../rules/breeds
+import ../rules/parts { Rule }
+
+with test_tabs
+
+const ask = "Could it be anything else?"
+const nothing_else = "Nothing else fits your notebook."
+const another = "Another theory fits too. Count this pasture to tell them apart."
+
+fn reply(tab: BrowserTab) -> Text {
+  [nothing_else, another].filter(words => tab.is_visible(words)).join(" ")
+}
+
+// The spoken name of every square.
+fn pasture(tab: BrowserTab) -> Text {
+  tab.screen().lines().first_where(line => line.starts_with("[a7, ")) else panic("there's no board")
+}
+
+fn expect_sharp_eye(tab: BrowserTab) {
+  tab.click("Test my theory")
+  tab.click(css("dialog button", text: "Bring the flock home"))
+  expect tab.count(css(".sharp_eye.won")) == 1
+}
+
+test "asking leads from the Butterfoot's step to its slide, and keeps Sharp eye" {
+  tab = open_tab("/sheep/butterfoot")
+  for target in ["Count", square("d5"), "Count", square("d5"), square("d6"), "Count"] {
+    tab.click(target)
+  }
+
+  tab.click(ask)
+  offered = pasture(tab)
+  expect reply(tab) == another and (drawn(tab, "clover"), drawn(tab, "fence")) == ("d5", "")
+  expect tab.is_visible("How many squares can the sheep reach?")
+  expect tab.texts(css(".note .count")) == ["4", "3", "4"]
+  expect tab.texts(css(".sentence")) == ["It sets off straight and goes one square."]
+
+  tab.click("Undo")
+  expect reply(tab) == "" and (drawn(tab, "clover"), drawn(tab, "fence")) == ("", "d6")
+  tab.click(ask)
+  expect pasture(tab) == offered
+  tab.click("Count")
+  expect tab.is_visible("It goes against 1 of your notes.")
+  expect reply(tab) == "" and not tab.is_visible(ask)
+
+  fit(tab, "gait", "Until blocked")
+  tab.click(ask)
+  expect reply(tab) == nothing_else and not tab.is_visible("You've found its rule")
+  expect_sharp_eye(tab)
+  tab.click("Study")
+  expect reply(tab) == "" and not tab.is_visible(ask)
+}
+
+fn open_sure() -> BrowserTab {
+  tab = open_tab("/sheep/summit-shag")
+  fit(tab, "heading", "Uphill")
+  fit(tab, "gait", "Any distance")
+  expect not tab.is_visible(ask)
+  for label in ["Count", ask] { tab.click(label) }
+  expect reply(tab) == nothing_else
+  tab
+}
+
+fn open_invited() -> BrowserTab {
+  tab = open_tab("/sheep/catercorner")
+  tab.click("Count")
+  fit(tab, "heading", "Diagonally")
+  fit(tab, "gait", "Any distance")
+  tab.click(ask)
+  expect reply(tab) == another
+  tab
+}
+
+test "one count makes sure of the Summit Shag, and two of the Catercorner" {
+  expect open_sure().texts(css(".note .count")) == ["9"]
+
+  tab = open_invited()
+  for label in ["Count", ask] { tab.click(label) }
+  expect reply(tab) == nothing_else and tab.texts(css(".note .count")) == ["12", "12"]
+}
+
+test "three sheep that have given the same count get the same pasture, whatever the shepherd told" {
+  set_time_limit(2m)
+  var pastures = Set<Text>()
+  for id in ["bedtime-blue", "paladin", "faintheart"] {
+    tab = open_tab("/sheep/{id}")
+    tab.click("Count")
+    fit(tab, "heading", "Any way")
+    if id == "paladin" {
+      for label in ["Ask the shepherd", "Ask"] { tab.click(label) }
+    }
+
+    tab.click(ask)
+    expect reply(tab) == another and tab.texts(css(".note .count")) == ["8"]
+    pastures.add(pasture(tab))
+
+    fit(open_tab("/sheep/{id}"), "heading", "Uphill")
+    expect reply(tab) == ""
+  }
+
+  expect pastures.size == 1
+}
+
+type Change = theory | notebook | solve
+
+test "a reply goes for good when any tab changes the theory or the notebook, or finds the rule" {
+  set_time_limit(3m)
+  tab = if each(false, true) { open_sure() } else { open_invited() }
+  actor = if each(false, true) { tab } else { open_tab(tab.address()) }
+  match each(Change.all) {
+    :theory => {
+      fit(actor, "gait", "Two squares")
+      actor.click("Undo theory change")
+    }
+    :notebook => for target in [square("b1"), "Count", "Undo"] { actor.click(target) }
+    :solve => {
+      actor.click("Test my theory")
+      actor.press("escape")
+      expect not tab.is_visible(ask)
+    }
+  }
+
+  expect reply(tab) == ""
+}
+
+test "only the invitation goes with its pasture, and a clue ends neither reply" {
+  (sure, invited) = (open_sure(), open_invited())
+  for tab in [sure, invited] {
+    for label in ["Ask the shepherd", "Ask"] { tab.click(label) }
+  }
+
+  expect (reply(sure), reply(invited)) == (nothing_else, another)
+  for target in [square("b1"), "Undo"] {
+    for tab in [sure, invited] { tab.click(target) }
+    expect (reply(sure), reply(invited)) == (nothing_else, "")
+  }
+}
+
+test "a tab that's behind doesn't vouch for a theory that another has changed" {
+  (tab, other) = (open_sure(), open_tab("/sheep/summit-shag", browser: "other"))
+  other.store(:local, "sheep", tab.stored(:local, "sheep"))
+  fit(other, "gait", "One square")
+  tab.store(:local, "sheep", other.stored(:local, "sheep"), is_heard: false)
+  tab.click(ask)
+  expect reply(tab) == "" and tab.is_visible("It goes against 1 of your notes.")
+}
+
+test "every breed can be made sure of within thirty counts, which wins Sharp eye" {
+  set_time_limit(5m)
+  (id, is_swapped) = each(breeds.all().map(it => (it.id, false)) + [("chequerback", true)])
+  breed = breeds.find(id) else panic("it's in the guide")
+  tab = open_tab("/sheep/{id}")
+  ways = if is_swapped { breed.rule.ways().reversed() } else { breed.rule.ways() }
+  assemble(tab, Rule { first: ways[0], second: ways.get(1) }, breed.region)
+  for counts in 1..=30 {
+    for label in ["Count", ask] { tab.click(label) }
+    expect tab.count(css(".note")) == counts
+    if reply(tab) != another { break }
+  }
+
+  expect reply(tab) == nothing_else
+  expect_sharp_eye(tab)
+}
+
+test "in a window of any shape, asking brings the pasture, its invitation and Count into sight" {
+  set_time_limit(3m)
+  tab = open_invited()
+  for (width, height) in [(340, 700), (900, 610), (932, 400), (1280, 680), (1280, 800)] {
+    tab.click("Undo")
+    tab.resize(width, height)
+    tab.click(ask)
+    for target in [css(".invitation"), "Count"] {
+      expect becomes_true(1s, () => player.is_in_window(tab, target, height))
+    }
+
+    expect height == 400 or player.is_in_window(tab, css(".board"), height)
+    expect not tab.overflows_horizontally(css("html"))
+  }
+}
