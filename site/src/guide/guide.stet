@@ -59,11 +59,11 @@ view HowToPlay() {
   <ol class="how-to-play">
     <li>
       <strong>"Count"</strong>
-      "Lay out fences and companions. You're told only how many squares the sheep could reach in one move. Each square counts once."
+      "Lay out fences and companions. You're told only how many squares the sheep could reach in one move. Each square counts once. Plant clover, and you're also told how many of them have it."
     </li>
     <li>
       <strong>"Work it out"</strong>
-      "Assemble a theory from movement parts. If it's wrong, you're shown a pasture that proves it."
+      "Assemble a theory from movement parts. To be sure of it, ask “Could it be anything else?” before you test it. If it's wrong, you're shown a pasture that proves it."
     </li>
     <li>
       <strong>"Bring them home"</strong>

@@ -180,3 +180,14 @@ test "in a window of any shape, asking brings the pasture, its invitation and Co
     expect not tab.overflows_horizontally(css("html"))
   }
 }
+
+test "a newcomer meets clover and the question in the guide, and beside each of their first notes" {
+  tab = open_tab("/")
+  for words in ["clover", ask] { expect tab.has_text(css(".how-to-play"), words) }
+  tab.click("Meet the Catercorner")
+  for name in ["a1", "b1", "c1"] {
+    for words in ["clover", ask] { expect tab.has_text(css(".advice"), words) }
+    pick(tab, name)
+    tab.click("Count")
+  }
+}

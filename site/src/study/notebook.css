@@ -13,7 +13,8 @@ li { display: grid; margin: 0 }
 
 .advice {
   grid-column: span 2;
-  place-items: center;
+  gap: 0.4rem;
+  place-content: center;
   padding: 0.8rem;
   border: 2px dashed var(--border);
   border-radius: 10px;
@@ -22,6 +23,7 @@ li { display: grid; margin: 0 }
   color: var(--muted-foreground);
 }
 
+.advice p { margin: 0 }
 .advice:only-child { grid-column: 1 / -1; padding: 1.4rem }
 
 .note {

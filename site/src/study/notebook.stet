@@ -40,7 +40,10 @@ pub view Notebook(findings: Findings, shown: Pasture, on.open: Pasture) {
         </li>
       }
       if not @study.is_solved and next_step(@study.notes.size) is some(advice) {
-        <li class="advice">{advice}</li>
+        <li class="advice">
+          <p>{advice}</p>
+          <p>"Plant clover for a finer count. Once your theory fits, ask “Could it be anything else?” before you test it."</p>
+        </li>
       }
     </ol>
   </section>
