@@ -71,8 +71,8 @@ fn candidate(way: Way, trials: [Trial]) -> Candidate? {
 pub type Shortlist { trials: List<Trial>, pub readonly candidates: List<Candidate> }
 
 pub fn Shortlist.new(region: Region, entries: [Entry]) -> Shortlist {
-  // Few rules hit a high count exactly, so most are turned away by the first trial.
-  trials = entries.sorted_by(entry => -entry.told.count).map(entry => Trial(entry))
+  // Most ways overshoot a low count, so those trials come first.
+  trials = entries.sorted_by(entry => entry.told.count).map(entry => Trial(entry))
   Shortlist { candidates: ways_in(region).filter_map(way => candidate(way, trials)), trials }
 }
 
@@ -87,7 +87,9 @@ pub fn Shortlist.rule(self, first: Size, second: Size) -> Rule {
 // Whether that rule fits every note.
 pub fn Shortlist.fits(self, first: Size, second: Size) -> Bool {
   (one, other) = (@candidates[first].reached, @candidates[second].reached)
-  for at, trial in @trials {
+
+  // Few rules hit a high count exactly, so this begins with those.
+  for at, trial in reverse @trials {
     if not trial.is_passed_by(one[at].union(other[at])) { return false }
   }
 

@@ -17,23 +17,23 @@ fn numbers(rule: Rule, pasture: Pasture) -> (Int, Int) {
 }
 
 // Counts the bare pasture with the true rule as the theory, and then asks and counts by turns.
-pub fn counts_until_sure(breed: Breed) -> Int {
+pub fn notebook_when_sure(breed: Breed) -> List<Entry> {
   var entries: List<Entry> = [entry(breed.rule, Pasture.empty())]
   while ask(breed.region, breed.rule, entries) is :count_this(pasture) {
     expect entries.all(it => it.note.pasture != pasture) and pasture.clover.count(it => it) <= 1
     entries.push(entry(breed.rule, pasture))
   }
 
-  entries.size
+  entries
 }
 
 test "asking and counting by turns makes sure of every breed within thirty counts" {
   set_time_limit(2m)
   breed = breeds.all()[each(0..12)]
-  expect counts_until_sure(breed) <= 30
+  expect notebook_when_sure(breed).size <= 30
   if breed.rule.second is some(second) {
     rule = Rule { first: second, second: breed.rule.first }
-    expect counts_until_sure(Breed { ..breed, rule }) <= 30
+    expect notebook_when_sure(Breed { ..breed, rule }).size <= 30
   }
 }
 
@@ -47,8 +47,7 @@ test "a rival has only the region's parts" {
 test "the same moves in other words are no rival" {
   set_time_limit(2m)
   king = either(plain(:straight, :one), plain(:diagonal, :one))
-  var entries: List<Entry> = [entry(king, Pasture.empty())]
-  while ask(:moor, king, entries) is :count_this(pasture) { entries.push(entry(king, pasture)) }
+  entries = notebook_when_sure(Breed { ..breeds.all()[0], region: :moor, rule: king })
   expect ask(:moor, plain(:any_way, :one, jump: :fences), entries) == :nothing_else
 }
 

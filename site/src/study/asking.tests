@@ -1,8 +1,13 @@
 // "Could it be anything else?", as the player meets it.
+import json
+import random
 import test_tabs { BrowserTab, becomes_true, css, open_tab }
 import ../player { assemble, drawn, fit, pick, square }
 import ../rules/breeds
+import ../rules/helpers
 import ../rules/parts { Rule }
+import ../rules/rivals
+import ../rules/study { Study }
 
 with test_tabs
 
@@ -190,4 +195,23 @@ test "a newcomer meets clover and the question in the guide, and beside each of 
     pick(tab, name)
     tab.click("Count")
   }
+}
+
+// A test's clock is simulated, so time this one with `stet profile`. Of 2,000 strays on the Moor,
+// this took the longest to be sure of.
+test "on the Moor, a notebook of over thirty notes gets its reply" {
+  set_time_limit(3m)
+  breed = breeds.find("stray-8396") else panic("it's a stray")
+  var study = Study(), rng = random.new(1)
+  study.set_theory(breed.rule)
+  for entry in rivals.notebook_when_sure(breed) { study.note_down(entry.note.pasture) }
+  for _ in 0..20 { study.note_down(helpers.random_pasture(edit rng)) }
+  expect study.notes.size > 30
+
+  tab = open_tab("/")
+  tab.store(:local, "sheep", "\{\"studies\":\{\"{breed.id}\":{json.encode(study)}}}")
+  tab.visit("/sheep/{breed.id}")
+  expect tab.count(css(".note")) == study.notes.size
+  tab.click(ask)
+  expect reply(tab) == nothing_else
 }
