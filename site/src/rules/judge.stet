@@ -1,8 +1,8 @@
 // Judges a theory by what it does, and not by how it's worded.
 import ./board { Square }
-import ./moves { can_reach }
 import ./parts { Rule }
 import ./pasture { Pasture }
+import ./reach { allows }
 import ./routes { Route, leads_to }
 import ./search
 
@@ -16,20 +16,14 @@ pub fn judge(theory: Rule, truth: Rule) -> Verdict {
 
   // A theory is rejected only with a pasture where it gives different moves.
   claim if result is :rejected(it) {
-    can_reach(theory, it.pasture, it.square) != can_reach(truth, it.pasture, it.square)
+    allows(theory, it.pasture, it.square) != allows(truth, it.pasture, it.square)
   }
 
   // It shows a square, so it has no need of clover.
   claim if result is :rejected(it) { not it.pasture.has_clover() }
 
   // An accepted theory will never mislead the player, in any pasture.
-  claim if result is :accepted {
-    every pasture: Pasture {
-      every to: Square {
-        can_reach(theory, pasture, to) == can_reach(truth, pasture, to)
-      }
-    }
-  }
+  claim if result is :accepted { reach.move_alike(theory, truth) }
 
   // The easiest pasture to understand has the sheep in the middle, and little else.
   starts = board.all_squares().sorted_by(square => board.distance(square, board.center))
@@ -38,7 +32,7 @@ pub fn judge(theory: Rule, truth: Rule) -> Verdict {
     invariant every pasture: Pasture {
       every to: Square {
         if starts[..at].has(pasture.sheep) {
-          can_reach(theory, pasture, to) == can_reach(truth, pasture, to)
+          allows(theory, pasture, to) == allows(truth, pasture, to)
         }
       }
     }
@@ -53,7 +47,7 @@ pub fn judge(theory: Rule, truth: Rule) -> Verdict {
 // Pastures with the sheep on this square, in which `rule` allows a move that `other` doesn't.
 fn extra_moves(rule: Rule, other: Rule, sheep: Square) -> List<Dispute> {
   claim every it in result {
-    can_reach(rule, it.pasture, it.square) and not can_reach(other, it.pasture, it.square)
+    allows(rule, it.pasture, it.square) and not allows(other, it.pasture, it.square)
   }
 
   claim every it in result { not it.pasture.has_clover() }
@@ -61,7 +55,7 @@ fn extra_moves(rule: Rule, other: Rule, sheep: Square) -> List<Dispute> {
   claim if result.is_empty() {
     every pasture: Pasture {
       every to: Square {
-        if pasture.sheep == sheep and can_reach(rule, pasture, to) { can_reach(other, pasture, to) }
+        if pasture.sheep == sheep and allows(rule, pasture, to) { allows(other, pasture, to) }
       }
     }
   }

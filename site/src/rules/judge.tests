@@ -1,6 +1,7 @@
 import random
 import ./helpers { either, plain }
 import ./parts { Leg }
+import ./moves
 
 fn dispute_of(theory: Rule, truth: Rule) -> Dispute {
   :rejected(dispute) = judge(theory, truth) else panic("the theory was accepted")

@@ -1,16 +1,19 @@
 // Where a sheep can get to in one move, and the counts that the player is told.
-import ./board { Square }
-import ./parts { Rule }
+import ./board { Direction, Field, Square }
+import ./parts { Bend, Rule, Way }
 import ./pasture { Pasture }
 import ./reach
 import ./routes { Route, leads_to }
 
+part proofs/moves
+
 pub fn can_reach(rule: Rule, pasture: Pasture, to: Square) -> Bool {
   claim result == reach.reaches(rule, pasture.field, pasture.sheep, to)
 
-  // A sheep never lands on a fence or a companion.
-  claim if result { pasture.field[to] == :grass }
+  // A sheep never lands on a fence or a companion, and staying put isn't a move.
+  claim if result { pasture.field[to] == :grass and to != pasture.sheep }
 
+  proof never_comes_back(rule, pasture.field, pasture.sheep)
   leads_to(routes.routes_from(rule, pasture.sheep), pasture.field, to)
 }
 
@@ -42,20 +45,29 @@ pub fn moves(rule: Rule, pasture: Pasture) -> List<Route> {
 
 // Each square that can be reached counts once, however many routes lead there.
 pub fn count(rule: Rule, pasture: Pasture) -> Int {
-  claim result == board.all_squares().count(to => can_reach(rule, pasture, to))
+  claim result == reach.total(rule, pasture)
 
   possible = routes.routes_from(rule, pasture.sheep)
+  proof count_same(
+    board.all_squares(),
+    to => leads_to(possible, pasture.field, to),
+    to => reach.allows(rule, pasture, to),
+  )
   board.all_squares().count(to => leads_to(possible, pasture.field, to))
 }
 
 // How many of the squares that can be reached have clover.
 pub fn count_clover(rule: Rule, pasture: Pasture) -> Int {
-  claim result
-    == board.all_squares().count(to => pasture.clover[to] and can_reach(rule, pasture, to))
-  claim 0 <= result <= count(rule, pasture)
+  claim result == reach.with_clover(rule, pasture)
+  claim 0 <= result <= reach.total(rule, pasture)
 
   if not pasture.has_clover() { return 0 }
   possible = routes.routes_from(rule, pasture.sheep)
+  proof count_same(
+    board.all_squares(),
+    to => pasture.clover[to] and leads_to(possible, pasture.field, to),
+    to => pasture.clover[to] and reach.allows(rule, pasture, to),
+  )
   board.all_squares().count(to => pasture.clover[to] and leads_to(possible, pasture.field, to))
 }
 

@@ -2,6 +2,7 @@
 // proved to agree with it, in routes.stet.
 import ./board { Direction, Field, Square }
 import ./parts { Bend, Jump, Leg, Rule, Way }
+import ./pasture { Pasture }
 
 pub spec fn passes(jump: Jump, field: Field, squares: [Square]) -> Bool {
   every square in squares { parts.clears(jump, field[square]) }
@@ -66,4 +67,28 @@ pub spec fn sets_off(way: Way, field: Field, from: Square, to: Square) -> Bool {
 
 pub spec fn reaches(rule: Rule, field: Field, from: Square, to: Square) -> Bool {
   any way in rule.ways() { sets_off(way, field, from, to) }
+}
+
+pub spec fn allows(rule: Rule, pasture: Pasture, to: Square) -> Bool {
+  opaque
+  reaches(rule, pasture.field, pasture.sheep, to)
+}
+
+// The two numbers of a count.
+pub spec fn total(rule: Rule, pasture: Pasture) -> Int {
+  opaque
+  board.all_squares().count(to => allows(rule, pasture, to))
+}
+
+pub spec fn with_clover(rule: Rule, pasture: Pasture) -> Int {
+  opaque
+  board.all_squares().count(to => pasture.clover[to] and allows(rule, pasture, to))
+}
+
+// Whether two rules give the same moves in every pasture.
+pub spec fn move_alike(one: Rule, other: Rule) -> Bool {
+  opaque
+  every pasture: Pasture {
+    every to: Square { allows(one, pasture, to) == allows(other, pasture, to) }
+  }
 }

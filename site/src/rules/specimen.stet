@@ -7,6 +7,7 @@ import ./judge
 import ./moves { can_reach }
 import ./parts { Rule }
 import ./pasture { Pasture }
+import ./reach
 import ./study { Answer, Note, Study }
 import ./wording
 
@@ -30,6 +31,19 @@ pub fn Specimen.new(breed: Breed) -> Specimen {
 // A note, with the true rule's answer to it.
 pub data Entry { note: Note, told: Answer }
 
+// Whether a sheep with this rule would have given both numbers, and each ruling.
+pub spec fn Entry.admits(self, rule: Rule) -> Bool {
+  opaque
+  reach.total(rule, @note.pasture) == @told.count
+    and reach.with_clover(rule, @note.pasture) == @told.with_clover
+    and every ruling in @told.rulings { reach.allows(rule, @note.pasture, ruling.0) == ruling.1 }
+}
+
+// That's just what the notebook means by "fits".
+pub proof fn admits_what_fits(note: Note, truth: Rule, rule: Rule) {
+  claim Entry { note, told: note.answer(truth) }.admits(rule) == note.fits(rule, note.answer(truth))
+}
+
 // As much of the rule as the shepherd has told.
 pub data Clue { words: Text, is_whole_rule: Bool }
 
@@ -45,6 +59,7 @@ pub fn Specimen.findings(self, study: Study) -> Findings {
     it.note == study.notes[at] and it.told == it.note.answer(@rule)
   }
 
+  claim every it in result.entries { it.admits(@rule) }
   claim (result.clue is none) == (study.clues == 0)
   claim (result.discovery is none) == not study.is_solved
 

@@ -1,7 +1,7 @@
 // Finds where one way of moving leads without spelling out its routes, which is quick enough to try
 // every way on every note.
 import ./board { Direction, Field, Square }
-import ./parts { Bend, Gait, Leg, Way }
+import ./parts { Bend, Leg, Way }
 import ./pasture { Pasture }
 import ./reach
 import ./squares { Squares }
@@ -36,7 +36,12 @@ fn going(way: Way, field: Field, from: Square, direction: Direction) -> Squares 
   corners = landings(way.leg, field, line)
   bend = way.bend else return corners
   var found = Squares()
-  for corner in line {
+  for at, corner in line {
+    invariant every to: Square {
+      found.has(to)
+        == line[..at].any(it => corners.has(it) and reach.turns(bend, field, it, direction, to))
+    }
+
     if corners.has(corner) { found = found.union(turning(bend, field, corner, direction)) }
   }
 
@@ -64,14 +69,24 @@ fn landings(leg: Leg, field: Field, line: [Square]) -> Squares {
 
   var found = Squares()
   for at, square in line {
-    if field[square] == :grass and stops(leg.gait, field, line, at, clear) { found.add(square) }
+    invariant every to: Square {
+      found.has(to)
+        == any done in 0..at { line[done] == to and reach.lands_at(leg, field, line, done) }
+    }
+
+    if field[square] == :grass and stops(leg, field, line, at, clear) { found.add(square) }
   }
 
   found
 }
 
-fn stops(gait: Gait, field: Field, line: [Square], at: Size, clear: Size) -> Bool {
-  match gait {
+fn stops(leg: Leg, field: Field, line: [Square], at: Size, clear: Size) -> Bool {
+  proved require at < line.size and clear <= line.size and field[line[at]] == :grass
+  proved require reach.passes(leg.jump, field, line[..clear])
+  proved require clear == line.size or not parts.clears(leg.jump, field[line[clear]])
+  claim result == reach.stops(leg, field, line[..at], line[at + 1..])
+
+  match leg.gait {
     :one => at == 0
     :two => at == 1 and at < clear
     :roam => at < clear

@@ -42,7 +42,9 @@ pub view Notebook(findings: Findings, shown: Pasture, on.open: Pasture) {
       if not @study.is_solved and next_step(@study.notes.size) is some(advice) {
         <li class="advice">
           <p>{advice}</p>
-          <p>"Plant clover for a finer count. Once your theory fits, ask “Could it be anything else?” before you test it."</p>
+          <p>
+            "Plant clover for a finer count. Once your theory fits, ask “Could it be anything else?” before you test it."
+          </p>
         </li>
       }
     </ol>

@@ -69,7 +69,9 @@ pub view TheoryCard(
       if @may_ask {
         <div class="doubt">
           <button on.click={on.ask()}>"Could it be anything else?"</button>
-          <p role="status">if is_sure { "Nothing else fits your notebook." }</p>
+          <p role="status">
+            if is_sure { "Nothing else fits your notebook." }
+          </p>
         </div>
       }
       <Shepherd specimen={specimen} study={@study} clue={findings.clue}/>
