@@ -2,10 +2,9 @@
 // has five million rules, but they're all made of some 3,000 ways, so each way is tried just once.
 import ./board { Direction, Field, Square }
 import ./breed { Region }
-import ./moves
+import ./parts { Bend, Gait, Heading, Jump, Leg, Rule, Turn, Way }
 import ./pasture { Pasture }
 import ./reach
-import ./parts { Bend, Gait, Heading, Jump, Leg, Rule, Turn, Way }
 import ./specimen { Entry }
 import ./squares { Squares }
 import ./survey
@@ -34,8 +33,8 @@ fn ways_with(bend: Bend?) -> List<Way> {
 }
 
 // The first rival that's found is the one that's used, so the order matters. Ways that keep to one
-// line come first, for their plain pastures. Of those that turn, the ones that need the most pieces
-// come first, since a pasture that tries one of them tries many others too.
+// line come first, for their plain pastures. Those that turn are reversed, to begin with the vaults
+// and hops, since a pasture that tries one of those tries many others too.
 fn ways_in(region: Region) -> List<Way> {
   claim every way in result { region.has_parts_for(Rule { first: way }) }
   claim every way: Way {
@@ -51,14 +50,7 @@ fn ways_in(region: Region) -> List<Way> {
 
   prove every way: Way { (plain + turning.reversed()).has(tidy(way)) } by {
     prove ways_with(tidy(way).bend).has(tidy(way))
-    if tidy(way).bend is some(bend) {
-      prove bends.has(bend)
-      prove turning.has(tidy(way))
-    }
-  }
-
-  prove every way: Way {
-    if region.has_parts_for(Rule { first: way }) { region.has_parts_for(Rule { first: tidy(way) }) }
+    if tidy(way).bend is some(bend) { prove turning.has(tidy(way)) }
   }
 
   (plain + turning.reversed()).filter(way => region.has_parts_for(Rule { first: way }))
@@ -102,10 +94,7 @@ fn candidate(way: Way, trials: [Trial]) -> Candidate? {
   }
 
   var reached = List<Squares>()
-  for at, trial in trials {
-    invariant reached.size == at
-      and every done in 0..at { is_reach_of(reached[done], way, trials[done]) }
-
+  for trial in trials {
     squares = survey.reached(way, trial.entry.note.pasture)
     proof overshooting_rules_out(trial, way, squares)
     if trial.is_overshot_by(squares) { return none }
@@ -135,7 +124,6 @@ pub fn Shortlist.new(region: Region, entries: [Entry]) -> Shortlist {
   ways = ways_in(region)
   var candidates = List<Candidate>()
   for at, way in ways {
-    invariant every it in candidates { it.is_surveyed(trials) and ways.has(it.way) }
     invariant every rule: Rule {
       every done in ways[..at] {
         if all_admit(trials, rule) and includes(rule, done) { candidates.any(it => it.way == done) }
@@ -174,10 +162,7 @@ pub fn Shortlist.fits(self, first: Size, second: Size) -> Bool {
 
   // Few rules hit a high count exactly, so this begins with those.
   for at, trial in reverse @trials {
-    invariant every done in at..@trials.size { @trials[done].entry.admits(rule) }
-
     reached = one.reached[at].union(other.reached[at])
-    proof rule_of_reaches(one.way, other.way, trial.entry.note.pasture)
     proof passes_if_admitted(trial, rule, reached)
     if not trial.is_passed_by(reached) { return false }
   }

@@ -77,7 +77,6 @@ pub fn ask(region: Region, theory: Rule, entries: [Entry]) -> Reply {
         return :count_this(telling_apart(theory, rule, dispute))
       }
 
-      prove move_alike(theory, rule)
       prove is_settled(shortlist, region, theory, first, second)
     }
   }
@@ -99,10 +98,6 @@ pub proof fn sure_theories_are_accepted(
   require region.has_parts_for(truth)
   require fits_notebook(truth, entries)
   claim if ask(region, theory, entries) is :nothing_else { judge.judge(theory, truth) is :accepted }
-
-  prove if ask(region, theory, entries) is :nothing_else {
-    not is_rival(truth, region, theory, entries)
-  }
 }
 
 // Whichever sheep is then counted, the new note can't suit both theories.

@@ -63,15 +63,6 @@ proof fn reaches_by_tidy_ways(rule: Rule, pasture: Pasture, to: Square) {
       or reach.sets_off(tidy(last_way(rule)), pasture.field, pasture.sheep, to))
 
   tidy_is_alike(rule.first, pasture.field, pasture.sheep, to)
-  tidy_is_alike(last_way(rule), pasture.field, pasture.sheep, to)
-}
-
-proof fn rule_of_reaches(one: Way, other: Way, pasture: Pasture) {
-  claim every to: Square {
-    reach.allows(rule_of(one, other), pasture, to)
-      == (reach.sets_off(one, pasture.field, pasture.sheep, to)
-        or reach.sets_off(other, pasture.field, pasture.sheep, to))
-  }
 }
 
 spec fn all_admit(trials: [Trial], rule: Rule) -> Bool {
@@ -98,15 +89,7 @@ proof fn passes_if_admitted(trial: Trial, rule: Rule, reached: Squares) {
   claim trial.is_passed_by(reached) == trial.entry.admits(rule)
 
   (pasture, all) = (trial.entry.note.pasture, board.all_squares())
-  common = reached.common(trial.clover)
   count_same(all, to => reached.has(to), to => reach.allows(rule, pasture, to))
-  count_same(
-    all,
-    to => common.has(to),
-    to => pasture.clover[to] and reach.allows(rule, pasture, to),
-  )
-  prove reached.size() == reach.total(rule, pasture)
-  prove common.size() == reach.with_clover(rule, pasture)
 }
 
 proof fn count_at_most(squares: [Square], some_of: fn(Square) -> Bool, all_of: fn(Square) -> Bool) {
@@ -124,7 +107,6 @@ proof fn some_of_the_moves(trial: Trial, rule: Rule, reached: Squares) {
 
   (pasture, all) = (trial.entry.note.pasture, board.all_squares())
   common = reached.common(trial.clover)
-  count_at_most(all, to => reached.has(to), to => reach.allows(rule, pasture, to))
   count_at_most(
     all,
     to => common.has(to),
@@ -137,11 +119,6 @@ proof fn overshooting_rules_out(trial: Trial, way: Way, reached: Squares) {
   claim every rule: Rule {
     if includes(rule, way) and trial.entry.admits(rule) { not trial.is_overshot_by(reached) }
   } by {
-    pasture = trial.entry.note.pasture
-    prove every to: Square {
-      if reached.has(to) { reach.allows(rule, pasture, to) }
-    }
-
     some_of_the_moves(trial, rule, reached)
   }
 }
@@ -169,7 +146,6 @@ pub proof fn is_spelled(shortlist: Shortlist, rule: Rule) {
     }
   } by {
     reaches_by_tidy_ways(rule, pasture, to)
-    rule_of_reaches(first, second, pasture)
   }
 
   prove shortlist.spells(rule, max(one, other), min(one, other))
@@ -178,8 +154,4 @@ pub proof fn is_spelled(shortlist: Shortlist, rule: Rule) {
 pub proof fn admits_alike(shortlist: Shortlist, one: Rule, other: Rule) {
   require reach.move_alike(one, other) and shortlist.admits(one)
   claim shortlist.admits(other)
-
-  prove every trial in shortlist.trials { trial.entry.admits(other) } by {
-    moves.same_moves_count_alike(one, trial.entry.note.pasture, other, trial.entry.note.pasture)
-  }
 }

@@ -25,16 +25,6 @@ proof fn turn_leads_away(
   claim not reach.turns(bend, field, corner, direction, from)
 
   lies_ahead(from, direction)
-  prove every eighths in bend.turn.eighths() {
-    not board.line_from(corner, direction.turned(eighths)).has(from)
-  } by {
-    turned = direction.turned(eighths)
-    prove turned.across != -direction.across or turned.down != -direction.down by {
-      cases direction
-    }
-
-    lies_ahead(corner, turned)
-  }
 }
 
 pub proof fn never_comes_back(rule: Rule, field: Field, from: Square) {
@@ -46,10 +36,6 @@ pub proof fn never_comes_back(rule: Rule, field: Field, from: Square) {
     }
   } by {
     turn_leads_away(bend, field, from, direction, corner)
-  }
-
-  prove every way: Way {
-    every direction: Direction { not reach.goes(way, field, from, direction, from) }
   }
 }
 
@@ -66,18 +52,5 @@ pub proof fn same_moves_count_alike(
   claim reach.total(one, pasture) == reach.total(other, its_pasture)
   claim if pasture == its_pasture {
     reach.with_clover(one, pasture) == reach.with_clover(other, pasture)
-  }
-
-  count_same(
-    board.all_squares(),
-    to => reach.allows(one, pasture, to),
-    to => reach.allows(other, its_pasture, to),
-  )
-  if pasture == its_pasture {
-    count_same(
-      board.all_squares(),
-      to => pasture.clover[to] and reach.allows(one, pasture, to),
-      to => pasture.clover[to] and reach.allows(other, pasture, to),
-    )
   }
 }

@@ -42,11 +42,6 @@ proof fn none_is_missed(shortlist: Shortlist, region: Region, theory: Rule, rule
       rule_of(shortlist.candidates[first].way, shortlist.candidates[second].way),
     )
     prove is_settled(shortlist, region, theory, first, second)
-    alike_in_turn(
-      theory,
-      rule,
-      rule_of(shortlist.candidates[first].way, shortlist.candidates[second].way),
-    )
   }
 }
 
@@ -55,11 +50,4 @@ proof fn counts_one_patch(rule: Rule, pasture: Pasture, patch: Square) {
   claim (with_clover(rule, pasture) > 0) == reach.allows(rule, pasture, patch)
 
   prove board.all_squares()[patch] == patch
-
-  count_range(board.all_squares(), to => pasture.clover[to] and reach.allows(rule, pasture, to))
-}
-
-proof fn alike_in_turn(one: Rule, other: Rule, between: Rule) {
-  require move_alike(one, between) and move_alike(other, between)
-  claim move_alike(one, other)
 }
