@@ -22,7 +22,7 @@ It's written in Stet, whose pages are experimental. It has only been tried in Ch
     stet run --watch                  # serves it, and prints the address
     stet prove --thorough
     stet test --thorough --scripts    # needs Chromium
-    slow/strays.sh                    # checks all 9,999 strays, in a few minutes
+    slow/strays.sh                    # checks all 9,999 strays, in about eight minutes
     stet release                      # writes the site to site/dist
 
 A host has to serve site/dist at the top of its site, and answer `/sheep/…` with index.html.
@@ -70,6 +70,10 @@ disputed squares, and gives different moves from the player's in some pasture. C
 - The answer goes when the theory or the notebook changes, in any tab. "Another theory fits too" also
   goes when its pasture leaves the board. Neither comes back with an Undo, or outlasts the screen.
 
+A player who has the right theory, and counts the bare pasture and then each one that's offered, is
+sure of any breed in 13 counts at most. Most strays take under 15. About one in a hundred on the
+Moor takes up to 50, since its two ways add up to one, and any second way could be hiding behind that.
+
 ## Undo
 
 Undo brings back exactly what was there, and never undoes another tab's work. It never removes a
@@ -108,7 +112,7 @@ Each tab has its own pasture, and one that Undo brings back is saved like any ot
 
 ## The rules that it keeps
 
-rules/reach.stet puts the words above as a definition of "can reach". The code spells a rule out as
+rules/reach.stet puts "How sheep move" as a definition of "can reach". The code spells a rule out as
 *routes*, each with a list of what would block it, and those are proved to reach just the same
 squares. The two share the board's lines, the directions of each heading and turn, and what each jump
 clears. Those are only tested, against a separate square-by-square walk.
@@ -116,11 +120,19 @@ clears. Those are only tested, against a separate square-by-square walk.
 **Proved,** for every rule and pasture, whenever the code returns an answer:
 
 - The count is the number of squares that the sheep can reach, so each counts once, however many
-  routes lead there. None of them holds a fence or a companion.
+  routes lead there. None of them holds a fence, a companion or the sheep itself. The clover number
+  is how many of those squares have clover.
+- Clover never changes where a sheep can go, and never shares a square with the sheep or a piece.
 - A theory is rejected only with a pasture, and a square in it, that the theory and the true rule
-  disagree about. That pasture goes in the notebook.
+  disagree about. That pasture has no clover, and goes in the notebook.
 - A theory is accepted only if it gives the same moves as the true rule in every pasture, however
   it's worded. Such a theory fits every note. Judging a theory always comes to an end.
+- "Nothing else fits" is said only when there's no rival. The theory will then be accepted, so long as
+  the sheep's own rule can be built from its region's parts, which is only tested.
+- "Another theory fits too" is said only when there's a rival. The two give different numbers for the
+  pasture that's laid out, so counting it rules out at least one, and it isn't yet in a notebook that
+  the theory fits. It's the pasture that would reject the theory if the rival were the truth, with
+  one patch of clover just when their totals are equal.
 - No step of a study loses a note, a disputed square or a clue, or changes an accepted theory. A
   rejection adds only its own pasture and square. A rejection or a clue counts as help, and a count
   doesn't.
@@ -128,7 +140,7 @@ clears. Those are only tested, against a separate square-by-square walk.
   theory's Undo alters no note, clue or ribbon, and does nothing once another tab has changed the
   theory. Going back several steps, and dropping them when a breed is forgotten, are only tested.
 - Until the rule is found, the findings that the study screen is drawn from are the same for any two
-  rules that have given the same counts, disputed squares and clues. A clue also tells whether
+  rules that have given the same numbers, disputed squares and clues. A clue also tells whether
   there's more to come. Which pasture and square a rejection picks does depend on the rule.
 - In a homecoming, a move is made just when the rule allows it and the flock isn't yet home. It moves
   no other sheep, and no sheep is ever on a fence, a companion or another sheep.
@@ -148,7 +160,8 @@ These stop at rules/. Handing them the right breed's study, saving it and drawin
 
 **Kept by the compiler:** the views in study/ get a `Specimen`, whose rule and lore are private, and
 package.stet doesn't let them look a breed up. The guide, the frame round the game and the
-homecoming do get the whole breed. The rules are also in the page's code, for anyone who reads that.
+homecoming do get the whole breed. The search for a rival is a pure function of the region, the theory
+and the notes with their answers, and its reply holds no rule. The rules are also in the page's code, for anyone who reads that.
 
 **Checked each time a homecoming is opened:** its solution is played move by move under the breed's
 true rule, and has to end with every sheep in the fold.
@@ -158,6 +171,8 @@ true rule, and has to end with every sheep in the fold.
 - That each breed's and each stray's map has a way home, and that making up a stray and searching for
   a way come to an end. A stray can take half a second or more.
 - That every breed and stray can be assembled from the parts that its region offers.
+- When "Could it be anything else?" is offered, that asking saves no change to the theory or the
+  notebook, when its answer goes, and how many counts it takes to be sure.
 - That the breeds and strays are the ones that people have already studied, and that a game which the
   first release saved still loads.
 - That the guide and the frame give nothing away, and that the homecoming stays shut until the rule
@@ -166,6 +181,10 @@ true rule, and has to end with every sheep in the fold.
 - What a click or a drag does to a pasture, the pasture's Undo, and the notice of lost progress.
 - Which ribbons are shown, saving, and all that the page draws and says. One test plays all twelve
   breeds to the end through the page's own controls.
+
+**Only measured:** the two seconds. The slowest of 2,000 strays on the Moor takes about one in
+Chromium, with over fifty notes. To time it again, run
+`stet profile site/src/study/asking.tests --only "over thirty"`.
 
 The gate tries the twelve breeds and about 200 strays, and slow/strays.sh tries every stray. Both
 also compare each shortest way with a separate search, which moves by the square-by-square walk.
@@ -177,7 +196,9 @@ also compare each shortest way with a separate search, which moves by the square
 | rules/ | The game, with no vars or views. Begin with parts, routes, moves and judge |
 | rules/reach.stet | What the claims mean by "can reach" |
 | rules/specimen.stet | All that the study screen may know of a rule |
-| rules/ways.stet, rules/proofs/ | What the claims mean by a way home, and why the solver finds the shortest |
+| rules/rivals.stet | "Could it be anything else?", which uses candidates, survey and squares |
+| rules/ways.stet | What the claims mean by a way home |
+| rules/proofs/ | Why the solver finds the shortest way, and the search misses no rival |
 | progress.stet | What's saved |
 | layout.stet | The notice of lost progress, above every screen |
 | guide/, study/, homecoming/ | The three screens |
