@@ -1,5 +1,5 @@
 // What a player does and sees, for the page tests to share.
-import test_tabs { BrowserTab, css }
+import test_tabs { BrowserTab, css, role }
 import ./rules/breed { Region }
 import ./rules/parts { Rule }
 import ./rules/slots
@@ -36,6 +36,9 @@ pub fn is_in_window(tab: BrowserTab, target: Str, height: Int) -> Bool {
   box = tab.bounding_box(target)
   box.y > -1.0 and box.y + box.height < F64(height) + 1.0
 }
+
+// The notebook's advice has these words too, so this looks for the button.
+pub fn is_offered(tab: BrowserTab) -> Bool { tab.is_visible(role(:button, "Could it be anything else?")) }
 
 // Opens one of the theory's slots, and puts a part in it.
 pub fn fit(tab: BrowserTab, place: Str, part: Str, in_second_way: Bool = false) {

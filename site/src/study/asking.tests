@@ -2,7 +2,7 @@
 import json
 import random
 import test_tabs { BrowserTab, becomes_true, css, open_tab }
-import ../player { assemble, drawn, fit, pick, square }
+import ../player { assemble, drawn, fit, is_offered, pick, square }
 import ../rules/breeds
 import ../rules/helpers
 import ../rules/parts { Rule }
@@ -36,6 +36,7 @@ test "asking leads from the Butterfoot's step to its slide, and keeps Sharp eye"
     tab.click(target)
   }
 
+  expect is_offered(tab)
   tab.click(ask)
   offered = pasture(tab)
   expect reply(tab) == another and (drawn(tab, "clover"), drawn(tab, "fence")) == ("d5", "")
@@ -49,21 +50,21 @@ test "asking leads from the Butterfoot's step to its slide, and keeps Sharp eye"
   expect pasture(tab) == offered
   tab.click("Count")
   expect tab.is_visible("It goes against 1 of your notes.")
-  expect reply(tab) == "" and not tab.is_visible(ask)
+  expect reply(tab) == "" and not is_offered(tab)
 
   fit(tab, "gait", "Until blocked")
   tab.click(ask)
   expect reply(tab) == nothing_else and not tab.is_visible("You've found its rule")
   expect_sharp_eye(tab)
   tab.click("Study")
-  expect reply(tab) == "" and not tab.is_visible(ask)
+  expect reply(tab) == "" and not is_offered(tab)
 }
 
 fn open_sure() -> BrowserTab {
   tab = open_tab("/sheep/summit-shag")
   fit(tab, "heading", "Uphill")
   fit(tab, "gait", "Any distance")
-  expect not tab.is_visible(ask)
+  expect not is_offered(tab)
   for label in ["Count", ask] { tab.click(label) }
   expect reply(tab) == nothing_else
   tab
@@ -124,7 +125,7 @@ test "a reply goes for good when any tab changes the theory or the notebook, or 
     :solve => {
       actor.click("Test my theory")
       actor.press("escape")
-      expect not tab.is_visible(ask)
+      expect not is_offered(tab)
     }
   }
 

@@ -1,5 +1,5 @@
 import test_tabs { css, open_tab }
-import ../player { drawn, fit, pick, put }
+import ../player { drawn, fit, is_offered, pick, put }
 
 with test_tabs
 
@@ -145,5 +145,5 @@ test "pastures that differ only in clover are separate notes, and a rejection ha
   expect drawn(tab, "clover") == "" and drawn(tab, "fence") == ""
   expect tab.count(css(".note")) == 2 and tab.count(css(".note:has(.reached, .refused)")) == 1
   expect tab.count(css(".note:has(.clover):has(.reached, .refused)")) == 0
-  expect not tab.is_visible("Could it be anything else?")
+  expect not is_offered(tab)
 }
