@@ -38,7 +38,9 @@ pub fn is_in_window(tab: BrowserTab, target: Str, height: Int) -> Bool {
 }
 
 // The notebook's advice has these words too, so this looks for the button.
-pub fn is_offered(tab: BrowserTab) -> Bool { tab.is_visible(role(:button, "Could it be anything else?")) }
+pub fn is_offered(tab: BrowserTab) -> Bool {
+  tab.is_visible(role(:button, "Could it be anything else?"))
+}
 
 // Opens one of the theory's slots, and puts a part in it.
 pub fn fit(tab: BrowserTab, place: Str, part: Str, in_second_way: Bool = false) {
