@@ -74,10 +74,30 @@ A player who has the right theory, and counts the bare pasture and then each one
 sure of any breed in 13 counts at most. Most strays take under 15. About one in a hundred on the
 Moor takes up to 50, since its two ways add up to one, and any second way could be hiding behind that.
 
+## Removing a note
+
+Every note has a Remove button, before and after the rule is found. It asks no question.
+
+- The note leaves the notebook in every tab, and stays out after a reload. The others keep their
+  order, and are numbered from 1 again.
+- Only the chosen note goes, whatever another tab has just done. If it has gone already, nothing
+  changes. A double click removes one note, and not also the one that moves into its place.
+- The board and the theory stay as they are. The pasture's count is hidden again, and counting it
+  makes it the newest note.
+- Whether the theory fits, the notebook's advice and "Could it be anything else?" go by the notes that
+  are left.
+- No ribbon comes or goes. A rejection's note takes its disputed squares with it, but the rejection
+  still costs Sharp eye.
+- The notebook then says "Note removed". "Put it back" leaves it exactly as it was before, disputed
+  squares and all. That's offered for the last removal only, in the tab that made it. It ends when the
+  notebook next changes in any tab, when the breed is forgotten, or on leaving the screen. Counting a
+  pasture that already has a note is no change.
+
 ## Undo
 
 Undo brings back exactly what was there, and never undoes another tab's work. It never removes a
-note, a clue or a ribbon, and never wins a ribbon back from a hint, a clue or a rejection.
+note, a clue or a ribbon, never brings a note back, and never wins a ribbon back from a hint, a clue
+or a rejection.
 
 - **The pasture's** takes back a click, a whole drag, a clearing, or a pasture that a note, a
   rejection or an answer put on the board. The keys are for this one alone.
