@@ -72,7 +72,7 @@ view NoteCard(number: Int, note: Note, told: Answer, theory: Rule, is_shown: Boo
 fn objection(told: Answer, predicted: Answer) -> Text? {
   if predicted.count != told.count { return "your theory says {predicted.count}" }
   if predicted.with_clover != told.with_clover {
-    return "right total, but your theory says {predicted.with_clover} with clover"
+    return "your theory says {predicted.with_clover} with clover"
   }
 
   (square, can_reach) = try told.rulings.first_where(ruling => not predicted.rulings.has(ruling))

@@ -1,4 +1,4 @@
-import test_tabs { css, open_tab }
+import test_tabs { css, open_tab, wait }
 import ../player { drawn, fit, is_offered, pick, put }
 
 with test_tabs
@@ -103,7 +103,7 @@ test "clover tells the Butterfoot's slide from a step" {
   tab.click("Count")
   expect tab.is_visible("The sheep can reach 4 squares, 2 with clover.")
   expect tab.texts(css(".note :is(.count, .with-clover, .fit)"))
-    == ["4", "2 with clover", "right total, but your theory says 1 with clover"]
+    == ["4", "2 with clover", "your theory says 1 with clover"]
   expect tab.is_visible("It goes against 1 of your notes.")
 
   fit(tab, "gait", "Until blocked")
@@ -146,4 +146,25 @@ test "pastures that differ only in clover are separate notes, and a rejection ha
   expect tab.count(css(".note")) == 2 and tab.count(css(".note:has(.reached, .refused)")) == 1
   expect tab.count(css(".note:has(.clover):has(.reached, .refused)")) == 0
   expect not is_offered(tab)
+}
+
+test "a wrong clover number takes three lines of a note at most" {
+  set_time_limit(2m)
+  (id, gait, clover, predicted) = each(
+    ("butterfoot", "One square", "d5", 1),
+    ("catercorner", "Any distance", "d1 d2 d3 d5 d6 d7 a4 b4 c4 e4 f4 g4", 12),
+  )
+  tab = open_tab("/sheep/{id}")
+  fit(tab, "gait", gait)
+  put(tab, "Clover", clover)
+  tab.click("Count")
+  expect tab.texts(css(".note .fit")) == ["your theory says {predicted} with clover"]
+
+  // A note grows as it's pinned up. Its lines are 14 pixels high, and it's narrowest at 330.
+  wait(1s)
+  for width in [1280, 340, 330] {
+    tab.resize(width, 800)
+    expect tab.bounding_box(css(".note .fit")).height < 3.5 * 14.0
+    expect not tab.overflows_horizontally(css(".note"))
+  }
 }
