@@ -97,6 +97,11 @@ pub fn count(specimen: Specimen, pasture: Pasture) {
   save(it => _ = it.study(specimen.id).note_down(pasture))
 }
 
+// A tab that's behind doesn't start a study of a sheep that has been forgotten.
+pub fn remove_note(specimen: Specimen, pasture: Pasture) {
+  save(it => if edit it.studies.get(specimen.id) is some(study) { study.remove_note(pasture) })
+}
+
 pub fn change_theory(specimen: Specimen, change: slots.Change) {
   step_theory(specimen.id, (mine, study) => mine.change(edit study, change))
 }

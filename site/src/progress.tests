@@ -53,6 +53,19 @@ test "a game that the first release saved comes back as it was left" {
   expect tab.texts(css("aside p")) == ["“It sets off diagonally…”"]
 }
 
+test "removing the first release's newest note keeps its board, and its rejection's cost" {
+  tab = open_saved(
+    first_release.replace(`.","disputed":[18]`, `#","disputed":[18]`),
+    "/sheep/butterfoot",
+  )
+  expect notice(tab) == [] and drawn(tab, "fence") == "g1"
+  tab.click("Remove note 2")
+  tab.reload()
+  expect tab.count(css(".note")) == 1 and drawn(tab, "fence") == "g1"
+  tab.click("Homecoming")
+  expect tab.count(css(".sharp_eye")) == 1 and tab.count(css(".sharp_eye.won")) == 0
+}
+
 test "a study that can't be read doesn't take another breed's progress with it" {
   tab = open_tab("/")
 

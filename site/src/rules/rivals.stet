@@ -130,15 +130,16 @@ fn telling_apart(theory: Rule, rival: Rule, dispute: Dispute) -> Pasture {
 }
 
 // A reply, with what it was about. It isn't saved.
-pub type Asked { pub readonly reply: Reply, theory: Rule, revision: Size, notes: List<Note> }
+pub type Asked { pub readonly reply: Reply, theory: Rule, revision: Size, notes: List<Note>, notebook_revision: Size }
 
 pub fn Asked.new(reply: Reply, study: Study) -> Asked {
-  Asked { reply, theory: study.theory, revision: study.revision, notes: study.notes }
+  Asked { reply, theory: study.theory, revision: study.revision, notes: study.notes, notebook_revision: study.notebook_revision }
 }
 
 // The reply, for as long as it applies. `shown` is the pasture that's on the board.
 pub fn Asked.standing_reply(self, study: Study, shown: Pasture) -> Reply? {
-  if study.is_solved or study.notes != @notes { return none }
+  if study.is_solved { return none }
+  if study.notes != @notes or study.notebook_revision != @notebook_revision { return none }
   if study.theory != @theory or study.revision != @revision { return none }
   if @reply is :count_this(pasture) and pasture != shown { return none }
   @reply

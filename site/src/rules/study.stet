@@ -50,9 +50,24 @@ pub type Study {
 
   // How often the theory has changed, by which a tab can tell that another has been at it.
   pub readonly revision: Size = 0,
+
+  // The same for the notebook.
+  pub readonly notebook_revision: Size = 0,
+
+  // A rejection still counts as help once its note has gone.
+  has_removed_rejection: Bool = false,
 }
-  // Nothing that the player has been told is lost, by these methods or by one that's added later.
-  claim every method { keeps_notes(old @notes, @notes) and @clues >= old @clues }
+  // Nothing that the player has been told is lost unless they remove it, by these methods or by one
+  // that's added later.
+  claim every method except [remove_note] { keeps_notes(old @notes, @notes) }
+  claim every method { @clues >= old @clues }
+
+  // Nothing makes up for a rejection.
+  claim every method {
+    if old @has_removed_rejection or has_dispute(old @notes) {
+      @has_removed_rejection or has_dispute(@notes)
+    }
+  }
 
   // An accepted theory stays accepted, and stays as it is.
   claim every method {
@@ -64,12 +79,23 @@ pub type Study {
     @revision >= old @revision and (@theory == old @theory or @revision > old @revision)
   }
 
+  // Every change to the notebook is counted, and nothing else is.
+  claim every method {
+    if @notes == old @notes {
+      @notebook_revision == old @notebook_revision
+    } else {
+      @notebook_revision > old @notebook_revision
+    }
+  }
+
 // Each note is still in its place, with all of its disputed squares.
 spec fn keeps_notes(before: [Note], after: [Note]) -> Bool {
   before.size <= after.size and every at, note in before {
     after[at].pasture == note.pasture and note.disputed.is_prefix_of(after[at].disputed)
   }
 }
+
+spec fn has_dispute(notes: [Note]) -> Bool { notes.any(note => not note.disputed.is_empty()) }
 
 pub Study is Json
 
@@ -97,10 +123,14 @@ pub fn Study.note_on(self, pasture: Pasture) -> Size? {
   @notes.find_where(note => note.pasture == pasture)
 }
 
+spec fn Study.is_alike_but_for_notes(self, other: Study) -> Bool {
+  identical(self, Study { ..other, notes: @notes, notebook_revision: @notebook_revision })
+}
+
 // Each pasture has one note, however often it's counted. Returns the note's position.
 pub fn Study.note_down(edit self, pasture: Pasture) -> ignorable Size {
   claim result < @notes.size and @notes[result].pasture == pasture
-  claim identical(self, Study { ..old self, notes: @notes })
+  claim @is_alike_but_for_notes(old self)
   claim if (old @notes).any(note => note.pasture == pasture) {
     @notes == old @notes
   } else {
@@ -112,7 +142,32 @@ pub fn Study.note_down(edit self, pasture: Pasture) -> ignorable Size {
 
   if @note_on(pasture) is some(at) { return at }
   @notes.push(Note { pasture })
+  @notebook_revision += 1
   @notes.size - 1
+}
+
+// A note is named by its pasture, since another tab may have changed its number.
+pub fn Study.remove_note(edit self, pasture: Pasture) {
+  claim @notes == (old @notes).filter(note => note.pasture != pasture)
+
+  // The board and the theory stay as they are, and no clue or ribbon comes or goes.
+  claim @pasture() == (old self).pasture() and @is_unaided() == (old self).is_unaided()
+  claim @is_alike_but_for_notes(Study {
+    ..old self,
+    layout: @layout,
+    has_removed_rejection: @has_removed_rejection,
+  })
+
+  if @note_on(pasture) is none { return }
+
+  // With no layout saved, the board would go back to whichever note is then the newest.
+  @layout = @pasture()
+  if @notes.any(note => note.pasture == pasture and not note.disputed.is_empty()) {
+    @has_removed_rejection = true
+  }
+
+  @notes.retain(note => note.pasture != pasture)
+  @notebook_revision += 1
 }
 
 pub spec fn Study.is_alike_but_for_theory(self, other: Study) -> Bool {
@@ -139,7 +194,7 @@ pub fn Study.take_clue(edit self) {
 
 // Whether the player has had nothing to go on but counts.
 pub fn Study.is_unaided(self) -> Bool {
-  @clues == 0 and @notes.all(note => note.disputed.is_empty())
+  @clues == 0 and not @has_removed_rejection and @notes.all(note => note.disputed.is_empty())
 }
 
 spec fn adds_only(dispute: Dispute, before: [Note], after: [Note]) -> Bool {
@@ -156,7 +211,7 @@ spec fn adds_only(dispute: Dispute, before: [Note], after: [Note]) -> Bool {
 
 pub fn Study.submit(edit self, truth: Rule) -> Verdict {
   claim result == judge.judge(@theory, truth)
-  claim identical(self, Study { ..old self, notes: @notes, is_solved: @is_solved })
+  claim @is_alike_but_for_notes(Study { ..old self, is_solved: @is_solved })
   claim @is_solved == (old @is_solved or result is :accepted)
 
   // The evidence against a rejected theory is kept.
@@ -178,7 +233,10 @@ pub fn Study.submit(edit self, truth: Rule) -> Verdict {
     :accepted => @is_solved = true
     :rejected(dispute) => {
       at = @note_down(dispute.pasture)
-      @notes[at].disputed.push_unique(dispute.square)
+      if not @notes[at].disputed.has(dispute.square) {
+        @notes[at].disputed.push(dispute.square)
+        @notebook_revision += 1
+      }
     }
   }
 

@@ -26,6 +26,16 @@ li { display: grid; margin: 0 }
 .advice p { margin: 0 }
 .advice:only-child { grid-column: 1 / -1; padding: 1.4rem }
 
+.entry {
+  grid-template-rows: 1fr auto;
+  border: 1px solid var(--border);
+  border-radius: 10px;
+  background: var(--card);
+  animation: pin 250ms ease-out;
+}
+
+.entry:has([aria-current="true"]) { border-color: var(--primary); box-shadow: 0 0 0 2px var(--primary) }
+
 .note {
   position: relative;
   display: flex;
@@ -35,13 +45,19 @@ li { display: grid; margin: 0 }
   align-items: center;
   justify-content: space-between;
   padding: 0.35rem 0.35rem 0.15rem;
-  border: 1px solid var(--border);
-  border-radius: 10px;
-  background: var(--card);
-  animation: pin 250ms ease-out;
+  border-radius: 9px 9px 0 0;
 }
 
-.note[aria-current="true"] { border-color: var(--primary); box-shadow: 0 0 0 2px var(--primary) }
+.remove {
+  height: 1.75rem;
+  min-height: 0;
+  border: 0;
+  border-top: 1px solid var(--border);
+  border-radius: 0 0 9px 9px;
+  font-size: 0.75rem;
+  color: var(--muted-foreground);
+}
+
 svg { width: 100%; height: auto; border-radius: 6px }
 .count { padding-left: 0.2rem; font: 700 1.3rem/1.3 var(--font-heading) }
 .with-clover { width: 100%; padding-left: 0.2rem; font-size: 0.8rem; font-weight: 600; line-height: 1.15; text-align: start; color: light-dark(#9c1c7c, #f3b8e0) }

@@ -1,11 +1,12 @@
-// Every pasture that has been counted, newest first.
+// Every pasture that has been counted and kept, newest first.
 import icons { Icon }
 import ../art/ground { Grass }
 import ../art/tracks { Ruling }
+import ../progress
 import ../rules/board
 import ../rules/parts { Rule }
 import ../rules/pasture { Pasture }
-import ../rules/specimen { Findings }
+import ../rules/specimen { Findings, Specimen }
 import ../rules/study { Answer, Note }
 
 table next_step(notes: Size) -> Str? {
@@ -16,19 +17,20 @@ table next_step(notes: Size) -> Str? {
 }
 
 // `shown` is the pasture that's on the board.
-pub view Notebook(findings: Findings, shown: Pasture, on.open: Pasture) {
+pub view Notebook(specimen: Specimen, findings: Findings, shown: Pasture, on.open: Pasture) {
   live study = findings.study
 
   // Unlike the findings, these stay as they are when the pasture is saved.
   live entries = findings.entries
   live theory = findings.study.theory
 
-  <section aria-label="Notebook">
+  // This takes the focus from a button that goes.
+  <section aria-label="Notebook" tabindex="-1">
     <h2>"Notebook"</h2>
     <ol>
-      for at, entry in reverse @entries key at {
+      for at, entry in reverse @entries key entry.note.pasture {
         note = entry.note
-        <li>
+        <li class="entry">
           <NoteCard
             number={at + 1}
             note={note}
@@ -37,6 +39,13 @@ pub view Notebook(findings: Findings, shown: Pasture, on.open: Pasture) {
             is_shown={note.pasture == shown}
             on.open={on.open(note.pasture)}
           />
+          <button
+            class="ghost small remove"
+            aria-label="Remove note {at + 1}"
+            on.click={progress.remove_note(specimen, note.pasture)}
+          >
+            "Remove"
+          </button>
         </li>
       }
       if not @study.is_solved and next_step(@study.notes.size) is some(advice) {

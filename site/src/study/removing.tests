@@ -1,0 +1,176 @@
+// Removing a note, as the player meets it.
+import test_tabs { BrowserTab, css, open_blank_tab, open_tab, wait }
+import ../player { drawn, fit, is_offered, pick, square }
+
+with test_tabs
+
+const ask = "Could it be anything else?"
+const uncounted = "How many squares can the sheep reach?"
+
+fn count_three(tab: BrowserTab) {
+  tab.visit("/sheep/butterfoot")
+  for target in ["Count", square("d5"), "Count", square("d5"), square("d6"), "Count"] {
+    tab.click(target)
+  }
+}
+
+fn open_three() -> BrowserTab {
+  tab = open_blank_tab()
+  count_three(tab)
+  expect notes(tab) == ["bare 4", "d5 3", "d6 4"]
+  tab
+}
+
+// Where each note's sketch has its fence, and its count, from Note 1 on.
+fn notes(tab: BrowserTab) -> List<Text> {
+  var found = List<Text>()
+  for at, count in tab.texts(css(".note .count")).reversed() {
+    entry = ".entry:has([aria-label='Remove note {at + 1}'])"
+    expect tab.texts(css("{entry} .sr-only:first-child")) == ["Note {at + 1}:"]
+    (name, _) = [("d5", 208), ("d6", 108)].first_where(((_, y)) => {
+      tab.count(css("{entry} .fence[x='308'][y='{y}']")) == 1
+    }) else ("bare", 0)
+
+    found.push("{name} {count}")
+  }
+
+  found
+}
+
+// Another tab takes these steps, and this one hasn't heard of them yet.
+fn unheard(tab: BrowserTab, targets: [Str]) {
+  other = open_tab(tab.address(), browser: "other")
+  other.store(:local, "sheep", tab.stored(:local, "sheep"))
+  for target in targets { other.click(target) }
+  tab.store(:local, "sheep", other.stored(:local, "sheep"), is_heard: false)
+}
+
+test "a removed note leaves every tab for good, and the board and the theory stay" {
+  (tab, other) = (open_three(), open_tab("/sheep/butterfoot"))
+  fit(tab, "gait", "Two squares")
+  tab.click("Remove note 2")
+  for each_tab in [tab, other] {
+    expect notes(each_tab) == ["bare 4", "d6 4"] and drawn(each_tab, "fence") == "d6"
+    expect each_tab.is_visible("The sheep can reach 4 squares.")
+    expect each_tab.texts(css(".sentence")) == ["It sets off straight and goes two squares."]
+  }
+
+  for label in ["Undo", "Undo theory change"] { tab.click(label) }
+  expect notes(tab) == ["bare 4", "d6 4"] and drawn(tab, "fence") == ""
+  tab.reload()
+  expect notes(tab) == ["bare 4", "d6 4"]
+}
+
+test "a removed note's count is hidden again, and counting makes it the newest" {
+  tab = open_three()
+  tab.click(css(".note", showing: "Note 2"))
+  tab.click("Remove note 2")
+  expect drawn(tab, "fence") == "d5" and tab.is_visible(uncounted)
+  expect tab.count(css(".bubble")) == 0
+  tab.click("Count")
+  expect tab.is_visible("The sheep can reach 3 squares.")
+  expect notes(tab) == ["bare 4", "d6 4", "d5 3"]
+}
+
+test "the question, the fit and the advice go by the notes that are left" {
+  tab = open_tab("/sheep/summit-shag")
+  for target in ["Count", square("a1"), "Count"] { tab.click(target) }
+  expect tab.texts(css(".note .count")) == ["9", "9"]
+  fit(tab, "heading", "Uphill")
+  fit(tab, "gait", "Any distance")
+  for number in [2, 1] {
+    tab.click(ask)
+    expect tab.is_visible("Nothing else fits your notebook.")
+    tab.click("Remove note {number}")
+    expect not tab.is_visible("Nothing else fits your notebook.")
+  }
+
+  expect tab.is_visible("It's only a guess until you've counted.") and not is_offered(tab)
+  expect tab.is_visible("Each pasture that you count is kept here. A bare one makes a good start.")
+}
+
+test "an answer goes even if the notebook is as it was by the time that the tab hears" {
+  tab = open_three()
+  fit(tab, "gait", "Until blocked")
+  for label in [ask, "Count", ask] { tab.click(label) }
+  expect tab.is_visible("Nothing else fits your notebook.")
+  count = tab.count(css(".note"))
+  unheard(tab, [square("a1"), "Count", "Remove note {count + 1}"])
+  pick(tab, "b1")
+  expect tab.count(css(".note")) == count and not tab.is_visible("Nothing else fits your notebook.")
+}
+
+test "a tab that's behind removes just the note that it showed" {
+  (number, left): (Int, List<Text>) = each((2, ["d6 4"]), (1, ["d5 3", "d6 4"]))
+  tab = open_three()
+  unheard(tab, ["Remove note 1"])
+  tab.click("Remove note {number}")
+  expect notes(tab) == left and notes(open_tab("/sheep/butterfoot")) == left
+}
+
+test "the focus stays with its note when another tab removes an older one" {
+  (tab, other) = (open_three(), open_tab("/sheep/butterfoot"))
+  tab.focus("Remove note 2")
+  other.click("Remove note 1")
+  tab.press("enter")
+  expect notes(tab) == ["d6 4"]
+}
+
+test "a double click removes one note" {
+  tab = open_three()
+  tab.resize(1280, 1000)
+  wait(1s)
+  tab.double_click("Remove note 3")
+  expect notes(tab) == ["bare 4", "d5 3"]
+}
+
+test "a rule stays found without its notes, and Sharp eye is neither lost nor won back" {
+  is_rejected = each(false, true)
+  tab = open_tab("/sheep/butterfoot")
+  tab.click("Count")
+  if is_rejected {
+    for label in ["Test my theory", "Think again"] { tab.click(label) }
+  }
+
+  fit(tab, "gait", "Until blocked")
+  tab.click("Test my theory")
+  tab.press("escape")
+  tab.click("Remove note 1")
+  for _ in 0..2 {
+    expect notes(tab) == [] and tab.is_visible("You've found its rule")
+    tab.click("Homecoming")
+    expect tab.is_visible("Get every sheep onto the straw")
+    expect tab.is_visible(css(".sharp_eye.won")) == not is_rejected
+    tab.click("Study")
+    tab.reload()
+  }
+}
+
+test "a tab that's behind doesn't list a forgotten stray again" {
+  tab = open_tab("/sheep/stray-8")
+  tab.click("Count")
+  tab.store(:local, "sheep", `{"studies":{}}`, is_heard: false)
+  tab.click("Remove note 1")
+  expect notes(tab) == [] and not (tab.stored(:local, "sheep") else "").contains("stray-8")
+}
+
+test "on a phone, Remove covers nothing, and a tap on a sketch only opens its note" {
+  tab = open_blank_tab()
+  tab.add_touch_screen()
+  tab.resize(340, 700)
+  count_three(tab)
+  player.put(tab, "Clover", "d5")
+  tab.click("Count")
+  wait(1s)
+  expect not tab.overflows_horizontally(css("html, .entry"))
+  for button in tab.bounding_boxes(css(".remove")) {
+    expect button.height >= 24.0
+    for part in tab.bounding_boxes(css(".note > :is(svg, .count, .with-clover, .fit)")) {
+      expect not button.overlaps(part)
+    }
+  }
+
+  tab.tap("Remove note 4")
+  tab.tap(css(".entry:nth-child(2) .note > svg"))
+  expect notes(tab) == ["bare 4", "d5 3", "d6 4"] and drawn(tab, "fence") == "d5"
+}
