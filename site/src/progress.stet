@@ -11,7 +11,7 @@ import ./rules/rivals { Asked }
 import ./rules/slots
 import ./rules/specimen { Findings, Outcome, Specimen }
 import ./rules/strays
-import ./rules/study { Study }
+import ./rules/study { Removal, Study }
 import ./rules/theory_steps { TheorySteps }
 
 // What couldn't be read: the studies with these ids, or the whole text.
@@ -98,8 +98,12 @@ pub fn count(specimen: Specimen, pasture: Pasture) {
 }
 
 // A tab that's behind doesn't start a study of a sheep that has been forgotten.
-pub fn remove_note(specimen: Specimen, pasture: Pasture) {
-  save(it => if edit it.studies.get(specimen.id) is some(study) { study.remove_note(pasture) })
+pub fn remove_note(specimen: Specimen, pasture: Pasture) -> Removal? {
+  save(it => if edit it.studies.get(specimen.id) is some(study) { study.remove_note(pasture) } else { none })
+}
+
+pub fn put_note_back(specimen: Specimen, removal: Removal) {
+  save(it => if edit it.studies.get(specimen.id) is some(study) { study.put_back(removal) })
 }
 
 pub fn change_theory(specimen: Specimen, change: slots.Change) {

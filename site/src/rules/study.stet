@@ -59,7 +59,7 @@ pub type Study {
 }
   // Nothing that the player has been told is lost unless they remove it, by these methods or by one
   // that's added later.
-  claim every method except [remove_note] { keeps_notes(old @notes, @notes) }
+  claim every method except [remove_note, put_back] { keeps_notes(old @notes, @notes) }
   claim every method { @clues >= old @clues }
 
   // Nothing makes up for a rejection.
@@ -98,6 +98,10 @@ spec fn keeps_notes(before: [Note], after: [Note]) -> Bool {
 spec fn has_dispute(notes: [Note]) -> Bool { notes.any(note => not note.disputed.is_empty()) }
 
 pub Study is Json
+
+// The notebook on either side of a removal, and the revision that it left. It isn't saved.
+pub type Removal { before: List<Note>, after: List<Note>, notebook_revision: Size }
+  claim @after.size < @before.size and every note in @after { @before.has(note) }
 
 pub fn Study.new() -> Study {
   claim result.notes.is_empty() and result.clues == 0 and not result.is_solved
@@ -146,9 +150,14 @@ pub fn Study.note_down(edit self, pasture: Pasture) -> ignorable Size {
   @notes.size - 1
 }
 
-// A note is named by its pasture, since another tab may have changed its number.
-pub fn Study.remove_note(edit self, pasture: Pasture) {
+// A note is named by its pasture, since another tab may have changed its number. Returns none if
+// it has gone already.
+pub fn Study.remove_note(edit self, pasture: Pasture) -> Removal? {
   claim @notes == (old @notes).filter(note => note.pasture != pasture)
+  claim match result {
+    some(it) => it.before == old @notes and @can_put_back(it)
+    none => identical(self, old self)
+  }
 
   // The board and the theory stay as they are, and no clue or ribbon comes or goes.
   claim @pasture() == (old self).pasture() and @is_unaided() == (old self).is_unaided()
@@ -158,7 +167,7 @@ pub fn Study.remove_note(edit self, pasture: Pasture) {
     has_removed_rejection: @has_removed_rejection,
   })
 
-  if @note_on(pasture) is none { return }
+  if @note_on(pasture) is none { return none }
 
   // With no layout saved, the board would go back to whichever note is then the newest.
   @layout = @pasture()
@@ -166,8 +175,43 @@ pub fn Study.remove_note(edit self, pasture: Pasture) {
     @has_removed_rejection = true
   }
 
+  before = copy @notes
   @notes.retain(note => note.pasture != pasture)
   @notebook_revision += 1
+  Removal { before, after: @notes, notebook_revision: @notebook_revision }
+}
+
+// This is false once the notebook has changed, even if it has been changed back.
+pub fn Study.can_put_back(self, removal: Removal) -> Bool {
+  @notebook_revision == removal.notebook_revision and @notes == removal.after
+}
+
+pub fn Study.put_back(edit self, removal: Removal) {
+  claim if (old self).can_put_back(removal) { @notes == removal.before }
+  claim @is_alike_but_for_notes(old self) and not @can_put_back(removal)
+
+  // No note is lost, and no change since the removal is undone, whichever tab it came from.
+  claim every note in old @notes { @notes.has(note) }
+  claim if old @notebook_revision != removal.notebook_revision { identical(self, old self) }
+
+  if not @can_put_back(removal) { return }
+  @notes = removal.before
+  @notebook_revision += 1
+}
+
+// Putting a note back leaves the notebook, the board and Sharp eye as they were before it went.
+pub proof fn putting_back_undoes_a_removal(study: Study, pasture: Pasture) {
+  claim if after_removal_and_putting_back(study, pasture) returns it {
+    it.notes == study.notes
+      and it.pasture() == study.pasture()
+      and it.is_unaided() == study.is_unaided()
+  }
+}
+
+fn after_removal_and_putting_back(study: Study, pasture: Pasture) -> Study {
+  var now = study
+  if now.remove_note(pasture) is some(removal) { now.put_back(removal) }
+  now
 }
 
 pub spec fn Study.is_alike_but_for_theory(self, other: Study) -> Bool {

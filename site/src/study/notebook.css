@@ -1,4 +1,11 @@
-h2 { margin-bottom: 0.5rem; font-size: 1.25rem }
+/* It's as high with the offer as without, so that the notes don't move as that comes and goes. */
+header { display: flex; flex-wrap: wrap; gap: 0 0.5rem; align-items: center; min-height: 2.5rem; margin-bottom: 0.25rem }
+h2 { flex: 1; margin: 0; font-size: 1.25rem }
+header p { margin: 0; font-size: 0.92rem }
+
+/* In a long notebook, the offer stays in sight of the note that went. */
+.offering { position: sticky; top: 0; z-index: 1; margin-inline: -0.25rem; padding-inline: 0.25rem; background: var(--background) }
+li button { scroll-margin-top: 3rem }
 
 ol {
   display: grid;

@@ -7,7 +7,7 @@ import ../rules/board
 import ../rules/parts { Rule }
 import ../rules/pasture { Pasture }
 import ../rules/specimen { Findings, Specimen }
-import ../rules/study { Answer, Note }
+import ../rules/study { Answer, Note, Removal }
 
 table next_step(notes: Size) -> Str? {
   0    => "Each pasture that you count is kept here. A bare one makes a good start."
@@ -24,9 +24,27 @@ pub view Notebook(specimen: Specimen, findings: Findings, shown: Pasture, on.ope
   live entries = findings.entries
   live theory = findings.study.theory
 
-  // This takes the focus from a button that goes.
+  var removal: Removal? = none
+  live can_put_back = @removal is some(it) and @study.can_put_back(it)
+
+  // A breed that's studied afresh could come to the same notes and revision as it had before.
+  task drop_old_removal {
+    restart on @can_put_back
+
+    if not @can_put_back { @removal = none }
+  }
+
+  // This takes the focus from a button that goes, and "Put it back" is then one Tab away.
   <section aria-label="Notebook" tabindex="-1">
-    <h2>"Notebook"</h2>
+    <header class.offering={@can_put_back}>
+      <h2>"Notebook"</h2>
+      <p role="status">
+        if @can_put_back { "Note removed" }
+      </p>
+      if @can_put_back and @removal is some(it) {
+        <button class="small" on.click={progress.put_note_back(specimen, it)}>"Put it back"</button>
+      }
+    </header>
     <ol>
       for at, entry in reverse @entries key entry.note.pasture {
         note = entry.note
@@ -42,7 +60,7 @@ pub view Notebook(specimen: Specimen, findings: Findings, shown: Pasture, on.ope
           <button
             class="ghost small remove"
             aria-label="Remove note {at + 1}"
-            on.click={progress.remove_note(specimen, note.pasture)}
+            on.click={@removal = progress.remove_note(specimen, note.pasture)}
           >
             "Remove"
           </button>

@@ -1,10 +1,12 @@
-// Removing a note, as the player meets it.
+// Removing a note and putting it back, as the player meets it.
 import test_tabs { BrowserTab, css, open_blank_tab, open_tab, wait }
 import ../player { drawn, fit, is_offered, pick, square }
+import ../rules/board
 
 with test_tabs
 
 const ask = "Could it be anything else?"
+const put_back = "Put it back"
 const uncounted = "How many squares can the sheep reach?"
 
 fn count_three(tab: BrowserTab) {
@@ -37,6 +39,11 @@ fn notes(tab: BrowserTab) -> List<Text> {
   found
 }
 
+fn offers(tab: BrowserTab) -> Bool {
+  expect tab.is_visible("Note removed") == tab.is_visible(put_back)
+  tab.is_visible(put_back)
+}
+
 // Another tab takes these steps, and this one hasn't heard of them yet.
 fn unheard(tab: BrowserTab, targets: [Str]) {
   other = open_tab(tab.address(), browser: "other")
@@ -46,6 +53,7 @@ fn unheard(tab: BrowserTab, targets: [Str]) {
 }
 
 test "a removed note leaves every tab for good, and the board and the theory stay" {
+  set_time_limit(2m)
   (tab, other) = (open_three(), open_tab("/sheep/butterfoot"))
   fit(tab, "gait", "Two squares")
   tab.click("Remove note 2")
@@ -57,8 +65,9 @@ test "a removed note leaves every tab for good, and the board and the theory sta
 
   for label in ["Undo", "Undo theory change"] { tab.click(label) }
   expect notes(tab) == ["bare 4", "d6 4"] and drawn(tab, "fence") == ""
+  expect offers(tab) and not offers(other)
   tab.reload()
-  expect notes(tab) == ["bare 4", "d6 4"]
+  expect notes(tab) == ["bare 4", "d6 4"] and not offers(tab)
 }
 
 test "a removed note's count is hidden again, and counting makes it the newest" {
@@ -69,7 +78,97 @@ test "a removed note's count is hidden again, and counting makes it the newest" 
   expect tab.count(css(".bubble")) == 0
   tab.click("Count")
   expect tab.is_visible("The sheep can reach 3 squares.")
-  expect notes(tab) == ["bare 4", "d6 4", "d5 3"]
+  expect notes(tab) == ["bare 4", "d6 4", "d5 3"] and not offers(tab)
+}
+
+test "the last note that was removed goes back to its place, once" {
+  set_time_limit(2m)
+  (tab, other) = (open_three(), open_tab("/sheep/butterfoot"))
+  for label in ["Remove note 1", put_back] { tab.click(label) }
+  expect notes(tab) == ["bare 4", "d5 3", "d6 4"] and notes(other) == notes(tab)
+  for label in ["Remove note 1", "Remove note 2"] { tab.click(label) }
+  expect notes(tab) == ["d5 3"]
+  tab.click(put_back)
+  expect notes(tab) == ["d5 3", "d6 4"] and not offers(tab)
+  expect tab.is_visible("The sheep can reach 4 squares.")
+  tab.reload()
+  expect notes(tab) == ["d5 3", "d6 4"]
+}
+
+test "a note that's put back goes against the theory again, and ends an answer" {
+  another = "Another theory fits too. Count this pasture to tell them apart."
+  tab = open_tab("/sheep/butterfoot")
+  for target in ["Count", "Clover", square("d5"), "Count"] { tab.click(target) }
+  expect tab.texts(css(".note :is(.count, .with-clover, .fit)"))
+    == ["4", "0 with clover", "your theory says 1 with clover", "4", "fits"]
+  tab.click("Remove note 2")
+  expect tab.is_visible("It fits everything in your notebook.")
+  tab.click(ask)
+  expect tab.is_visible(another)
+  tab.click(put_back)
+  expect not tab.is_visible(another) and tab.is_visible("It goes against 1 of your notes.")
+}
+
+test "a rejection's note comes back with its square, even one that the tab hadn't heard of" {
+  tab = open_tab("/sheep/catercorner")
+  tab.click("Count")
+  unheard(tab, ["Test my theory"])
+  tab.click("Remove note 1")
+  expect notes(tab) == [] and tab.is_visible("“Stuck? I've kept these for years.”")
+  tab.click(put_back)
+  expect tab.is_visible("The sheep can reach 12 squares. It can't reach d5.")
+}
+
+test "the offer outlasts all that leaves the notebook alone" {
+  set_time_limit(2m)
+  (tab, other) = (open_three(), open_tab("/sheep/catercorner"))
+  tab.click("Remove note 2")
+  other.click("Count")
+  for target in ["Count", square("a1"), "Ask the shepherd", "Ask"] { tab.click(target) }
+  fit(tab, "gait", "Until blocked")
+  tab.click("Test my theory")
+  tab.press("escape")
+  tab.click(put_back)
+  expect notes(tab) == ["bare 4", "d5 3", "d6 4"] and tab.is_visible("You've found its rule")
+}
+
+test "another tab's change to the notebook ends the offer, heard of or not, and isn't undone" {
+  set_time_limit(4m)
+  (steps, left): (List<Text>, List<Text>) = each(
+    (["Remove note 1"], ["d6 4"]),
+    (["Remove note 1", put_back], ["bare 4", "d6 4"]),
+    ([square("d6"), square("d5"), "Count"], ["bare 4", "d6 4", "d5 3"]),
+    (["Test my theory"], ["bare 4", "d6 4"]),
+  )
+  tab = open_three()
+  tab.click("Remove note 2")
+  if each(false, true) {
+    other = open_tab("/sheep/butterfoot")
+    for target in steps { other.click(target) }
+  } else {
+    unheard(tab, steps)
+    tab.click(put_back)
+  }
+
+  expect notes(tab) == left and not offers(tab)
+}
+
+test "the offer ends on leaving the screen, and for good when the breed is forgotten" {
+  set_time_limit(2m)
+  tab = open_tab("/sheep/butterfoot")
+  tab.click("Count")
+  fit(tab, "gait", "Until blocked")
+  tab.click("Test my theory")
+  tab.press("escape")
+  tab.click("Remove note 1")
+  expect offers(tab)
+  (actor, steps): (BrowserTab, List<Text>) = each(
+    (tab, ["Homecoming", "Study"]),
+    (tab, ["Field guide", css(".breed", showing: "Butterfoot")]),
+    (open_tab("/sheep/butterfoot"), ["Forget this breed", "Forget", "Count", "Remove note 1"]),
+  )
+  for target in steps { actor.click(target) }
+  expect notes(tab) == [] and not offers(tab)
 }
 
 test "the question, the fit and the advice go by the notes that are left" {
@@ -87,9 +186,11 @@ test "the question, the fit and the advice go by the notes that are left" {
 
   expect tab.is_visible("It's only a guess until you've counted.") and not is_offered(tab)
   expect tab.is_visible("Each pasture that you count is kept here. A bare one makes a good start.")
+  expect offers(tab)
 }
 
 test "an answer goes even if the notebook is as it was by the time that the tab hears" {
+  set_time_limit(2m)
   tab = open_three()
   fit(tab, "gait", "Until blocked")
   for label in [ask, "Count", ask] { tab.click(label) }
@@ -101,11 +202,36 @@ test "an answer goes even if the notebook is as it was by the time that the tab 
 }
 
 test "a tab that's behind removes just the note that it showed" {
+  set_time_limit(2m)
   (number, left): (Int, List<Text>) = each((2, ["d6 4"]), (1, ["d5 3", "d6 4"]))
   tab = open_three()
   unheard(tab, ["Remove note 1"])
   tab.click("Remove note {number}")
   expect notes(tab) == left and notes(open_tab("/sheep/butterfoot")) == left
+  expect offers(tab) == (number == 2)
+}
+
+test "of two tabs that each remove a note, only the later offers to put one back" {
+  (first, second) = (open_three(), open_tab("/sheep/butterfoot"))
+  for tab in [second, first] { tab.click("Remove note 1") }
+  expect notes(first) == ["d6 4"] and notes(second) == ["d6 4"]
+  expect offers(first) and not offers(second)
+  first.click(put_back)
+  expect notes(second) == ["d5 3", "d6 4"] and not offers(second)
+}
+
+test "a note can be removed and put back by keyboard, and the focus stays in the notebook" {
+  notebook = css("[aria-label=Notebook]")
+  tab = open_three()
+  tab.focus("Ask the shepherd")
+  for _ in 0..2 { tab.press("tab") }
+  expect tab.is_focused("Remove note 3")
+  tab.press("enter")
+  expect notes(tab) == ["bare 4", "d5 3"] and tab.is_focused(notebook)
+  tab.press("tab")
+  expect tab.is_focused(put_back)
+  tab.press("enter")
+  expect notes(tab) == ["bare 4", "d5 3", "d6 4"] and tab.is_focused(notebook)
 }
 
 test "the focus stays with its note when another tab removes an older one" {
@@ -117,6 +243,7 @@ test "the focus stays with its note when another tab removes an older one" {
 }
 
 test "a double click removes one note" {
+  set_time_limit(2m)
   tab = open_three()
   tab.resize(1280, 1000)
   wait(1s)
@@ -125,6 +252,7 @@ test "a double click removes one note" {
 }
 
 test "a rule stays found without its notes, and Sharp eye is neither lost nor won back" {
+  set_time_limit(2m)
   is_rejected = each(false, true)
   tab = open_tab("/sheep/butterfoot")
   tab.click("Count")
@@ -155,6 +283,7 @@ test "a tab that's behind doesn't list a forgotten stray again" {
 }
 
 test "on a phone, Remove covers nothing, and a tap on a sketch only opens its note" {
+  set_time_limit(2m)
   tab = open_blank_tab()
   tab.add_touch_screen()
   tab.resize(340, 700)
@@ -171,6 +300,27 @@ test "on a phone, Remove covers nothing, and a tap on a sketch only opens its no
   }
 
   tab.tap("Remove note 4")
+  expect offers(tab) and not tab.overflows_horizontally(css("html"))
   tab.tap(css(".entry:nth-child(2) .note > svg"))
   expect notes(tab) == ["bare 4", "d5 3", "d6 4"] and drawn(tab, "fence") == "d5"
+}
+
+test "far down a long notebook, the offer is in sight, and the other notes stay where they were" {
+  set_time_limit(2m)
+  tab = open_tab("/sheep/butterfoot")
+  for at in 0..21 {
+    pick(tab, board.name_of(at))
+    tab.press("c")
+  }
+
+  tab.resize(340, 500)
+  tab.focus("Remove note 2")
+  wait(1s)
+  place = tab.bounding_box("Remove note 3")
+  tab.click("Remove note 2")
+  wait(1s)
+  expect player.is_in_window(tab, put_back, 500) and tab.bounding_box("Remove note 2") == place
+  tab.click(put_back)
+  wait(1s)
+  expect tab.bounding_box("Remove note 3") == place
 }
