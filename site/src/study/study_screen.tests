@@ -71,6 +71,8 @@ type Step =
   | undo_theory
   | ask_shepherd
   | test_theory
+  | recount_note
+  | put_note_back
 
 fn take_step(tab: BrowserTab, step: Step, edit rng: Rng) {
   (here, there) = (board.name_of(rng.below(49)), board.name_of(rng.below(49)))
@@ -93,6 +95,8 @@ fn take_step(tab: BrowserTab, step: Step, edit rng: Rng) {
       if tab.is_visible("Ask the shepherd?") { tab.click("Ask") }
     }
     :test_theory => for label in ["Test my theory", "Think again"] { tab.click(label) }
+    :recount_note => for label in ["Remove note 1", "Count"] { tab.click(label) }
+    :put_note_back => for label in ["Remove note 1", "Put it back"] { tab.click(label) }
   }
 }
 
