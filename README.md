@@ -7,8 +7,8 @@ work out its rule by counting.
    like. Count tells you how many squares it could reach in one move, and how many of those have
    clover, but not which.
 2. **Work it out.** Assemble a theory from movement parts. The board draws your theory's moves, and
-   the notebook marks each count that it goes against. Ask "Could it be anything else?" until nothing
-   else fits, and then test it.
+   the notebook marks each count that it goes against. Remove the notes that you don't need. Ask "Could
+   it be anything else?" until nothing else fits, and then test it.
 3. **Bring them home.** Use the rule to get a flock onto the straw, in as few moves as you can.
 
 There are twelve breeds, and 9,999 strays that are made up from the number in their address.
@@ -116,9 +116,10 @@ Each tab has its own pasture, and one that Undo brings back is saved like any ot
 ## What's saved
 
 - Each breed has one saved pasture, so of two tabs' uncounted pastures, the later is kept. Undo's
-  steps aren't saved. A stray is listed in the guide once anything has been saved for it.
-- Each theory and journey is saved with a count of its changes, by which a tab knows that its Undo no
-  longer applies.
+  steps aren't saved, nor is a removed note. A stray is listed in the guide once anything has been
+  saved for it.
+- Each theory, notebook and journey is saved with a count of its changes, by which a tab knows that its
+  Undo, its answer or its "Put it back" no longer applies.
 - Forgetting a breed drops all of its progress.
 - A saved study that can't be read gives that breed a fresh start, and leaves the others alone. Text
   that can't be read at all does that for every breed. The browser keeps the last such text, under
@@ -153,9 +154,13 @@ clears. Those are only tested, against a separate square-by-square walk.
   pasture that's laid out, so counting it rules out at least one, and it isn't yet in a notebook that
   the theory fits. It's the pasture that would reject the theory if the rival were the truth, with
   one patch of clover just when their totals are equal.
-- No step of a study loses a note, a disputed square or a clue, or changes an accepted theory. A
-  rejection adds only its own pasture and square. A rejection or a clue counts as help, and a count
-  doesn't.
+- No step of a study loses a clue or changes an accepted theory, and none but removing a note loses a
+  note or a disputed square. A rejection adds only its own pasture and square. A rejection or a clue
+  counts as help for good, and a count doesn't.
+- Removing takes out the note on the chosen pasture, whatever its number is by then, and the others
+  keep their order. It alters no theory, clue or ribbon, nor the pasture that the player comes back to.
+- "Put it back" gives exactly the notebook from before that removal. It does nothing once the notebook
+  has changed again, even if it has been changed back.
 - Undoing a change to the theory, straight after it, gives exactly the theory from before. The
   theory's Undo alters no note, clue or ribbon, and does nothing once another tab has changed the
   theory. Going back several steps, and dropping them when a breed is forgotten, are only tested.
@@ -193,6 +198,8 @@ true rule, and has to end with every sheep in the fold.
 - That every breed and stray can be assembled from the parts that its region offers.
 - When "Could it be anything else?" is offered, that asking saves no change to the theory or the
   notebook, when its answer goes, and how many counts it takes to be sure.
+- That a Remove button names its own note's pasture, and that "Put it back" is offered only in the tab
+  that removed the note, and not after leaving the screen or forgetting the breed.
 - That the breeds and strays are the ones that people have already studied, and that a game which the
   first release saved still loads.
 - That the guide and the frame give nothing away, and that the homecoming stays shut until the rule
@@ -234,4 +241,5 @@ extra/sortable, since pieces are dragged to squares and not into an order, and w
 since the board's arrows go in two dimensions. Parts are chosen from a tray and not from
 widgets/menus, so that they stay in sight while the board shows what each one does. There are no
 toasts, since each message belongs beside the board for as long as it's true, and the notice of lost
-progress would cover a phone's controls for as long as it stayed.
+progress would cover a phone's controls for as long as it stayed. "Note removed" belongs to the
+notebook in the same way, and stays in sight at its top until the offer ends.

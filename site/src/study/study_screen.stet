@@ -112,7 +112,12 @@ pub view StudyScreen(specimen: Specimen, on.go_home) {
       on.submit={submit()}
       on.go_home={on.go_home()}
     />
-    <Notebook specimen={specimen} findings={@findings} shown={@bench.pasture} on.open={show(value)}/>
+    <Notebook
+      specimen={specimen}
+      findings={@findings}
+      shown={@bench.pasture}
+      on.open={show(value)}
+    />
   </div>
   match @judged {
     none => {}
