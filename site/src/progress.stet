@@ -99,7 +99,11 @@ pub fn count(specimen: Specimen, pasture: Pasture) {
 
 // A tab that's behind doesn't start a study of a sheep that has been forgotten.
 pub fn remove_note(specimen: Specimen, pasture: Pasture) -> Removal? {
-  save(it => if edit it.studies.get(specimen.id) is some(study) { study.remove_note(pasture) } else { none })
+  save(it => if edit it.studies.get(specimen.id) is some(study) {
+    study.remove_note(pasture)
+  } else {
+    none
+  })
 }
 
 pub fn put_note_back(specimen: Specimen, removal: Removal) {

@@ -130,10 +130,22 @@ fn telling_apart(theory: Rule, rival: Rule, dispute: Dispute) -> Pasture {
 }
 
 // A reply, with what it was about. It isn't saved.
-pub type Asked { pub readonly reply: Reply, theory: Rule, revision: Size, notes: List<Note>, notebook_revision: Size }
+pub type Asked {
+  pub readonly reply: Reply,
+  theory: Rule,
+  revision: Size,
+  notes: List<Note>,
+  notebook_revision: Size,
+}
 
 pub fn Asked.new(reply: Reply, study: Study) -> Asked {
-  Asked { reply, theory: study.theory, revision: study.revision, notes: study.notes, notebook_revision: study.notebook_revision }
+  Asked {
+    reply,
+    theory: study.theory,
+    revision: study.revision,
+    notes: study.notes,
+    notebook_revision: study.notebook_revision,
+  }
 }
 
 // The reply, for as long as it applies. `shown` is the pasture that's on the board.
