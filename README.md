@@ -133,55 +133,68 @@ Each tab has its own pasture, and one that Undo brings back is saved like any ot
 
 ## The rules that it keeps
 
-rules/reach.stet puts "How sheep move" as a definition of "can reach". The code spells a rule out as
-*routes*, each with a list of what would block it, and those are proved to reach just the same
-squares. The two share the board's lines, the directions of each heading and turn, and what each jump
-clears. Those are only tested, against a separate square-by-square walk.
+**Proved,** for every rule and pasture, whenever the code returns an answer.
 
-**Proved,** for every rule and pasture, whenever the code returns an answer:
+Counts and theories:
 
 - The count is the number of squares that the sheep can reach, so each counts once, however many
-  routes lead there. None of them holds a fence, a companion or the sheep itself. The clover number
+  ways lead there. None of them holds a fence, a companion or the sheep itself. The clover number
   is how many of those squares have clover.
 - Clover never changes where a sheep can go, and never shares a square with the sheep or a piece.
 - A theory is rejected only with a pasture, and a square in it, that the theory and the true rule
   disagree about. That pasture has no clover, and goes in the notebook.
 - A theory is accepted only if it gives the same moves as the true rule in every pasture, however
   it's worded. Such a theory fits every note. Judging a theory always comes to an end.
-- "Nothing else fits" is said only when there's no rival. The theory will then be accepted, so long as
-  the sheep's own rule can be built from its region's parts, which is only tested.
-- "Another theory fits too" is said only when there's a rival. The two give different numbers for the
-  pasture that's laid out, so counting it rules out at least one, and it isn't yet in a notebook that
-  the theory fits. It's the pasture that would reject the theory if the rival were the truth, with
-  one patch of clover just when their totals are equal.
-- No step of a study loses a clue or changes an accepted theory, and none but removing a note loses a
-  note or a disputed square. A rejection adds only its own pasture and square. A rejection or a clue
-  counts as help for good, and a count doesn't.
+- "Nothing else fits" is the answer only when there's no rival. The theory will then be accepted, so
+  long as the sheep's own rule can be built from its region's parts.
+- "Another theory fits too" is the answer only when there's a rival. The theory and the rival give
+  different numbers for the pasture that's laid out, so counting it rules out at least one of them.
+  That pasture isn't in the notebook yet. It's the one that would reject the theory if the rival were
+  the truth, with one patch of clover just when their totals are equal.
+- Until the rule is found, the study screen is told nothing of it but the numbers, the disputed
+  squares, the clues and whether there are more clues to come. Which pasture and square a rejection
+  picks does depend on the rule.
+
+The notebook and the theory:
+
+- No clue is ever lost, and an accepted theory never changes. A note and its disputed squares stay
+  until that note is removed. A rejection adds only its own pasture and square.
+- A rejection or a clue counts as help for good, and a count never does.
 - Removing takes out the note on the chosen pasture, whatever its number is by then, and the others
   keep their order. It alters no theory, clue or ribbon, nor the pasture that the player comes back to.
-- "Put it back" gives exactly the notebook from before that removal. It does nothing once the notebook
-  has changed again, even if it has been changed back.
+- "Put it back", straight after a removal, gives exactly the notebook from before. It does nothing once
+  the notebook has changed again, even if it has been changed back. That it still works after other
+  play is only tested.
 - Undoing a change to the theory, straight after it, gives exactly the theory from before. The
   theory's Undo alters no note, clue or ribbon, and does nothing once another tab has changed the
-  theory. Going back several steps, and dropping them when a breed is forgotten, are only tested.
-- Until the rule is found, the findings that the study screen is drawn from are the same for any two
-  rules that have given the same numbers, disputed squares and clues. A clue also tells whether
-  there's more to come. Which pasture and square a rejection picks does depend on the rule.
-- In a homecoming, a move is made just when the rule allows it and the flock isn't yet home. It moves
-  no other sheep, and no sheep is ever on a fence, a companion or another sheep.
+  theory. Going back several steps is only tested.
+
+Homecomings:
+
+- Every homecoming that's shown has a solution under its breed's rule, and no way home is shorter than
+  its "Shortest way". A map of the right size is refused only if its flock can't get home. That no
+  breed's or stray's map is refused is only tested.
+- A move is made just when the rule allows it and the flock isn't yet home. It moves no other sheep,
+  and no sheep is ever on a fence, a companion or another sheep.
 - A homecoming starts as its map shows, and the flock is where the saved moves take it from there.
   A saved move that the rule forbids moves nobody.
-- Every puzzle has a solution under its breed's rule, and there's no shorter one. A map of the right
-  size is refused only if its flock can't get home.
 - A hint is the first move of a shortest way home, and there's none only if the flock is home or
   can't get there.
-- A homecoming is marked as done just by the move that brings the last sheep in. It's marked as the
-  shortest just when that took the fewest moves, with no hint since starting over. No step of a
-  homecoming takes either mark away.
+- All home is won just by the move that brings the last sheep in. Shortest way is won just when that
+  took the fewest moves, with no hint since starting over. Nothing in a homecoming takes either away.
 - Undoing "Start over" brings back exactly the moves and the hint that it dropped, and does nothing if
   the journey has changed since. Taking back a move doesn't make up for a hint.
 
-These stop at rules/. Handing them the right breed's study, saving it and drawing it are only tested.
+The proofs have three limits:
+
+- They stop at rules/. Handing the rules the right breed's study, saving it and drawing it are only
+  tested.
+- They don't cover forgetting a breed, which starts a new study. That an Undo, an answer or a "Put it
+  back" from before then does nothing isn't proved, and REVIEWS.md has a case where it's false.
+- They take "can reach" from rules/reach.stet, which puts "How sheep move" as a definition. That shares
+  the board's lines, the directions of each heading and turn, and what each jump clears with the code,
+  so those are only tested, against a separate square-by-square walk. Which parts a region offers to a
+  rival is only tested too.
 
 **Kept by the compiler:** the views in study/ get a `Specimen`, whose rule and lore are private, and
 package.stet doesn't let them look a breed up. The guide, the frame round the game and the
