@@ -1,6 +1,8 @@
 // Play that can't be saved, as the player meets it.
-import test_tabs { BrowserTab, css, open_tab }
-import ./player { drawn, no_room, overtaken, pick, unsaved }
+import random { Rng }
+import test_tabs { BrowserTab, becomes_true, css, open_tab, role }
+import ./player { drawn, fit, no_room, overtaken, pick, solve_butterfoot, square, unsaved }
+import ./rules/board
 
 with test_tabs
 
@@ -54,4 +56,102 @@ test "once another tab has saved, its work is kept, and this tab says what a rel
   count_with(tab, "d5")
   for each_tab in [tab, other] { each_tab.reload() }
   expect counts(tab) == "4 3" and drawn(other, "fence") == "a1"
+}
+
+// The first four change the game, and the last is a change in another tab.
+type Step = fence | count | remove_note | fit_part | fill | free | reload | elsewhere
+
+// The board, the theory and the notes.
+fn play_shown(tab: BrowserTab) -> List<Text> {
+  tab.screen().lines().filter(line => line.starts_with("[a7, ")).map(line => "{line}")
+    + tab.texts(css(".sentence, .note"))
+}
+
+// `fresh` is a square that no earlier step has used.
+fn change(tab: BrowserTab, step: Step, fresh: Str) {
+  match step {
+    :fence => pick(tab, fresh)
+    :count => count_with(tab, fresh)
+    :remove_note => {
+      count_with(tab, fresh)
+      tab.click("Remove note 1")
+    }
+    else => {
+      is_uphill = tab.has_text(css(".sentence"), "uphill")
+      fit(tab, "heading", if is_uphill { "Any way" } else { "Uphill" })
+    }
+  }
+}
+
+test "however the room comes and goes, a tab tells of just the play that a reload would drop" {
+  set_time_limit(3m)
+  var rng = random.new(each(0..8))
+  (tab, other, witness) = (open_tab("/sheep/butterfoot"), open_tab("/sheep/paladin"), open_tab("/"))
+  var is_full = false, told = "", others_fences = List<Text>()
+  var steps = Step.all[..] + [Step.count, :elsewhere, :fill]
+  rng.shuffle(edit steps)
+  for at, step in [Step.fill, :count] + steps {
+    match step {
+      :fill | :free => {
+        is_full = step == :fill
+        tab.set_storage_full(is_full)
+      }
+      :reload => {
+        tab.reload()
+        told = ""
+      }
+      :elsewhere => {
+        tab.set_storage_full(false)
+        others_fences.push(board.name_of(at))
+        pick(other, board.name_of(at))
+        tab.set_storage_full(is_full)
+        if told != "" { told = overtaken }
+      }
+      else => {
+        change(tab, step, board.name_of(at))
+        if told != overtaken {
+          told = if is_full { no_room } else { "" }
+        }
+      }
+    }
+
+    witness.visit("/sheep/butterfoot")
+    expect (play_shown(tab) != play_shown(witness)) == (unsaved(tab) != "")
+    expect unsaved(tab) == told
+  }
+
+  other.reload()
+  expect drawn(other, "fence") == others_fences.sorted().join(" ")
+}
+
+fn expect_told_in_sight(tab: BrowserTab, words: Str) {
+  expect unsaved(tab) == words
+  expect becomes_true(1s, () => player.is_in_window(tab, css("#unsaved"), 800))
+  notice = tab.bounding_box(css("#unsaved"))
+  for control in tab.bounding_boxes(css("a, button, input")) { expect not notice.overlaps(control) }
+  expect not tab.overflows_horizontally(css("html, #unsaved"))
+}
+
+test "on every screen, unsaved play is told of in sight, and no control is covered" {
+  set_time_limit(3m)
+  tab = open_tab("/")
+  tab.resize(each(390, 1280), 800)
+  solve_butterfoot(tab)
+  tab.visit("/sheep/old-riddle")
+  for name in ["a1", "b1", "c1"] { count_with(tab, name) }
+  tab.set_storage_full(true)
+
+  // This is a long way down the page.
+  tab.click("Remove note 1")
+  expect_told_in_sight(tab, no_room)
+  for target in ["Field guide", css(".breed", showing: "Butterfoot"), "Homecoming", square("f1")] {
+    tab.click(target)
+    expect_told_in_sight(tab, no_room)
+  }
+
+  tab.scroll_by(css(".remark"), 0.0, 800.0)
+  tab.set_storage_full(false)
+  pick(open_tab("/sheep/paladin"), "a1")
+  expect_told_in_sight(tab, overtaken)
+  expect tab.count(role(:alert)) == 1
 }
