@@ -128,6 +128,11 @@ Each tab has its own pasture, and one that Undo brings back is saved like any ot
   all do. It outlasts play and reloads until it's dismissed, in any tab, and doesn't return for the
   same loss. A tab that had a game open when the whole text went bad carries on with that game, and
   has no loss to tell of.
+- For as long as a tab shows play that it couldn't save, a notice at the top of every screen says so.
+  It covers no control, and the page scrolls to it when it appears or changes. It can't be dismissed,
+  and goes once the play is saved. When there's room again, the next change saves it all.
+- If another tab has saved meanwhile, its work is never overwritten. The first tab goes on with its
+  own game, and its notice says that a reload will drop the unsaved play and start saving again.
 - A browser that's killed can lose its last minute of saves, and two tabs that save within a few
   milliseconds can lose one change.
 
@@ -240,7 +245,7 @@ also compare each shortest way with a separate search, which moves by the square
 | rules/ways.stet | What the claims mean by a way home |
 | rules/proofs/ | Why the solver finds the shortest way, and the search misses no rival |
 | progress.stet | What's saved |
-| layout.stet | The notice of lost progress, above every screen |
+| layout.stet | The notices of unsaved play and lost progress, above every screen |
 | guide/, study/, homecoming/ | The three screens |
 | play/ | The frame and the board that a study and a homecoming share |
 | art/ | The SVG drawings |
@@ -253,6 +258,6 @@ The page uses Stet's look, icons, dialog, tabs, tooltips, shortcuts and undo. It
 extra/sortable, since pieces are dragged to squares and not into an order, and widgets/list_keys,
 since the board's arrows go in two dimensions. Parts are chosen from a tray and not from
 widgets/menus, so that they stay in sight while the board shows what each one does. There are no
-toasts, since each message belongs beside the board for as long as it's true, and the notice of lost
-progress would cover a phone's controls for as long as it stayed. "Note removed" belongs to the
-notebook in the same way, and stays in sight at its top until the offer ends.
+toasts, since each message belongs beside the board for as long as it's true, and the notices of
+unsaved play and lost progress would cover a phone's controls for as long as they stayed. "Note
+removed" belongs to the notebook in the same way, and stays in sight at its top until the offer ends.

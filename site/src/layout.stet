@@ -1,7 +1,9 @@
-// What every screen has above it: a notice, if saved progress has been lost.
-import ./progress { Loss }
+// What every screen has above it: a notice if play isn't saved, and one if saved progress has been
+// lost.
+import ./progress { Loss, Unsaved }
 
 pub view Layout(children: view()) {
+  if progress.unsaved is some(why) { <UnsavedNotice why={why}/> }
   if words_for(progress.loss) is some(words) {
     <div class="alert warning" role="alert">
       <p>{words}</p>
@@ -9,6 +11,22 @@ pub view Layout(children: view()) {
     </div>
   }
   children()
+}
+
+view UnsavedNotice(why: Unsaved) {
+  // It would cover controls if it stayed in the window, so the page is scrolled to it instead.
+  task come_into_sight {
+    restart on why
+
+    Window.scroll_into_view("unsaved")
+  }
+
+  <p id="unsaved" class="alert danger" role="alert">
+    match why {
+      :no_room => "Your latest play isn't saved, since the browser's storage is full or turned off. Once there's room, your next change saves it all."
+      :overtaken => "Your latest play isn't saved, and the saved game has since changed outside this tab. A reload will drop the unsaved play and start saving again."
+    }
+  </p>
 }
 
 fn words_for(loss: Loss) -> Text? {

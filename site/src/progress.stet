@@ -23,8 +23,34 @@ pub Loss is Json
 data Saved { studies: Map<Text, Study> = Map(), loss: Loss = Loss {} }
 Saved is Json
 
-live saved =
-  storage.slot("sheep", Saved {}, from_text: read_saved, on.outside_change: drop_stale_steps())
+const storage_key = "sheep"
+
+// After a failed save, the slot keeps this tab's game and takes in no other tab's. It saves again
+// only if the storage still has the text that it had then.
+live saved = storage.slot(
+  storage_key,
+  Saved {},
+  from_text: read_saved,
+  shows_notice: false,
+  on.outside_change: drop_stale_steps(),
+)
+
+live other_tabs = storage.watch(storage_key, on.outside_change: catch_up())
+
+// While saves are failing, what the storage had when that began, and at the last look.
+var text_at_failure: Text? = none
+var latest_text: Text? = none
+
+// Why this tab has play that isn't saved.
+pub type Unsaved = no_room | overtaken
+
+pub live unsaved: Unsaved? = if not @saved.has_failed {
+  none
+} else if @latest_text == @text_at_failure {
+  :no_room
+} else {
+  :overtaken
+}
 
 // What this tab can undo of each breed's theory.
 var steps = Map<Text, TheorySteps>()
@@ -48,11 +74,23 @@ fn read_saved(text: Str) -> Saved? {
 // A tab that had a game before the text went bad carries on with that, and has lost nothing.
 live is_all_lost = @saved.is_unreadable and @saved.found is none
 
-// Every change comes through here, so that none can replace unreadable text without a word.
-fn save<R: Owned>(make_change: pure fn(edit Saved) -> R) -> R {
+fn catch_up() {
   @saved.read_again()
+  if @saved.has_failed { @latest_text = Storage.get(:local, storage_key) }
+}
+
+// Every change comes through here, so that none can fail or replace unreadable text without a word.
+fn save<R: Owned>(make_change: pure fn(edit Saved) -> R) -> R {
+  catch_up()
+  had_failed = @saved.has_failed
   if @is_all_lost { @saved.change(it => it.loss.is_total = true) }
-  @saved.change(make_change)
+  outcome = @saved.change(make_change)
+  if @saved.has_failed and not had_failed {
+    @text_at_failure = Storage.get(:local, storage_key)
+    @latest_text = @text_at_failure
+  }
+
+  outcome
 }
 
 pub live loss = if @is_all_lost { Loss { is_total: true } } else { @saved.value.loss }
@@ -137,7 +175,7 @@ fn drop_stale_steps() { @steps.retain((id, it) => it.lead_to(saved_study(id))) }
 
 // Nothing is saved. It's none if another tab has meanwhile left nothing to ask.
 pub fn ask_for_rival(specimen: Specimen) -> Asked? {
-  @saved.read_again()
+  catch_up()
   Findings { study, entries, .. } = findings_on(specimen)
   if study.is_solved or not rivals.may_ask(study.theory, entries) { return none }
   Asked(rivals.ask(specimen.region, study.theory, entries), study)

@@ -30,6 +30,7 @@ fn open_with_two_unsaved() -> BrowserTab {
 test "unsaved play is told of until there's room, and the next change then saves it all" {
   set_time_limit(2m)
   tab = open_with_two_unsaved()
+  for target in [css("#unsaved"), "Count"] { expect player.is_in_window(tab, target, 800) }
   tab.click("Field guide")
   expect unsaved(tab) == no_room
   tab.set_storage_full(false)

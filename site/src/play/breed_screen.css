@@ -7,13 +7,16 @@ hgroup p { margin: 0; font-size: 0.92rem; font-style: italic; line-height: 1.3; 
 
 /* The board is as large as it can be while its buttons stay in the window. */
 .sides {
+  --around-board: 13.8rem;
   margin: 0;
   padding: 0;
   display: grid;
-  grid-template-columns: clamp(26rem, min(100dvh - 13.8rem, 48vw), 38rem) minmax(0, 1fr);
+  grid-template-columns: clamp(26rem, min(100dvh - var(--around-board), 48vw), 38rem) minmax(0, 1fr);
   gap: 1.2rem 1.8rem;
   align-items: start;
 }
+
+:global(#unsaved) ~ .game .sides { --around-board: 16.3rem }
 
 .game :global(.board-side) { display: grid; gap: 0.55rem }
 .game :global(.paper-side) { display: grid; grid-template-columns: minmax(0, 1fr); gap: 1.2rem }
