@@ -1,11 +1,14 @@
 // Forgetting a breed, as the player meets it in another tab.
 import test_tabs { BrowserTab, css, open_blank_tab, open_tab }
 import ./player { drawn, fit, pick, solve_butterfoot, square }
+import ./rules/strays
 
 with test_tabs
 
 const put_back = "Put it back"
 const undo_theory = "Undo theory change"
+const ask = "Could it be anything else?"
+const nothing_else = "Nothing else fits your notebook."
 
 // Returns a tab that has the same game, and that `away` hears nothing of until it comes back.
 fn go_away(away: BrowserTab) -> BrowserTab {
@@ -97,4 +100,135 @@ test "forgetting leaves the pasture on an open board, with its Undo" {
   expect drawn(tab, "fence") == "a1 b1"
   tab.click("Undo")
   expect drawn(tab, "fence") == "a1"
+}
+
+// All that a tab holds on to of a study, and doesn't save.
+type Offer = note | theory | journey | invitation | certainty
+
+fn earn(tab: BrowserTab, offer: Offer) {
+  if tab.is_enabled("Clear the pasture") { tab.click("Clear the pasture") }
+  match offer {
+    :note => for label in ["Count", "Remove note 1"] { tab.click(label) }
+    :theory => fit(tab, "heading", "Uphill")
+    :journey => {
+      find_rule(tab)
+      for target in ["Homecoming", square("f1"), "Start over"] { tab.click(target) }
+    }
+    :invitation => for label in ["Count", ask] { tab.click(label) }
+    :certainty => {
+      fit(tab, "gait", "Until blocked")
+      while not tab.is_visible(nothing_else) {
+        for label in ["Count", ask] { tab.click(label) }
+      }
+    }
+  }
+
+  expect has(tab, offer)
+}
+
+fn has(tab: BrowserTab, offer: Offer) -> Bool {
+  match offer {
+    :note => tab.is_visible(put_back)
+    :theory => tab.is_enabled(undo_theory)
+    :journey => tab.is_visible("Start over") and tab.is_enabled("Undo")
+    :invitation => tab.is_visible(css(".invitation", showing: "Another theory"))
+    :certainty => tab.is_visible(nothing_else)
+  }
+}
+
+// An answer can't be taken up, so the player asks for a clue, which would leave it standing.
+fn take_up(tab: BrowserTab, offer: Offer) {
+  match offer {
+    :note => tab.click(put_back)
+    :theory => tab.click(undo_theory)
+    :journey => tab.click("Undo")
+    :invitation | :certainty => for label in ["Ask the shepherd", "Ask"] { tab.click(label) }
+  }
+}
+
+// The notes, the theory and the moves that are saved.
+fn saved_play(tab: BrowserTab) -> List<Text> {
+  tab.visit("/sheep/butterfoot?stage=homecoming")
+  tab.texts(css(".note, .sentence, .tally dd"))
+}
+
+test "no offer or answer outlasts a forgetting, even if the fresh study is just like the old" {
+  set_time_limit(3m)
+  (offer, is_saved, is_heard) = (each(Offer.all), each(true, false), each(true, false))
+  tab = open_tab("/sheep/butterfoot")
+  tab.set_storage_full(not is_saved)
+  earn(tab, offer)
+  tab.set_storage_full(false)
+
+  other = go_away(tab)
+  forget(other)
+  earn(other, offer)
+  tab.store(:local, "sheep", other.stored(:local, "sheep"), is_heard: is_heard)
+  if not is_heard { take_up(tab, offer) }
+  expect not has(tab, offer) and has(other, offer)
+  expect saved_play(open_blank_tab()) == saved_play(other)
+}
+
+test "a tab that can't save drops a breed that's forgotten, once, and no other" {
+  set_time_limit(2m)
+  tab = open_tab("/sheep/paladin")
+  tab.set_storage_full(true)
+  for target in ["Count", "Field guide", css(".breed", showing: "Butterfoot"), "Count"] {
+    tab.click(target)
+  }
+
+  tab.set_storage_full(false)
+  other = open_tab("/sheep/butterfoot")
+  other.click("Count")
+  expect tab.count(css(".note")) == 1
+  forget(other)
+  expect tab.count(css(".note")) == 0
+  tab.click("Count")
+  pick(other, "a1")
+  expect tab.count(css(".note")) == 1 and player.unsaved(tab) == player.overtaken
+  for _ in 0..2 { tab.back() }
+  expect tab.texts(css(".note .count")) == ["8"]
+}
+
+test "a homecoming that has been forgotten does nothing to the fresh study" {
+  set_time_limit(3m)
+  tab = open_tab("/")
+  solve_butterfoot(tab)
+  pick(tab, "f1")
+  other = go_away(tab)
+  forget(other)
+  if each(false, true) {
+    solve_butterfoot(other)
+    pick(other, "f1")
+  }
+
+  tab.store(:local, "sheep", other.stored(:local, "sheep"), is_heard: false)
+  for target in each<List<Text>>(["Undo"], ["Start over"], ["Hint"], [square("e2"), square("e1")]) {
+    tab.click(target)
+  }
+
+  expect tab.stored(:local, "sheep") == other.stored(:local, "sheep")
+}
+
+test "a forgotten stray leaves the guide, whatever a tab that's behind tries to bring back" {
+  set_time_limit(2m)
+  tab = open_tab("/sheep/stray-8")
+  for label in ["Count", "Remove note 1"] { tab.click(label) }
+  fit(tab, "heading", "Uphill")
+  other = go_away(tab)
+  other.visit("/sheep/stray-8")
+  stray = strays.stray(8)
+  player.assemble(other, stray.rule, stray.region)
+  other.click("Test my theory")
+  other.press("escape")
+  forget(other)
+
+  tab.store(:local, "sheep", other.stored(:local, "sheep"), is_heard: false)
+  tab.click(each(put_back, undo_theory))
+  tab.click("Field guide")
+  expect tab.count(css(".pen a")) == 0
+  tab.back()
+  tab.click("Count")
+  tab.click("Field guide")
+  expect tab.count(css(".pen a")) == 1
 }
