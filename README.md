@@ -113,14 +113,26 @@ Tabs share one flock, so a homecoming's Undo takes back the last move on its boa
 made it. In a tab that hasn't yet heard of another's moves, it only brings the board up to date.
 Each tab has its own pasture, and one that Undo brings back is saved like any other.
 
+## Forgetting a breed
+
+- It drops the breed's notes, theory, clues, moves and ribbons, and a stray leaves the guide. None of
+  them gets into the fresh study. Other breeds are left alone.
+- It ends that breed's "Put it back", its theory's Undo, its homecoming's Undo and any answer to "Could
+  it be anything else?", in every tab. That's so however long the tab was away, and however alike the
+  two studies are.
+- A tab that couldn't save drops its unsaved play with that breed too.
+- It leaves the pasture on an open board, with its Undo.
+
 ## What's saved
 
 - Each breed has one saved pasture, so of two tabs' uncounted pastures, the later is kept. Undo's
   steps aren't saved, nor is a removed note. A stray is listed in the guide once anything has been
   saved for it.
 - Each theory, notebook and journey is saved with a count of its changes, by which a tab knows that its
-  Undo, its answer or its "Put it back" no longer applies.
-- Forgetting a breed drops all of its progress.
+  Undo, its answer or its "Put it back" no longer applies. A forgotten breed leaves one number behind,
+  so that its fresh study counts on from there.
+- A release from before notes could be removed may give Sharp eye back, once a rejection's note has
+  been removed.
 - A saved study that can't be read gives that breed a fresh start, and leaves the others alone. Text
   that can't be read at all does that for every breed. The browser keeps the last such text, under
   `sheep.replaced` or `sheep.unread`.
@@ -132,7 +144,8 @@ Each tab has its own pasture, and one that Undo brings back is saved like any ot
   It covers no control, and the page scrolls to it when it appears or changes. It can't be dismissed,
   and goes once the play is saved. When there's room again, the next change saves it all.
 - If another tab has saved meanwhile, its work is never overwritten. The first tab goes on with its
-  own game, and its notice says that a reload will drop the unsaved play and start saving again.
+  own game, and hears of nothing from other tabs but a breed that's forgotten. Its notice says that a
+  reload will drop the unsaved play and start saving again.
 - A browser that's killed can lose its last minute of saves, and two tabs that save within a few
   milliseconds can lose one change.
 
@@ -173,6 +186,8 @@ The notebook and the theory:
 - Undoing a change to the theory, straight after it, gives exactly the theory from before. The
   theory's Undo alters no note, clue or ribbon, and does nothing once another tab has changed the
   theory. Going back several steps is only tested.
+- Forgetting a breed alters no other breed's study. No "Put it back", theory's Undo, undoing of "Start
+  over" or answer that applied to the forgotten study applies to the fresh one.
 
 Homecomings:
 
@@ -192,10 +207,10 @@ Homecomings:
 
 The proofs have three limits:
 
-- They stop at rules/. Handing the rules the right breed's study, saving it and drawing it are only
-  tested.
-- They don't cover forgetting a breed, which starts a new study. That an Undo, an answer or a "Put it
-  back" from before then does nothing isn't proved, and REVIEWS.md has a case where it's false.
+- Apart from forgetting, they stop at rules/. Handing the rules the right breed's study, saving it and
+  drawing it are only tested.
+- Those on forgetting are about one saved game, whose counts of changes only go up. That another tab
+  hears of it, even one that can't save, is only tested.
 - They take "can reach" from rules/reach.stet, which puts "How sheep move" as a definition. That shares
   the board's lines, the directions of each heading and turn, and what each jump clears with the code,
   so those are only tested, against a separate square-by-square walk. Which parts a region offers to a
@@ -217,13 +232,14 @@ true rule, and has to end with every sheep in the fold.
 - When "Could it be anything else?" is offered, that asking saves no change to the theory or the
   notebook, when its answer goes, and how many counts it takes to be sure.
 - That a Remove button names its own note's pasture, and that "Put it back" is offered only in the tab
-  that removed the note, and not after leaving the screen or forgetting the breed.
+  that removed the note, and not after leaving the screen.
 - That the breeds and strays are the ones that people have already studied, and that a game which the
   first release saved still loads.
 - That the guide and the frame give nothing away, and that the homecoming stays shut until the rule
   is found. One test compares the pages of strays that look alike and move differently.
 - How a rule is put into words, and cut into clues.
-- What a click or a drag does to a pasture, the pasture's Undo, and the notice of lost progress.
+- What a click or a drag does to a pasture, the pasture's Undo, and the notices of unsaved play and
+  lost progress.
 - Which ribbons are shown, saving, and all that the page draws and says. One test plays all twelve
   breeds to the end through the page's own controls.
 
@@ -242,6 +258,7 @@ also compare each shortest way with a separate search, which moves by the square
 | rules/reach.stet | What the claims mean by "can reach" |
 | rules/specimen.stet | All that the study screen may know of a rule |
 | rules/rivals.stet | "Could it be anything else?", which uses candidates, survey and squares |
+| rules/forgetting.stet | Why no offer or answer outlasts a forgetting |
 | rules/ways.stet | What the claims mean by a way home |
 | rules/proofs/ | Why the solver finds the shortest way, and the search misses no rival |
 | progress.stet | What's saved |

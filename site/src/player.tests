@@ -67,11 +67,9 @@ pub fn solve_butterfoot(tab: BrowserTab) {
 // The clicks that then get its flock home in six moves.
 pub const butterfoot_way = "f3 f1 e2 e1 b1 f1 c1 b1 b7 c1 c7"
 
-pub const no_room =
-  "Your latest play isn't saved, since the browser's storage is full or turned off. Once there's room, your next change saves it all."
+pub const no_room = "Your latest play isn't saved, since the browser's storage is full or turned off. Once there's room, your next change saves it all."
 
-pub const overtaken =
-  "Your latest play isn't saved, and the saved game has since changed outside this tab. A reload will drop the unsaved play and start saving again."
+pub const overtaken = "Your latest play isn't saved, and the saved game has since changed outside this tab. A reload will drop the unsaved play and start saving again."
 
 // What the page says of play that it hasn't saved.
 pub fn unsaved(tab: BrowserTab) -> Text { tab.texts(css("#unsaved")).join(" ") }

@@ -20,7 +20,13 @@ pub Loss is Json
 
 // The keys are the breeds' ids. `loss` is saved until its notice is dismissed, since the next save
 // replaces the text that showed it.
-data Saved { studies: Map<Text, Study> = Map(), loss: Loss = Loss {} }
+// `forgotten` has the revision at which each forgotten breed's fresh study begins.
+data Saved {
+  studies: Map<Text, Study> = Map(),
+  loss: Loss = Loss {},
+  forgotten: Map<Text, Size> = Map(),
+}
+
 Saved is Json
 
 const storage_key = "sheep"
@@ -60,7 +66,11 @@ fn read_saved(text: Str) -> Saved? {
   if json.try_decode<Saved>(text) is some(whole) { return whole }
 
   doc = json.parse(text) catch _ { return none }
-  var rest = Saved { loss: doc.at("loss").decode<Loss>() catch _ { Loss {} } }
+  var rest = Saved {
+    loss: doc.at("loss").decode<Loss>() catch _ { Loss {} },
+    forgotten: doc.at("forgotten").decode<Map<Text, Size>>() catch _ { Map() },
+  }
+
   for member in try doc.at("studies").as_object() {
     rest.studies[member.name] = member.value.decode<Study>() catch _ {
       rest.loss.ids.push_unique(member.name)
@@ -74,10 +84,21 @@ fn read_saved(text: Str) -> Saved? {
 // A tab that had a game before the text went bad carries on with that, and has lost nothing.
 live is_all_lost = @saved.is_unreadable and @saved.found is none
 
+// A tab that can't save keeps its own game, except for the breeds that others have forgotten.
 fn catch_up() {
   @saved.read_again()
-  if @saved.has_failed { @latest_text = Storage.get(:local, storage_key) }
+  if not @saved.has_failed { return }
+  text = Storage.get(:local, storage_key)
+  if text == @latest_text { return }
+
+  (before, now) = (saved_in(@latest_text), saved_in(text))
+  @latest_text = text
+  for id, revision in now.forgotten {
+    if revision > before.first_revision(id) { @saved.change(it => it.forget(id)) }
+  }
 }
+
+fn saved_in(text: Str?) -> Saved { read_saved(text else "") else Saved {} }
 
 // Every change comes through here, so that none can fail or replace unreadable text without a word.
 fn save<R: Owned>(make_change: pure fn(edit Saved) -> R) -> R {
@@ -102,9 +123,36 @@ pub fn dismiss(shown: Loss) {
   save(it => if it.loss == shown { it.loss = Loss {} })
 }
 
-fn Saved.study(edit self, id: Str) -> edit Study { @studies.get_or_insert(id, Study()) }
+fn Saved.first_revision(self, id: Str) -> Size { @forgotten.get(id) else 0 }
 
-fn saved_study(id: Str) -> Study { @saved.value.studies.get(id) else Study() }
+fn Saved.fresh_study(self, id: Str) -> Study { Study(first_revision: @first_revision(id)) }
+
+fn Saved.study(edit self, id: Str) -> edit Study { @studies.get_or_insert(id, @fresh_study(id)) }
+
+fn Saved.current_study(self, id: Str) -> Study { @studies.get(id) else @fresh_study(id) }
+
+fn Saved.forget(edit self, id: Str) {
+  claim not @studies.has(id) and @current_study(id).is_past((old self).current_study(id))
+  claim every other: Text {
+    other == id or @current_study(other) == (old self).current_study(other)
+  }
+
+  @forgotten[id] = @current_study(id).unused_revision()
+  _ = @studies.swap_remove(id)
+}
+
+fn saved_study(id: Str) -> Study { @saved.value.current_study(id) }
+
+// Takes a step in the study that this tab has shown, or returns none if that has gone. So a tab
+// that's behind neither starts a study of a forgotten sheep, nor alters its fresh one.
+fn carry_on<R: Owned>(id: Str, step: pure fn(edit Study) -> R) -> R? {
+  shown = @saved.value.first_revision(id)
+  save(it => if it.first_revision(id) == shown and edit it.studies.get(id) is some(study) {
+    some(step(edit study))
+  } else {
+    none
+  })
+}
 
 pub fn study_of(breed: Breed) -> Study { saved_study(breed.id) }
 
@@ -122,10 +170,7 @@ pub fn strays_met() -> List<strays.Number> {
 
 pub fn findings_on(specimen: Specimen) -> Findings { specimen.findings(saved_study(specimen.id)) }
 
-pub fn forget(specimen: Specimen) {
-  save(it => _ = it.studies.swap_remove(specimen.id))
-  drop_stale_steps()
-}
+pub fn forget(specimen: Specimen) { save(it => it.forget(specimen.id)) }
 
 pub fn lay_out(specimen: Specimen, pasture: Pasture) {
   save(it => it.study(specimen.id).lay_out(pasture))
@@ -135,17 +180,12 @@ pub fn count(specimen: Specimen, pasture: Pasture) {
   save(it => _ = it.study(specimen.id).note_down(pasture))
 }
 
-// A tab that's behind doesn't start a study of a sheep that has been forgotten.
 pub fn remove_note(specimen: Specimen, pasture: Pasture) -> Removal? {
-  save(it => if edit it.studies.get(specimen.id) is some(study) {
-    study.remove_note(pasture)
-  } else {
-    none
-  })
+  try carry_on(specimen.id, it => it.remove_note(pasture))
 }
 
 pub fn put_note_back(specimen: Specimen, removal: Removal) {
-  save(it => if edit it.studies.get(specimen.id) is some(study) { study.put_back(removal) })
+  _ = carry_on(specimen.id, it => it.put_back(removal))
 }
 
 pub fn change_theory(specimen: Specimen, change: slots.Change) {
@@ -153,7 +193,10 @@ pub fn change_theory(specimen: Specimen, change: slots.Change) {
 }
 
 pub fn undo_theory(specimen: Specimen) {
-  step_theory(specimen.id, (mine, study) => mine.undo(edit study))
+  catch_up()
+  if can_undo_theory(specimen) {
+    step_theory(specimen.id, (mine, study) => mine.undo(edit study))
+  }
 }
 
 pub fn can_undo_theory(specimen: Specimen) -> Bool {
@@ -170,7 +213,7 @@ fn step_theory(id: Str, step: pure fn(edit TheorySteps, edit Study)) {
   })
 }
 
-// A breed that's studied afresh could come to the same theory and revision as it had before.
+// A study that's lost and begun again could come to the same theory and revision as it had before.
 fn drop_stale_steps() { @steps.retain((id, it) => it.lead_to(saved_study(id))) }
 
 // Nothing is saved. It's none if another tab has meanwhile left nothing to ask.
@@ -187,26 +230,24 @@ pub fn submit(specimen: Specimen) -> Outcome {
   save(it => specimen.submit(edit it.study(specimen.id)))
 }
 
-pub fn make_move(breed: Breed, puzzle: Puzzle, move: Move) -> Bool {
-  save(it => it.study(breed.id).journey.make(puzzle, move))
+// These two return none if the breed has been forgotten, and otherwise what the journey does.
+pub fn make_move(breed: Breed, puzzle: Puzzle, move: Move) -> Bool? {
+  carry_on(breed.id, it => it.journey.make(puzzle, move))
 }
 
-pub fn hint_move(breed: Breed, puzzle: Puzzle) -> Move? {
-  save(it => it.study(breed.id).journey.hint(puzzle))
+pub fn hint_move(breed: Breed, puzzle: Puzzle) -> Move?? {
+  carry_on(breed.id, it => it.journey.hint(puzzle))
 }
 
 // A tab that's behind doesn't take back a move that it hasn't shown.
 pub fn undo_move(breed: Breed, shown: [Move]) {
-  save(it => {
-    edit journey = it.study(breed.id).journey
-    if journey.moves == shown { journey.undo() }
-  })
+  _ = carry_on(breed.id, it => if it.journey.moves == shown { it.journey.undo() })
 }
 
 pub fn start_journey_over(breed: Breed) -> Abandoned? {
-  save(it => it.study(breed.id).journey.start_over())
+  try carry_on(breed.id, it => it.journey.start_over())
 }
 
 pub fn bring_journey_back(breed: Breed, abandoned: Abandoned) {
-  save(it => it.study(breed.id).journey.bring_back(abandoned))
+  _ = carry_on(breed.id, it => it.journey.bring_back(abandoned))
 }

@@ -39,7 +39,7 @@ pub view HomecomingScreen(breed: Breed) {
 
   fn try_move(move: Move) {
     if @is_home { return }
-    is_made = progress.make_move(breed, @puzzle, move)
+    is_made = progress.make_move(breed, @puzzle, move) else return
     @last_remark = if is_made { none } else { (@journey, :out_of_reach(move)) }
   }
 
@@ -52,7 +52,8 @@ pub view HomecomingScreen(breed: Breed) {
   }
 
   fn ask_for_hint() {
-    if progress.hint_move(breed, @puzzle) is some(move) {
+    hint = progress.hint_move(breed, @puzzle) else return
+    if hint is some(move) {
       @chosen = @flock.squares.find(move.from) else @chosen
       @last_remark = (@journey, :hint(move))
     } else {

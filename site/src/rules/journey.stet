@@ -15,7 +15,7 @@ pub type Journey {
   pub readonly has_found_shortest: Bool = false,
 
   // How often the journey has changed, by which a tab can tell that another has been at it.
-  revision: Size = 0,
+  pub readonly revision: Size = 0,
 }
   // A ribbon is never taken away, and only a move can win one.
   claim every method except [make] {
@@ -37,11 +37,11 @@ pub Journey is Json
 // What starting over dropped, and the revision that it left. It isn't saved.
 pub type Abandoned { moves: List<Move>, was_helped: Bool, revision: Size }
 
-pub fn Journey.new() -> Journey {
-  claim result.moves.is_empty()
+pub fn Journey.new(first_revision: Size = 0) -> Journey {
+  claim result.moves.is_empty() and result.revision == first_revision
   claim not (result.was_helped or result.has_come_home or result.has_found_shortest)
 
-  Journey {}
+  Journey { revision: first_revision }
 }
 
 pub fn Journey.is_at_same_point(self, other: Journey) -> Bool {

@@ -103,10 +103,25 @@ pub Study is Json
 pub type Removal { before: List<Note>, after: List<Note>, notebook_revision: Size }
   claim @after.size < @before.size and every note in @after { @before.has(note) }
 
-pub fn Study.new() -> Study {
+pub fn Study.new(first_revision: Size = 0) -> Study {
   claim result.notes.is_empty() and result.clues == 0 and not result.is_solved
 
-  Study {}
+  Study {
+    revision: first_revision,
+    notebook_revision: first_revision,
+    journey: Journey(first_revision: first_revision),
+  }
+}
+
+// A study that takes this one's place begins here, so that no revision ever comes round again.
+pub fn Study.unused_revision(self) -> Size {
+  max(@revision, max(@notebook_revision, @journey.revision)) + 1
+}
+
+pub spec fn Study.is_past(self, earlier: Study) -> Bool {
+  @revision > earlier.revision
+    and @notebook_revision > earlier.notebook_revision
+    and @journey.revision > earlier.journey.revision
 }
 
 // What's on the board when the player comes back.

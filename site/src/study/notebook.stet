@@ -27,7 +27,7 @@ pub view Notebook(specimen: Specimen, findings: Findings, shown: Pasture, on.ope
   var removal: Removal? = none
   live can_put_back = @removal is some(it) and @study.can_put_back(it)
 
-  // A breed that's studied afresh could come to the same notes and revision as it had before.
+  // A study that's lost and begun again could come to the same notes and revision as it had before.
   task drop_old_removal {
     restart on @can_put_back
 
