@@ -17,11 +17,14 @@ Click, tap or, with a mouse, drag. A drag that takes pieces away takes only the 
 the board, the arrow keys and Enter work too, and while you study, 1 to 4 choose a tool, C counts
 and U undoes. The board leaves an arrow with Alt, Control or Meta to the browser.
 
+With forced colors on, whatever is chosen or open is as readable as the rest, and has a heavy ring or
+the system's highlight.
+
 It's written in Stet, whose pages are experimental. It has only been tried in Chromium.
 
     stet run --watch                  # serves it, and prints the address
     stet prove --thorough
-    stet test --thorough --scripts    # needs Chromium
+    stet test --thorough --scripts    # needs Chromium and Python 3
     slow/strays.sh                    # checks all 9,999 strays, in about eight minutes
     stet release                      # writes the site to site/dist
 

@@ -43,6 +43,25 @@ h1, h2, h3 { font-family: var(--font-heading); font-weight: 700; letter-spacing:
 .verdict > h2 { margin: 0; font-size: 1.6rem }
 .verdict > p { margin: 0 }
 
+/* Stet's look would turn forced colors off in whatever is chosen, and let ours show through. It keeps
+   its neighbors' colors instead, and gets a heavy ring. The stage's tabs have none of our colors. */
+@media (forced-colors: active) {
+  [aria-pressed="true"], [aria-current="true"], .builder [aria-selected="true"] {
+    position: relative;
+    forced-color-adjust: auto;
+    color: ButtonText;
+    background: ButtonFace;
+  }
+
+  :is([aria-pressed="true"], [aria-current="true"], .builder [aria-selected="true"])::after {
+    content: "";
+    position: absolute;
+    inset: -3px;
+    border: 4px solid Highlight;
+    border-radius: inherit;
+  }
+}
+
 @media (prefers-reduced-motion: reduce) {
   *, ::before, ::after { animation: none !important; transition: none !important }
 }
