@@ -18,7 +18,8 @@ the board, the arrow keys and Enter work too, and while you study, 1 to 4 choose
 and U undoes. The board leaves an arrow with Alt, Control or Meta to the browser.
 
 With forced colors on, whatever is chosen or open is as readable as the rest, and has a heavy ring or
-the system's highlight.
+the system's highlight. With the browser's font at 24 pixels and a window 390 wide, every screen fits
+the window's width, with no word cut off.
 
 It's written in Stet, whose pages are experimental. It has only been tried in Chromium.
 

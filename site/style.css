@@ -43,6 +43,11 @@ h1, h2, h3 { font-family: var(--font-heading); font-weight: 700; letter-spacing:
 .verdict > h2 { margin: 0; font-size: 1.6rem }
 .verdict > p { margin: 0 }
 
+/* A phone is this narrow when its text is large. Other style sheets go by the same width. */
+@media (width < 21rem) {
+  button, .button { max-width: 100%; white-space: normal }
+}
+
 /* Stet's look would turn forced colors off in whatever is chosen, and let ours show through. It keeps
    its neighbors' colors instead, and gets a heavy ring. The stage's tabs have none of our colors. */
 @media (forced-colors: active) {

@@ -24,6 +24,9 @@ FAULTS = """{
       range.setStart(text, word.index)
       range.setEnd(text, word.index + word[0].length)
       if (range.getClientRects().length > 1) faults.push(`${word[0]} is broken`)
+      const control = text.parentElement.closest("a, button")?.getBoundingClientRect()
+      const { top, bottom } = range.getBoundingClientRect()
+      if (top < control?.top - 1 || bottom > control?.bottom + 1) faults.push(`${word[0]} is too high for its control`)
       for (let box = text.parentElement; box; box = box.parentElement) {
         if (box.getClientRects().length && !is_within(range.getBoundingClientRect(), box.getBoundingClientRect())) {
           faults.push(`${word[0]} spills out of its ${box.localName}`)
@@ -35,9 +38,12 @@ FAULTS = """{
   faults
 }"""
 
+# On a touch screen, Stet's look lets the buttons and the plain text grow too.
 with open_browser() as browser:
-    tab = browser.fresh_tab()
-    tab.set_up(width=390, font=24)
-    faults = {screen: found for screen in walk(tab) if (found := tab.run(FAULTS))}
-    assert tab.run("getComputedStyle(document.documentElement).fontSize") == "24px"
-    assert faults == {}, "".join(f"\nat {screen}: {found}" for screen, found in faults.items())
+    for has_touch in [False, True]:
+        tab = browser.fresh_tab()
+        tab.set_up(width=390, font=24, has_touch=has_touch)
+        faults = {screen: found for screen in walk(tab) if (found := tab.run(FAULTS))}
+        assert tab.run("getComputedStyle(document.documentElement).fontSize") == "24px"
+        assert tab.run("matchMedia('(pointer: coarse)').matches") == has_touch
+        assert faults == {}, "".join(f"\nat {screen}, {has_touch=}: {found}" for screen, found in faults.items())

@@ -1,5 +1,4 @@
 """Drives the built site in Chromium, for the browser settings that a page test can't change."""
-import base64
 import contextlib
 import functools
 import http.server
@@ -56,7 +55,8 @@ class Tab:
     def send(self, method, **params):
         return self.browser.send(method, params, self.session)
 
-    def set_up(self, width=1280, font=16, scheme="light", forced_colors="none"):
+    def set_up(self, width=1280, font=16, scheme="light", forced_colors="none", has_touch=False):
+        self.send("Emulation.setTouchEmulationEnabled", enabled=has_touch)
         self.send("Emulation.setDeviceMetricsOverride", width=width, height=800, deviceScaleFactor=1, mobile=False)
         self.send("Page.setFontSizes", fontSizes={"standard": font})
         media = {"prefers-color-scheme": scheme, "forced-colors": forced_colors, "prefers-reduced-motion": "reduce"}
@@ -72,12 +72,15 @@ class Tab:
         while not self.run(f"Boolean({script})"):
             assert time.monotonic() < deadline, f"never true: {script}"
             time.sleep(0.02)
+
+    def settle(self):
         self.run("new Promise(done => requestAnimationFrame(() => requestAnimationFrame(done)))")
 
     def visit(self, path):
         self.run("window.isOld = true")
         self.send("Page.navigate", url=self.browser.origin + path)
         self.wait_for("!window.isOld && document.querySelector('main')")
+        self.settle()
 
     def click(self, *targets):
         """A target is a selector that begins with # or [, or else a control's words or label."""
@@ -88,15 +91,7 @@ class Tab:
                 f".findLast(it => (it.ariaLabel ?? it.textContent.trim()) == {quoted})")
             self.wait_for(found)
             self.run(f"{found}.click()")
-            self.wait_for("true")
-
-    def screenshot(self, name):
-        """Saves the whole page as tmp/screenshots/NAME.png."""
-        size = self.send("Page.getLayoutMetrics")["cssContentSize"]
-        picture = self.send("Page.captureScreenshot", captureBeyondViewport=True, clip={**size, "scale": 1})
-        os.makedirs("tmp/screenshots", exist_ok=True)
-        with open(f"tmp/screenshots/{name}.png", "wb") as file:
-            file.write(base64.b64decode(picture["data"]))
+            self.settle()
 
 
 def find_chromium():

@@ -1,4 +1,5 @@
 """A walk through everything that the page can show."""
+import json
 
 
 def slot(place):
@@ -55,6 +56,18 @@ def walk(tab):
         tab.visit(address)
         tab.click("Count")
         yield address.split("/")[-1]
+
+    # The Heather Gryphon has the longest name, and is next once the others are home.
+    ids = [address.split("/")[-1] for address in addresses]
+    studies = {id: {"is_solved": True, "journey": {"has_come_home": id != "gryphon"}} for id in ids}
+    tab.run(f"localStorage.sheep = JSON.stringify({json.dumps({'studies': studies | {'stray-8': {}}})})")
+    tab.visit("/")
+    yield "guide-with-ribbons"
+    tab.visit("/sheep/summit-shag?stage=homecoming")
+    while not tab.run("document.querySelector('.arrival') != null"):
+        tab.click("Hint")
+        tab.click("#square-" + tab.run("document.querySelector('.hint').dataset.square"))
+    yield "arrival-of-three"
 
     tab.run("""localStorage.sheep = localStorage.sheep.replace('"studies":{', '"studies":{"stray-1":7,')""")
     tab.visit("/sheep/paladin")

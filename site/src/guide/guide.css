@@ -22,7 +22,7 @@ hgroup p { margin: 0; color: var(--muted-foreground) }
 
 .how-to-play {
   display: grid;
-  grid-template-columns: repeat(auto-fit, minmax(15rem, 1fr));
+  grid-template-columns: repeat(auto-fit, minmax(min(15rem, 100%), 1fr));
   gap: 1.2rem 2rem;
   margin: 0;
   padding: 0;
@@ -84,4 +84,9 @@ hgroup p { margin: 0; color: var(--muted-foreground) }
 
 @media (width < 46rem) {
   .breeds { grid-template-columns: 1fr 1fr; gap: 0.7rem }
+}
+
+@media (width < 21rem) {
+  .breeds { grid-template-columns: 1fr }
+  .hero > .button { height: auto; margin-inline: 1rem; padding: 0.6rem 1rem }
 }

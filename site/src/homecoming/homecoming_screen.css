@@ -1,4 +1,4 @@
-.toolbar { display: flex; gap: 0.35rem }
+.toolbar { display: flex; flex-wrap: wrap; gap: 0.35rem }
 .toolbar button { height: 2.6rem; background: var(--card) }
 .toolbar .end { margin-left: auto }
 

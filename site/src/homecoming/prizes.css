@@ -5,9 +5,9 @@ small { display: block; font-size: 0.88rem; color: var(--muted-foreground) }
 
 .sheet.arrival { justify-items: center; border-color: var(--primary); text-align: center; background: var(--chosen) }
 .sheet.arrival h2 { font-size: 1.7rem }
-.flock { display: flex; padding-top: 0.8rem }
-.flock div { width: 5.5rem; animation: skip 260ms ease-out 8 alternate }
-.button { height: 2.6rem; font-weight: 700 }
+.flock { display: flex; max-width: 100%; padding-top: 0.8rem }
+.flock div { width: 5.5rem; min-width: 0; animation: skip 260ms ease-out 8 alternate }
+.button { min-height: max(2.6rem, var(--control-height)); font-weight: 700 }
 
 @keyframes skip {
   to { translate: 0 -1rem; rotate: -6deg }

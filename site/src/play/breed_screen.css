@@ -33,3 +33,7 @@ hgroup p { margin: 0; font-size: 0.92rem; font-style: italic; line-height: 1.3; 
   header :global([role="tab"]) { flex: 1; justify-content: center }
   .sides { grid-template-columns: minmax(0, 1fr) }
 }
+
+@media (width < 21rem) {
+  hgroup { flex-basis: 100% }
+}

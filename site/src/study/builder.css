@@ -80,3 +80,8 @@
 @media (width < 36rem), (56rem <= width < 68rem) {
   .builder :global([role="tablist"]) { grid-template-columns: repeat(3, 1fr) }
 }
+
+@media (width < 21rem) {
+  .builder :global([role="tablist"]) { grid-template-columns: 1fr 1fr }
+  .builder .tray:has(> button) { grid-auto-flow: row; grid-template-columns: 1fr 1fr }
+}

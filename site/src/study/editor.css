@@ -30,3 +30,8 @@
   .tools button { height: auto; padding: 0.2rem; line-height: 1.4 }
   .tools svg { width: 2.1rem; height: 2.1rem }
 }
+
+@media (width < 21rem) {
+  .toolbar { flex-wrap: wrap; justify-content: end }
+  .tools { flex: 100%; flex-wrap: wrap }
+}

@@ -10,3 +10,8 @@ aside {
 
 p { flex: 1; margin: 0; font: italic 1.05rem/1.35 var(--font-heading) }
 button { flex: none }
+
+@media (width < 21rem) {
+  aside { flex-wrap: wrap }
+  p { flex-basis: 100% }
+}

@@ -28,3 +28,7 @@
 }
 
 .counter button { height: 2.8rem; padding-inline: 1.6rem; font-size: 1.1rem; font-weight: 700 }
+
+@media (width < 21rem) {
+  .counter > div { flex-basis: 100%; margin-bottom: 0.4rem }
+}
