@@ -1,6 +1,6 @@
 // The study's keys, as the player meets them.
-import test_tabs { BrowserTab, css, open_tab }
-import ../player { drawn, fit, pick }
+import test_tabs { BrowserTab, css, open_blank_tab, open_tab }
+import ../player { drawn, fit, pick, solve_butterfoot, square }
 
 with test_tabs
 
@@ -33,4 +33,109 @@ test "the keys work on a page that has just loaded, after asking, and not in a d
   tab.click("Test my theory")
   for key in ["c", "u", "1", "escape"] { tab.press(key) }
   expect state(tab) == before
+}
+
+fn tool(tab: BrowserTab) -> Text { tab.texts(css(".tools [aria-pressed=true]")).join(" ") }
+
+test "the keys work at every stop of the Tab key, and on the notice's button" {
+  set_time_limit(3m)
+  tab = open_blank_tab()
+  tab.store(:local, "sheep", `{"studies":{"paladin":7}}`)
+  tab.visit("/sheep/old-riddle")
+  for target in ["Count", square("a1"), "Count", "Remove note 2"] { tab.click(target) }
+  fit(tab, "heading", "Uphill")
+  tab.focus("Dismiss")
+  for stop in 0..40 {
+    for (key, label) in [("2", "Companion"), ("3", "Sheep"), ("4", "Clover"), ("1", "Fence")] {
+      tab.press(key)
+      expect tool(tab) == label
+    }
+
+    if tab.is_focused("Remove note 1") {
+      expect stop > 15
+      return
+    }
+
+    tab.press("tab")
+  }
+
+  panic("the Tab key never reached the notebook")
+}
+
+test "wherever the focus is, C and U act once, and Control+Z only on the board's side" {
+  set_time_limit(2m)
+  tab = open_blank_tab()
+  tab.store(:local, "sheep", `{"studies":{"paladin":7}}`)
+  tab.visit("/sheep/butterfoot")
+  pick(tab, "a1 b1 c1")
+  target =
+    each("Fence", "Dismiss", "Field guide", "Study", "Draw it on the pasture", "Test my theory")
+  tab.focus(target)
+  for key in ["u", "c"] { tab.press(key) }
+  expect drawn(tab, "fence") == "a1 b1" and tab.count(css(".note .fence")) == 2
+  tab.press("control+z")
+  expect drawn(tab, "fence") == if target == "Fence" { "a1" } else { "a1 b1" }
+}
+
+fn open_uncounted() -> BrowserTab {
+  tab = open_tab("/sheep/butterfoot")
+  pick(tab, "a1")
+  tab
+}
+
+const untouched: List<Text> = ["Fence", "a1", ""]
+
+test "the keys do nothing with Alt, Control or Meta held" {
+  set_time_limit(2m)
+  tab = open_uncounted()
+  for target in [square("a1"), "Test my theory"] {
+    tab.focus(target)
+    for held in ["alt", "control", "meta"] {
+      for key in ["c", "u", "2"] { tab.press("{held}+{key}") }
+    }
+  }
+
+  expect state(tab) == untouched
+}
+
+test "the keys do nothing in any dialog, and work again once it's shut" {
+  set_time_limit(2m)
+  tab = open_uncounted()
+  opener = each("Ask the shepherd", "Forget this breed", "Test my theory")
+  if opener == "Forget this breed" {
+    fit(tab, "gait", "Until blocked")
+    tab.click("Test my theory")
+    tab.press("escape")
+  }
+
+  tab.click(opener)
+  saved = tab.stored(:local, "sheep")
+  for _ in 0..2 {
+    for key in ["u", "c", "2"] { tab.press(key) }
+    tab.click(css("dialog h2"))
+  }
+
+  tab.press("escape")
+  expect tab.stored(:local, "sheep") == saved and tool(tab) == "Fence"
+  tab.press("2")
+  expect tool(tab) == "Companion"
+}
+
+test "the keys do nothing on other screens, and work again on coming back" {
+  set_time_limit(2m)
+  tab = open_uncounted()
+  solve_butterfoot(tab)
+  (there, back) = each<(Text, Text)>(
+    ("Homecoming", "Study"),
+    ("Field guide", css(".breed", showing: "Butterfoot")),
+  )
+  for target in [square("f1"), "Study", there] { tab.click(target) }
+  saved = tab.stored(:local, "sheep")
+  for key in ["u", "c", "2"] { tab.press(key) }
+  tab.click(back)
+  expect tab.stored(:local, "sheep") == saved and state(tab) == untouched
+
+  pick(tab, "b1 c1")
+  for key in ["u", "c"] { tab.press(key) }
+  expect tab.count(css(".note .fence")) == 2
 }
