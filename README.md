@@ -14,8 +14,9 @@ work out its rule by counting.
 There are twelve breeds, and 9,999 strays that are made up from the number in their address.
 Progress is saved in the browser, along with the pasture that you last laid out for each breed.
 Click, tap or, with a mouse, drag. A drag that takes pieces away takes only the tool's own kind. On
-the board, the arrow keys and Enter work too, and while you study, 1 to 4 choose a tool, C counts
-and U undoes. The board leaves an arrow with Alt, Control or Meta to the browser.
+the board, the arrow keys and Enter work too. On the study screen, 1 to 4 choose a tool, C counts and
+U undoes, wherever the focus is, unless a dialog is open. With Alt, Control or Meta held, those keys
+and the arrows are left to the browser. Control+Z undoes too, while the focus is on the board's side.
 
 With forced colors on, whatever is chosen or open is as readable as the rest, and has a heavy ring or
 the system's highlight. With the browser's font at 24 pixels and a window 390 wide, every screen fits

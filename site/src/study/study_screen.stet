@@ -1,4 +1,5 @@
 // The first half of the game, in which a breed's rule is worked out.
+import browser
 import widgets/shortcuts { Command, Listener }
 import ../progress
 import ../rules/board
@@ -15,18 +16,33 @@ import ./theory_card { TheoryCard }
 import ./verdict { Acceptance, Rejection }
 import ./workbench { Tool, Workbench }
 
-// These keys work while the focus is on the board's side, so it needn't leave the board.
 type Shortcut = take_up(Tool) | count | undo
 
 const tool_commands = Tool.all.map(tool => {
   Command { id: Shortcut.take_up(tool), label: tool.label, keys: tool.key }
 })
 
-const commands = tool_commands + [
+// These work wherever the focus is.
+const page_commands = tool_commands + [
   Command { id: :count, label: "Count", keys: "c" },
   Command { id: :undo, label: "Undo", keys: "u" },
-  Command { id: :undo, label: "Undo", keys: "mod+z" },
 ]
+
+// This works only on the board's side, since elsewhere it could be meant for the theory.
+const bench_commands = [Command { id: Shortcut.undo, label: "Undo", keys: "mod+z" }]
+
+fn key_event(pressed: browser.KeyboardEvent) -> KeyEvent {
+  KeyEvent {
+    key: pressed.key,
+    code: pressed.code,
+    shift: pressed.shift_key,
+    ctrl: pressed.ctrl_key,
+    alt: pressed.alt_key,
+    meta: pressed.meta_key,
+    repeat: pressed.repeat,
+    in_text_field: pressed.in_text_field,
+  }
+}
 
 pub view StudyScreen(specimen: Specimen, on.go_home) {
   live findings = progress.findings_on(specimen)
@@ -67,8 +83,18 @@ pub view StudyScreen(specimen: Specimen, on.go_home) {
     @judged = (@study.theory, outcome)
   }
 
-  fn hear(event: KeyEvent) {
-    shortcut = @listener.press(event, commands) else return
+  // No element of this view has the header or the notices in it, so a handler would miss keys there.
+  task hear_page_keys {
+    document.on_keydown(pressed => {
+      if document.query_selector("dialog[open]") is some(_) { return }
+      if @listener.press(key_event(pressed), page_commands) is some(shortcut) {
+        pressed.prevent_default()
+        run(shortcut)
+      }
+    })
+  }
+
+  fn run(shortcut: Shortcut) {
     match shortcut {
       :take_up(tool) => @bench.tool = tool
       :count => progress.count(specimen, @bench.pasture)
@@ -92,7 +118,7 @@ pub view StudyScreen(specimen: Specimen, on.go_home) {
     }
   }
 
-  <section id="bench" class="board-side" aria-label="Lay out a pasture" on.keydown={hear(event)}>
+  <section id="bench" class="board-side" aria-label="Lay out a pasture" on.keydown={if @listener.press(event, bench_commands) is some(shortcut) { run(shortcut) }}>
     <Editor bench={edit @bench} coat={specimen.coat} answer={@answer} predicted={@tracks}/>
     <Counter
       answer={@answer}
