@@ -135,7 +135,7 @@ Each tab has its own pasture, and one that Undo brings back is saved like any ot
   saved for it.
 - Each theory, notebook and journey is saved with a count of its changes, by which a tab knows that its
   Undo, its answer or its "Put it back" no longer applies. A forgotten breed leaves one number behind,
-  so that its fresh study counts on from there.
+  so that its fresh study counts on from there. An earlier release drops that number when it saves.
 - A release from before notes could be removed may give Sharp eye back, once a rejection's note has
   been removed.
 - A saved study that can't be read gives that breed a fresh start, and leaves the others alone. Text
@@ -214,8 +214,8 @@ The proofs have three limits:
 
 - Apart from forgetting, they stop at rules/. Handing the rules the right breed's study, saving it and
   drawing it are only tested.
-- Those on forgetting are about one saved game, whose counts of changes only go up. That another tab
-  hears of it, even one that can't save, is only tested.
+- Those on forgetting show that the fresh study's counts of changes begin above the old one's, and only
+  go up. That play goes on in that study, in every tab, even one that can't save, is only tested.
 - They take "can reach" from rules/reach.stet, which puts "How sheep move" as a definition. That shares
   the board's lines, the directions of each heading and turn, and what each jump clears with the code,
   so those are only tested, against a separate square-by-square walk. Which parts a region offers to a
@@ -245,6 +245,8 @@ true rule, and has to end with every sheep in the fold.
 - How a rule is put into words, and cut into clues.
 - What a click or a drag does to a pasture, the pasture's Undo, and the notices of unsaved play and
   lost progress.
+- The keys, forced colors and large text. For the last two, the scripts in test/ walk through every
+  screen in Chromium, with those settings emulated.
 - Which ribbons are shown, saving, and all that the page draws and says. One test plays all twelve
   breeds to the end through the page's own controls.
 

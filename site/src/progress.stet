@@ -19,8 +19,8 @@ pub data Loss { ids: List<Text> = [], is_total: Bool = false }
 pub Loss is Json
 
 // The keys are the breeds' ids. `loss` is saved until its notice is dismissed, since the next save
-// replaces the text that showed it.
-// `forgotten` has the revision at which each forgotten breed's fresh study begins.
+// replaces the text that showed it. `forgotten` has the revision at which each forgotten breed's
+// fresh study begins.
 data Saved {
   studies: Map<Text, Study> = Map(),
   loss: Loss = Loss {},
@@ -230,7 +230,7 @@ pub fn submit(specimen: Specimen) -> Outcome {
   save(it => specimen.submit(edit it.study(specimen.id)))
 }
 
-// These two return none if the breed has been forgotten, and otherwise what the journey does.
+// These two return none if the breed has been forgotten, and otherwise the journey's own answer.
 pub fn make_move(breed: Breed, puzzle: Puzzle, move: Move) -> Bool? {
   carry_on(breed.id, it => it.journey.make(puzzle, move))
 }

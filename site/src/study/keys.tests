@@ -77,6 +77,18 @@ test "wherever the focus is, C and U act once, and Control+Z only on the board's
   expect drawn(tab, "fence") == if target == "Fence" { "a1" } else { "a1 b1" }
 }
 
+test "the keys work when the button that had the focus has been disabled or removed" {
+  set_time_limit(2m)
+  tab = open_tab("/sheep/butterfoot")
+  for target in [square("a1"), "Count"] { tab.click(target) }
+  fit(tab, "heading", "Uphill")
+  for at, label in ["Undo theory change", "Clear the pasture", "Remove note 1", "Put it back"] {
+    tab.click(label)
+    tab.press(["2", "3", "4", "1"][at])
+    expect tool(tab) == ["Companion", "Sheep", "Clover", "Fence"][at]
+  }
+}
+
 fn open_uncounted() -> BrowserTab {
   tab = open_tab("/sheep/butterfoot")
   pick(tab, "a1")

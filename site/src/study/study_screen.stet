@@ -83,10 +83,11 @@ pub view StudyScreen(specimen: Specimen, on.go_home) {
     @judged = (@study.theory, outcome)
   }
 
-  // No element of this view has the header or the notices in it, so a handler would miss keys there.
+  // No element of this view has the header or the notices in it, so a handler would miss keys
+  // there.
   task hear_page_keys {
     document.on_keydown(pressed => {
-      if document.query_selector("dialog[open]") is some(_) { return }
+      if document.query_selector("dialog[open]") is not none { return }
       if @listener.press(key_event(pressed), page_commands) is some(shortcut) {
         pressed.prevent_default()
         run(shortcut)
@@ -118,7 +119,12 @@ pub view StudyScreen(specimen: Specimen, on.go_home) {
     }
   }
 
-  <section id="bench" class="board-side" aria-label="Lay out a pasture" on.keydown={if @listener.press(event, bench_commands) is some(shortcut) { run(shortcut) }}>
+  <section
+    id="bench"
+    class="board-side"
+    aria-label="Lay out a pasture"
+    on.keydown={if @listener.press(event, bench_commands) is some(shortcut) { run(shortcut) }}
+  >
     <Editor bench={edit @bench} coat={specimen.coat} answer={@answer} predicted={@tracks}/>
     <Counter
       answer={@answer}
