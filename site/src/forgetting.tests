@@ -1,6 +1,7 @@
 // Forgetting a breed, as the player meets it in another tab.
 import test_tabs { BrowserTab, css, open_blank_tab, open_tab }
-import ./player { drawn, fit, pick, solve_butterfoot, square }
+import ./player { assemble, drawn, fit, overtaken, pick, solve_butterfoot, square, unsaved }
+import ./tabs { come_back, go_away, saved_text }
 import ./rules/strays
 
 with test_tabs
@@ -9,18 +10,6 @@ const put_back = "Put it back"
 const undo_theory = "Undo theory change"
 const ask = "Could it be anything else?"
 const nothing_else = "Nothing else fits your notebook."
-
-// Returns a tab that has the same game, and that `away` hears nothing of until it comes back.
-fn go_away(away: BrowserTab) -> BrowserTab {
-  other = open_blank_tab(browser: "other")
-  other.store(:local, "sheep", away.stored(:local, "sheep"))
-  other.visit("/sheep/butterfoot")
-  other
-}
-
-fn come_back(away: BrowserTab, other: BrowserTab) {
-  away.store(:local, "sheep", other.stored(:local, "sheep"))
-}
 
 fn find_rule(tab: BrowserTab) {
   fit(tab, "heading", "Straight")
@@ -40,7 +29,7 @@ test "a forgotten note can't be put back by a tab that was away" {
   set_time_limit(2m)
   tab = open_tab("/sheep/butterfoot")
   for target in [square("d5"), "Count", "Remove note 1"] { tab.click(target) }
-  other = go_away(tab)
+  other = go_away(tab, "/sheep/butterfoot")
   forget(other)
   expect drawn(other, "fence") == "d5"
   for label in ["Clear the pasture", "Count", "Remove note 1"] { other.click(label) }
@@ -55,7 +44,7 @@ test "a forgotten theory can't be brought back by a tab that was away" {
   set_time_limit(2m)
   tab = open_tab("/sheep/butterfoot")
   for part in ["Diagonally", "Uphill"] { fit(tab, "heading", part) }
-  other = go_away(tab)
+  other = go_away(tab, "/sheep/butterfoot")
   forget(other)
   for part in ["Any way", "Uphill"] { fit(other, "heading", part) }
 
@@ -70,7 +59,7 @@ test "a forgotten move can't be brought back by a tab that was away" {
   tab = open_tab("/")
   solve_butterfoot(tab)
   for target in [square("f3"), square("f1"), "Start over"] { tab.click(target) }
-  other = go_away(tab)
+  other = go_away(tab, "/sheep/butterfoot")
   forget(other)
   solve_butterfoot(other)
   for target in [square("e2"), square("e1"), "Start over"] { other.click(target) }
@@ -160,10 +149,10 @@ test "no offer or answer outlasts a forgetting, even if the fresh study is just 
   earn(tab, offer)
   tab.set_storage_full(false)
 
-  other = go_away(tab)
+  other = go_away(tab, "/sheep/butterfoot")
   forget(other)
   earn(other, offer)
-  tab.store(:local, "sheep", other.stored(:local, "sheep"), is_heard: is_heard)
+  come_back(tab, other, is_heard: is_heard)
   if not is_heard { take_up(tab, offer) }
   expect not has(tab, offer) and has(other, offer)
   expect saved_play(open_blank_tab()) == saved_play(other)
@@ -185,7 +174,7 @@ test "a tab that can't save drops a breed that's forgotten, once, and no other" 
   expect tab.count(css(".note")) == 0
   tab.click("Count")
   pick(other, "a1")
-  expect tab.count(css(".note")) == 1 and player.unsaved(tab) == player.overtaken
+  expect tab.count(css(".note")) == 1 and unsaved(tab) == overtaken
   for _ in 0..2 { tab.back() }
   expect tab.texts(css(".note .count")) == ["8"]
 }
@@ -195,19 +184,19 @@ test "a homecoming that has been forgotten does nothing to the fresh study" {
   tab = open_tab("/")
   solve_butterfoot(tab)
   pick(tab, "f1")
-  other = go_away(tab)
+  other = go_away(tab, "/sheep/butterfoot")
   forget(other)
   if each(false, true) {
     solve_butterfoot(other)
     pick(other, "f1")
   }
 
-  tab.store(:local, "sheep", other.stored(:local, "sheep"), is_heard: false)
+  come_back(tab, other, is_heard: false)
   for target in each<List<Text>>(["Undo"], ["Start over"], ["Hint"], [square("e2"), square("e1")]) {
     tab.click(target)
   }
 
-  expect tab.stored(:local, "sheep") == other.stored(:local, "sheep")
+  expect saved_text(tab) == saved_text(other)
 }
 
 test "a forgotten stray leaves the guide, whatever a tab that's behind tries to bring back" {
@@ -215,15 +204,14 @@ test "a forgotten stray leaves the guide, whatever a tab that's behind tries to 
   tab = open_tab("/sheep/stray-8")
   for label in ["Count", "Remove note 1"] { tab.click(label) }
   fit(tab, "heading", "Uphill")
-  other = go_away(tab)
-  other.visit("/sheep/stray-8")
+  other = go_away(tab, "/sheep/stray-8")
   stray = strays.stray(8)
-  player.assemble(other, stray.rule, stray.region)
+  assemble(other, stray.rule, stray.region)
   other.click("Test my theory")
   other.press("escape")
   forget(other)
 
-  tab.store(:local, "sheep", other.stored(:local, "sheep"), is_heard: false)
+  come_back(tab, other, is_heard: false)
   tab.click(each(put_back, undo_theory))
   tab.click("Field guide")
   expect tab.count(css(".pen a")) == 0

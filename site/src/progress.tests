@@ -1,5 +1,6 @@
-import test_tabs { BrowserTab, css, open_blank_tab, open_tab }
+import test_tabs { BrowserTab, css, open_tab }
 import ./player { drawn, square }
+import ./tabs { open_saved, saved_text }
 
 with test_tabs
 
@@ -121,7 +122,7 @@ test "whatever is wrong with one study, the others come back whole and are saved
     tab.store(:local, "sheep", save_with(studies, [victim], damage))
     tab.click("Count")
 
-    kept = json.decode<Saved>(tab.stored(:local, "sheep") else "").studies
+    kept = json.decode<Saved>(saved_text(tab)).studies
     expect kept.has("catercorner")
     expect studies.all((id, study) => id == victim or kept.get(id) == study)
   }
@@ -154,13 +155,6 @@ test "the guide names a breed whose progress can't be read, until that's dismiss
   expect notice(tab) == []
   tab.visit("/sheep/butterfoot")
   expect tab.count(css(".note")) == 2
-}
-
-fn open_saved(text: Str, address: Str) -> BrowserTab {
-  tab = open_blank_tab()
-  tab.store(:local, "sheep", text)
-  tab.visit(address)
-  tab
 }
 
 const paladin_is_lost =
@@ -204,7 +198,7 @@ test "any loss is told on every screen and in every tab, through play, until it'
   }
 
   // The text is left as it was until there's something to save.
-  expect tab.stored(:local, "sheep") == text
+  expect saved_text(tab) == text
 
   tab.click("Count")
   other = open_tab("/")
@@ -251,7 +245,7 @@ test "a second loss is told with the first, or alone if that has been dismissed"
   expect notice(tab) == [paladin_is_lost]
   if is_dismissed { tab.click("Dismiss") }
 
-  tab.store(:local, "sheep", (tab.stored(:local, "sheep") else "").replace("slide", "glide"))
+  tab.store(:local, "sheep", saved_text(tab).replace("slide", "glide"))
   expect notice(tab) == [
     if is_dismissed {
       paladin_is_lost.replace("Paladin", "Butterfoot")

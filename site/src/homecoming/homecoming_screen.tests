@@ -1,6 +1,7 @@
 import random { Rng }
 import test_tabs { BrowserTab, css, open_tab, wait }
 import ../player { butterfoot_way, drawn, fit, pick, solve_butterfoot, square }
+import ../tabs { come_back, go_away, saved_text }
 
 with test_tabs
 
@@ -116,17 +117,16 @@ test "a move or a hint in either tab ends the chance to bring a journey back" {
 
 test "in a tab that's behind, Undo leaves the other tab's journey as it is" {
   set_time_limit(2m)
-  (tab, other) = (open_homecoming(), open_tab("/", browser: "other"))
+  tab = open_homecoming()
   pick(tab, "f3 f1")
   if each(false, true) { tab.click("Start over") }
-  other.store(:local, "sheep", tab.stored(:local, "sheep"))
-  other.visit("/sheep/butterfoot?stage=homecoming")
+  other = go_away(tab, "/sheep/butterfoot?stage=homecoming")
   pick(other, "e2 e1")
   if each(false, true) { other.click("Start over") }
 
-  tab.store(:local, "sheep", other.stored(:local, "sheep"), is_heard: false)
+  come_back(tab, other, is_heard: false)
   tab.click("Undo")
-  expect tab.stored(:local, "sheep") == other.stored(:local, "sheep")
+  expect saved_text(tab) == saved_text(other)
   expect drawn(tab, "sheep") == drawn(other, "sheep")
 }
 
@@ -217,7 +217,7 @@ fn expect_true_remark(tab: BrowserTab) {
     }
     ["Try", from, "to", _] => {
       expect tab.name_of(square(from)).contains("sheep")
-      expect (tab.stored(:local, "sheep") else "").contains(`"was_helped":true`)
+      expect saved_text(tab).contains(`"was_helped":true`)
     }
     ["Choose", ..] | ["Everyone's", "home!"] => {}
     else => panic("nothing else should be said this close to the start")

@@ -2,7 +2,8 @@
 import json
 import random
 import test_tabs { BrowserTab, becomes_true, css, open_tab }
-import ../player { assemble, drawn, fit, is_offered, pick, square }
+import ../player { assemble, drawn, fit, is_in_window, is_offered, pick, square }
+import ../tabs { fall_behind, open_saved }
 import ../rules/breeds
 import ../rules/helpers
 import ../rules/parts { Rule }
@@ -146,10 +147,8 @@ test "only the invitation goes with its pasture, and a clue ends neither reply" 
 }
 
 test "a tab that's behind doesn't vouch for a theory that another has changed" {
-  (tab, other) = (open_sure(), open_tab("/sheep/summit-shag", browser: "other"))
-  other.store(:local, "sheep", tab.stored(:local, "sheep"))
-  fit(other, "gait", "One square")
-  tab.store(:local, "sheep", other.stored(:local, "sheep"), is_heard: false)
+  tab = open_sure()
+  fall_behind(tab, other => fit(other, "gait", "One square"))
   tab.click(ask)
   expect reply(tab) == "" and tab.is_visible("It goes against 1 of your notes.")
 }
@@ -179,10 +178,10 @@ test "in a window of any shape, asking brings the pasture, its invitation and Co
     tab.resize(width, height)
     tab.click(ask)
     for target in [css(".invitation"), "Count"] {
-      expect becomes_true(1s, () => player.is_in_window(tab, target, height))
+      expect becomes_true(1s, () => is_in_window(tab, target, height))
     }
 
-    expect height == 400 or player.is_in_window(tab, css(".board"), height)
+    expect height == 400 or is_in_window(tab, css(".board"), height)
     expect not tab.overflows_horizontally(css("html"))
   }
 }
@@ -209,9 +208,7 @@ test "on the Moor, a notebook of over thirty notes gets its reply" {
   for _ in 0..20 { study.note_down(helpers.random_pasture(edit rng)) }
   expect study.notes.size > 30
 
-  tab = open_tab("/")
-  tab.store(:local, "sheep", "\{\"studies\":\{\"{breed.id}\":{json.encode(study)}}}")
-  tab.visit("/sheep/{breed.id}")
+  tab = open_saved("\{\"studies\":\{\"{breed.id}\":{json.encode(study)}}}", "/sheep/{breed.id}")
   expect tab.count(css(".note")) == study.notes.size
   tab.click(ask)
   expect reply(tab) == nothing_else

@@ -1,6 +1,7 @@
 // The study's keys, as the player meets them.
-import test_tabs { BrowserTab, css, open_blank_tab, open_tab }
+import test_tabs { BrowserTab, css, open_tab }
 import ../player { drawn, fit, pick, solve_butterfoot, square }
+import ../tabs { open_saved, saved_text }
 
 with test_tabs
 
@@ -39,9 +40,7 @@ fn tool(tab: BrowserTab) -> Text { tab.texts(css(".tools [aria-pressed=true]")).
 
 test "the keys work at every stop of the Tab key, and on the notice's button" {
   set_time_limit(3m)
-  tab = open_blank_tab()
-  tab.store(:local, "sheep", `{"studies":{"paladin":7}}`)
-  tab.visit("/sheep/old-riddle")
+  tab = open_saved(`{"studies":{"paladin":7}}`, "/sheep/old-riddle")
   for target in ["Count", square("a1"), "Count", "Remove note 2"] { tab.click(target) }
   fit(tab, "heading", "Uphill")
   tab.focus("Dismiss")
@@ -64,9 +63,7 @@ test "the keys work at every stop of the Tab key, and on the notice's button" {
 
 test "wherever the focus is, C and U act once, and Control+Z only on the board's side" {
   set_time_limit(2m)
-  tab = open_blank_tab()
-  tab.store(:local, "sheep", `{"studies":{"paladin":7}}`)
-  tab.visit("/sheep/butterfoot")
+  tab = open_saved(`{"studies":{"paladin":7}}`, "/sheep/butterfoot")
   pick(tab, "a1 b1 c1")
   target =
     each("Fence", "Dismiss", "Field guide", "Study", "Draw it on the pasture", "Test my theory")
@@ -121,14 +118,14 @@ test "the keys do nothing in any dialog, and work again once it's shut" {
   }
 
   tab.click(opener)
-  saved = tab.stored(:local, "sheep")
+  saved = saved_text(tab)
   for _ in 0..2 {
     for key in ["u", "c", "2"] { tab.press(key) }
     tab.click(css("dialog h2"))
   }
 
   tab.press("escape")
-  expect tab.stored(:local, "sheep") == saved and tool(tab) == "Fence"
+  expect saved_text(tab) == saved and tool(tab) == "Fence"
   tab.press("2")
   expect tool(tab) == "Companion"
 }
@@ -142,10 +139,10 @@ test "the keys do nothing on other screens, and work again on coming back" {
     ("Field guide", css(".breed", showing: "Butterfoot")),
   )
   for target in [square("f1"), "Study", there] { tab.click(target) }
-  saved = tab.stored(:local, "sheep")
+  saved = saved_text(tab)
   for key in ["u", "c", "2"] { tab.press(key) }
   tab.click(back)
-  expect tab.stored(:local, "sheep") == saved and state(tab) == untouched
+  expect saved_text(tab) == saved and state(tab) == untouched
 
   pick(tab, "b1 c1")
   for key in ["u", "c"] { tab.press(key) }

@@ -1,6 +1,7 @@
 // Removing a note and putting it back, as the player meets it.
 import test_tabs { BrowserTab, css, open_blank_tab, open_tab, wait }
-import ../player { drawn, fit, is_offered, pick, square }
+import ../player { drawn, fit, is_in_window, is_offered, pick, put, square }
+import ../tabs { fall_behind, saved_text }
 import ../rules/board
 
 with test_tabs
@@ -42,14 +43,6 @@ fn notes(tab: BrowserTab) -> List<Text> {
 fn offers(tab: BrowserTab) -> Bool {
   expect tab.is_visible("Note removed") == tab.is_visible(put_back)
   tab.is_visible(put_back)
-}
-
-// Another tab takes these steps, and this one hasn't heard of them yet.
-fn unheard(tab: BrowserTab, targets: [Str]) {
-  other = open_tab(tab.address(), browser: "other")
-  other.store(:local, "sheep", tab.stored(:local, "sheep"))
-  for target in targets { other.click(target) }
-  tab.store(:local, "sheep", other.stored(:local, "sheep"), is_heard: false)
 }
 
 test "a removed note leaves every tab for good, and the board and the theory stay" {
@@ -112,7 +105,7 @@ test "a note that's put back goes against the theory again, and ends an answer" 
 test "a rejection's note comes back with its square, even one that the tab hadn't heard of" {
   tab = open_tab("/sheep/catercorner")
   tab.click("Count")
-  unheard(tab, ["Test my theory"])
+  fall_behind(tab, other => other.click("Test my theory"))
   tab.click("Remove note 1")
   expect notes(tab) == [] and tab.is_visible("“Stuck? I've kept these for years.”")
   tab.click(put_back)
@@ -146,7 +139,7 @@ test "another tab's change to the notebook ends the offer, heard of or not, and 
     other = open_tab("/sheep/butterfoot")
     for target in steps { other.click(target) }
   } else {
-    unheard(tab, steps)
+    fall_behind(tab, other => for target in steps { other.click(target) })
     tab.click(put_back)
   }
 
@@ -196,7 +189,10 @@ test "an answer goes even if the notebook is as it was by the time that the tab 
   for label in [ask, "Count", ask] { tab.click(label) }
   expect tab.is_visible("Nothing else fits your notebook.")
   count = tab.count(css(".note"))
-  unheard(tab, [square("a1"), "Count", "Remove note {count + 1}"])
+  fall_behind(tab, other => {
+    for target in [square("a1"), "Count", "Remove note {count + 1}"] { other.click(target) }
+  })
+
   pick(tab, "b1")
   expect tab.count(css(".note")) == count and not tab.is_visible("Nothing else fits your notebook.")
 }
@@ -205,7 +201,7 @@ test "a tab that's behind removes just the note that it showed" {
   set_time_limit(2m)
   (number, left): (Int, List<Text>) = each((2, ["d6 4"]), (1, ["d5 3", "d6 4"]))
   tab = open_three()
-  unheard(tab, ["Remove note 1"])
+  fall_behind(tab, other => other.click("Remove note 1"))
   tab.click("Remove note {number}")
   expect notes(tab) == left and notes(open_tab("/sheep/butterfoot")) == left
   expect offers(tab) == (number == 2)
@@ -279,7 +275,7 @@ test "a tab that's behind doesn't list a forgotten stray again" {
   tab.click("Count")
   tab.store(:local, "sheep", `{"studies":{}}`, is_heard: false)
   tab.click("Remove note 1")
-  expect notes(tab) == [] and not (tab.stored(:local, "sheep") else "").contains("stray-8")
+  expect notes(tab) == [] and not saved_text(tab).contains("stray-8")
 }
 
 test "on a phone, Remove covers nothing, and a tap on a sketch only opens its note" {
@@ -288,7 +284,7 @@ test "on a phone, Remove covers nothing, and a tap on a sketch only opens its no
   tab.add_touch_screen()
   tab.resize(340, 700)
   count_three(tab)
-  player.put(tab, "Clover", "d5")
+  put(tab, "Clover", "d5")
   tab.click("Count")
   wait(1s)
   expect not tab.overflows_horizontally(css("html, .entry"))
@@ -319,7 +315,7 @@ test "far down a long notebook, the offer is in sight, and the other notes stay 
   place = tab.bounding_box("Remove note 3")
   tab.click("Remove note 2")
   wait(1s)
-  expect player.is_in_window(tab, put_back, 500) and tab.bounding_box("Remove note 2") == place
+  expect is_in_window(tab, put_back, 500) and tab.bounding_box("Remove note 2") == place
   tab.click(put_back)
   wait(1s)
   expect tab.bounding_box("Remove note 3") == place

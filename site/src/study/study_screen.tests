@@ -1,6 +1,7 @@
 import random { Rng }
 import test_tabs { BrowserTab, css, open_tab }
 import ../player { drawn, fit, pick, square }
+import ../tabs { come_back, saved_text }
 import ../rules/board
 import ../rules/judge
 import ../rules/strays
@@ -129,8 +130,6 @@ test "whatever a player has made is still there when they come back" {
   }
 }
 
-fn saved_text(tab: BrowserTab) -> Text { tab.stored(:local, "sheep") else panic("nothing's saved") }
-
 test "a step saves the same in a tab that's behind as in one that's up to date" {
   set_time_limit(3m)
   step = each(Step.all)
@@ -141,7 +140,7 @@ test "a step saves the same in a tab that's behind as in one that's up to date" 
 
   for target in [square("b2"), "Count", "Undo", "Ask the shepherd", "Ask"] { abreast.click(target) }
   fit(abreast, "gait", "Two squares")
-  behind.store(:local, "sheep", saved_text(abreast), is_heard: false)
+  come_back(behind, abreast, is_heard: false)
 
   for tab in [abreast, behind] {
     var rng = random.new(1)

@@ -1,5 +1,6 @@
 import test_tabs { BrowserTab, css, open_tab }
 import ../player { drawn, fit, pick }
+import ../tabs { come_back, fall_behind, go_away }
 
 with test_tabs
 
@@ -72,9 +73,8 @@ test "each note says whether the theory fits it" {
 }
 
 test "a tab that hasn't yet heard of another's part doesn't take it out again" {
-  (tab, other) = (open_tab("/sheep/catercorner"), open_tab("/sheep/catercorner", browser: "other"))
-  fit(other, "gait", "Any distance")
-  tab.store(:local, "sheep", other.stored(:local, "sheep") else "", is_heard: false)
+  tab = open_tab("/sheep/catercorner")
+  fall_behind(tab, other => fit(other, "gait", "Any distance"))
   fit(tab, "heading", "Diagonally")
   expect tab.texts(css(".sentence")) == ["It sets off diagonally and goes any distance."]
 }
@@ -164,13 +164,13 @@ test "another tab's change to the theory ends this tab's steps, and its other wo
 }
 
 test "a tab that's behind doesn't undo another's theory, even one that was changed back" {
-  (tab, other) = (open_tab("/sheep/paladin"), open_tab("/sheep/paladin", browser: "other"))
+  tab = open_tab("/sheep/paladin")
   fit(tab, "heading", "Diagonally")
-  other.store(:local, "sheep", tab.stored(:local, "sheep"))
+  other = go_away(tab, "/sheep/paladin")
   fit(other, "heading", "Uphill")
   if each(false, true) { fit(other, "heading", "Diagonally") }
 
-  tab.store(:local, "sheep", other.stored(:local, "sheep"), is_heard: false)
+  come_back(tab, other, is_heard: false)
   tab.click(undo)
   expect theory(tab) == theory(other) and tab.is_disabled(undo)
 }
