@@ -1,36 +1,25 @@
 // Forgetting a breed, as the player meets it in another tab.
 import test_tabs { BrowserTab, css, open_blank_tab, open_tab }
-import ./player { assemble, drawn, fit, overtaken, pick, solve_butterfoot, square, unsaved }
+import ./player {
+  ask, assemble, drawn, find_butterfoot_rule, first_theory, fit, forget_breed, nothing_else,
+  overtaken, pick, put_back, solve_butterfoot, square, tally, theory, undo_theory, unsaved,
+}
 import ./tabs { come_back, go_away, saved_text }
 import ./rules/strays
 
 with test_tabs
 
-const put_back = "Put it back"
-const undo_theory = "Undo theory change"
-const ask = "Could it be anything else?"
-const nothing_else = "Nothing else fits your notebook."
-
-fn find_rule(tab: BrowserTab) {
-  fit(tab, "heading", "Straight")
-  fit(tab, "gait", "Until blocked")
-  tab.click("Test my theory")
-  tab.press("escape")
+fn forget_butterfoot(tab: BrowserTab) {
+  if not tab.is_visible("You've found its rule") { find_butterfoot_rule(tab) }
+  forget_breed(tab)
 }
-
-fn forget(tab: BrowserTab) {
-  if not tab.is_visible("You've found its rule") { find_rule(tab) }
-  for label in ["Forget this breed", "Forget"] { tab.click(label) }
-}
-
-fn theory(tab: BrowserTab) -> Text { tab.texts(css(".sentence"))[0] }
 
 test "a forgotten note can't be put back by a tab that was away" {
   set_time_limit(2m)
   tab = open_tab("/sheep/butterfoot")
   for target in [square("d5"), "Count", "Remove note 1"] { tab.click(target) }
   other = go_away(tab, "/sheep/butterfoot")
-  forget(other)
+  forget_butterfoot(other)
   expect drawn(other, "fence") == "d5"
   for label in ["Clear the pasture", "Count", "Remove note 1"] { other.click(label) }
 
@@ -45,7 +34,7 @@ test "a forgotten theory can't be brought back by a tab that was away" {
   tab = open_tab("/sheep/butterfoot")
   for part in ["Diagonally", "Uphill"] { fit(tab, "heading", part) }
   other = go_away(tab, "/sheep/butterfoot")
-  forget(other)
+  forget_butterfoot(other)
   for part in ["Any way", "Uphill"] { fit(other, "heading", part) }
 
   come_back(tab, other)
@@ -60,14 +49,14 @@ test "a forgotten move can't be brought back by a tab that was away" {
   solve_butterfoot(tab)
   for target in [square("f3"), square("f1"), "Start over"] { tab.click(target) }
   other = go_away(tab, "/sheep/butterfoot")
-  forget(other)
+  forget_butterfoot(other)
   solve_butterfoot(other)
   for target in [square("e2"), square("e1"), "Start over"] { other.click(target) }
 
   come_back(tab, other)
   expect tab.is_disabled("Undo")
   other.click("Undo")
-  expect drawn(other, "sheep") == "e1 f3" and other.texts(css(".tally dd"))[1] == "1"
+  expect drawn(other, "sheep") == "e1 f3" and tally(other)[1] == "1"
 }
 
 test "forgetting one breed ends nothing for another" {
@@ -75,17 +64,17 @@ test "forgetting one breed ends nothing for another" {
   tab = open_tab("/sheep/paladin")
   for label in ["Count", "Remove note 1"] { tab.click(label) }
   fit(tab, "heading", "Diagonally")
-  forget(open_tab("/sheep/butterfoot"))
+  forget_butterfoot(open_tab("/sheep/butterfoot"))
   for label in [put_back, undo_theory] { tab.click(label) }
   expect tab.texts(css(".note .count")) == ["8"]
-  expect theory(tab) == "It sets off straight and goes one square."
+  expect theory(tab) == first_theory
 }
 
 test "forgetting leaves the pasture on an open board, with its Undo" {
   set_time_limit(2m)
   tab = open_tab("/sheep/butterfoot")
   pick(tab, "a1 b1")
-  forget(tab)
+  forget_butterfoot(tab)
   expect drawn(tab, "fence") == "a1 b1"
   tab.click("Undo")
   expect drawn(tab, "fence") == "a1"
@@ -100,7 +89,7 @@ fn earn(tab: BrowserTab, offer: Offer) {
     :note => for label in ["Count", "Remove note 1"] { tab.click(label) }
     :theory => fit(tab, "heading", "Uphill")
     :journey => {
-      find_rule(tab)
+      find_butterfoot_rule(tab)
       for target in ["Homecoming", square("f1"), "Start over"] { tab.click(target) }
     }
     :invitation => for label in ["Count", ask] { tab.click(label) }
@@ -150,7 +139,7 @@ test "no offer or answer outlasts a forgetting, even if the fresh study is just 
   tab.set_storage_full(false)
 
   other = go_away(tab, "/sheep/butterfoot")
-  forget(other)
+  forget_butterfoot(other)
   earn(other, offer)
   come_back(tab, other, is_heard: is_heard)
   if not is_heard { take_up(tab, offer) }
@@ -170,7 +159,7 @@ test "a tab that can't save drops a breed that's forgotten, once, and no other" 
   other = open_tab("/sheep/butterfoot")
   other.click("Count")
   expect tab.count(css(".note")) == 1
-  forget(other)
+  forget_butterfoot(other)
   expect tab.count(css(".note")) == 0
   tab.click("Count")
   pick(other, "a1")
@@ -185,7 +174,7 @@ test "a homecoming that has been forgotten does nothing to the fresh study" {
   solve_butterfoot(tab)
   pick(tab, "f1")
   other = go_away(tab, "/sheep/butterfoot")
-  forget(other)
+  forget_butterfoot(other)
   if each(false, true) {
     solve_butterfoot(other)
     pick(other, "f1")
@@ -209,7 +198,7 @@ test "a forgotten stray leaves the guide, whatever a tab that's behind tries to 
   assemble(other, stray.rule, stray.region)
   other.click("Test my theory")
   other.press("escape")
-  forget(other)
+  forget_breed(other)
 
   come_back(tab, other, is_heard: false)
   tab.click(each(put_back, undo_theory))

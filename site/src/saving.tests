@@ -1,7 +1,9 @@
 // Play that can't be saved, as the player meets it.
 import random { Rng }
 import test_tabs { BrowserTab, becomes_true, css, open_tab, role }
-import ./player { drawn, fit, no_room, overtaken, pick, solve_butterfoot, square, unsaved }
+import ./player {
+  drawn, fit, is_in_window, no_room, overtaken, pick, play_shown, solve_butterfoot, square, unsaved,
+}
 import ./rules/board
 
 with test_tabs
@@ -30,7 +32,7 @@ fn open_with_two_unsaved() -> BrowserTab {
 test "unsaved play is told of until there's room, and the next change then saves it all" {
   set_time_limit(2m)
   tab = open_with_two_unsaved()
-  for target in [css("#unsaved"), "Count"] { expect player.is_in_window(tab, target, 800) }
+  for target in [css("#unsaved"), "Count"] { expect is_in_window(tab, target, 800) }
   tab.click("Field guide")
   expect unsaved(tab) == no_room
   tab.set_storage_full(false)
@@ -61,12 +63,6 @@ test "once another tab has saved, its work is kept, and this tab says what a rel
 
 // The first four change the game, and the last is a change in another tab.
 type Step = fence | count | remove_note | fit_part | fill | free | reload | elsewhere
-
-// The board, the theory and the notes.
-fn play_shown(tab: BrowserTab) -> List<Text> {
-  tab.screen().lines().filter(line => line.starts_with("[a7, ")).map(line => "{line}")
-    + tab.texts(css(".sentence, .note"))
-}
 
 // `fresh` is a square that no earlier step has used.
 fn change(tab: BrowserTab, step: Step, fresh: Str) {
@@ -127,7 +123,7 @@ test "however the room comes and goes, a tab tells of just the play that a reloa
 
 fn expect_told_in_sight(tab: BrowserTab, words: Str) {
   expect unsaved(tab) == words
-  expect becomes_true(1s, () => player.is_in_window(tab, css("#unsaved"), 800))
+  expect becomes_true(1s, () => is_in_window(tab, css("#unsaved"), 800))
   notice = tab.bounding_box(css("#unsaved"))
   for control in tab.bounding_boxes(css("a, button, input")) { expect not notice.overlaps(control) }
   expect not tab.overflows_horizontally(css("html, #unsaved"))

@@ -1,6 +1,8 @@
 import random { Rng }
 import test_tabs { BrowserTab, css, open_tab, wait }
-import ../player { butterfoot_way, drawn, fit, pick, solve_butterfoot, square }
+import ../player {
+  butterfoot_way, drawn, fit, pick, solve_butterfoot, square, tally, test_and_go_home,
+}
 import ../tabs { come_back, go_away, saved_text }
 
 with test_tabs
@@ -10,8 +12,6 @@ fn open_homecoming() -> BrowserTab {
   solve_butterfoot(tab)
   tab
 }
-
-fn tally(tab: BrowserTab) -> List<Text> { tab.texts(css(".tally dd")) }
 
 test "the homecoming stays shut until the rule is found, whatever the address says" {
   tab = open_tab("/sheep/butterfoot?stage=homecoming")
@@ -145,8 +145,7 @@ test "a hint says when the flock can no longer get home" {
   tab = open_tab("/sheep/summit-shag")
   fit(tab, "heading", "Uphill")
   fit(tab, "gait", "Any distance")
-  tab.click("Test my theory")
-  tab.click(css("dialog button", text: "Bring the flock home"))
+  test_and_go_home(tab)
   pick(tab, "b3 f7")
   tab.click("Hint")
   expect tab.is_visible("There's no way home from here. Undo a move, or start over.")
@@ -164,8 +163,7 @@ test "a sheep leaps from where it was, by way of its corner, and only once" {
   tab = open_tab("/sheep/crookback")
   fit(tab, "gait", "Any distance")
   fit(tab, "turn", "90° right")
-  tab.click("Test my theory")
-  tab.click(css("dialog button", text: "Bring the flock home"))
+  test_and_go_home(tab)
   pick(tab, "c3 d6")
 
   // These are measured from d6, so they're c3 and then c6.

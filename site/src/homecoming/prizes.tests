@@ -1,18 +1,16 @@
-import test_tabs { BrowserTab, css, open_tab }
-import ../player { butterfoot_way, drawn, pick, solve_butterfoot }
+import test_tabs { css, open_tab }
+import ../player {
+  butterfoot_way, drawn, first_theory, forget_breed, pick, ribbons_won, solve_butterfoot, tally,
+}
 
 with test_tabs
-
-fn won(tab: BrowserTab) -> List<Str> {
-  ["sharp_eye", "all_home", "shortest"].filter(name => tab.count(css(".won.{name}")) > 0)
-}
 
 test "a perfect game wins three ribbons, and leads on to the next breed" {
   tab = open_tab("/")
   solve_butterfoot(tab)
-  expect won(tab) == ["sharp_eye"]
+  expect ribbons_won(tab) == ["sharp_eye"]
   pick(tab, butterfoot_way)
-  expect won(tab) == ["sharp_eye", "all_home", "shortest"]
+  expect ribbons_won(tab) == ["sharp_eye", "all_home", "shortest"]
   expect tab.is_visible("Home in 6 moves") and tab.is_visible("There's no shorter way.")
   tab.click("Meet the Clingwool")
   expect tab.texts(css("h1")) == ["Clingwool"] and tab.is_visible("Test my theory")
@@ -23,12 +21,12 @@ test "a wrong theory and a long way round each cost their ribbon" {
   tab.click("Test my theory")
   solve_butterfoot(tab)
   pick(tab, "f1 f3 {butterfoot_way}")
-  expect won(tab) == ["all_home"]
+  expect ribbons_won(tab) == ["all_home"]
   expect tab.is_visible("Home in 8 moves") and tab.is_visible("It can be done in 6.")
 
   tab.click("Start over")
   pick(tab, butterfoot_way)
-  expect won(tab) == ["all_home", "shortest"]
+  expect ribbons_won(tab) == ["all_home", "shortest"]
 }
 
 test "a clue and a hint each cost their ribbon" {
@@ -38,7 +36,7 @@ test "a clue and a hint each cost their ribbon" {
   solve_butterfoot(tab)
   tab.click("Hint")
   pick(tab, butterfoot_way)
-  expect won(tab) == ["all_home"]
+  expect ribbons_won(tab) == ["all_home"]
 }
 
 test "a journey that's brought back wins what it would have won, and keeps its ribbons" {
@@ -48,14 +46,14 @@ test "a journey that's brought back wins what it would have won, and keeps its r
   if has_hint { tab.click("Hint") }
   pick(tab, "f3 f1 e2 e1 e1 b1 f1 c1 b1 b7")
   for label in ["Start over", "Undo"] { tab.click(label) }
-  expect drawn(tab, "sheep") == "b7 c1" and tab.texts(css(".tally dd"))[1] == "5"
+  expect drawn(tab, "sheep") == "b7 c1" and tally(tab)[1] == "5"
   pick(tab, "c1 c7")
-  expect won(tab).join(" ") == ribbons
+  expect ribbons_won(tab).join(" ") == ribbons
 
   for label in ["Start over", "Undo"] { tab.click(label) }
-  expect tab.is_visible("Home in 6 moves") and won(tab).join(" ") == ribbons
+  expect tab.is_visible("Home in 6 moves") and ribbons_won(tab).join(" ") == ribbons
   tab.click("Undo")
-  expect won(tab).join(" ") == ribbons
+  expect ribbons_won(tab).join(" ") == ribbons
 }
 
 test "the guide shows the ribbons, and only the rules that have been found" {
@@ -75,10 +73,8 @@ test "a breed can be forgotten, which leaves the others alone" {
   tab.click("Count")
   solve_butterfoot(tab)
   tab.click("Study")
-  tab.click("Forget this breed")
-  tab.click("Forget")
-  expect tab.is_visible("It sets off straight and goes one square.")
-    and tab.is_disabled("Homecoming")
+  forget_breed(tab)
+  expect tab.is_visible(first_theory) and tab.is_disabled("Homecoming")
   tab.visit("/sheep/catercorner")
   expect tab.texts(css(".note .count")) == ["12"]
 }

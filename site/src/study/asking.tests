@@ -2,7 +2,10 @@
 import json
 import random
 import test_tabs { BrowserTab, becomes_true, css, open_tab }
-import ../player { assemble, drawn, fit, is_in_window, is_offered, pick, square }
+import ../player {
+  another_fits, ask, assemble, board_shown, drawn, first_theory, fit, is_in_window, is_offered,
+  nothing_else, pick, square, test_and_go_home, theory, uncounted, undo_theory,
+}
 import ../tabs { fall_behind, open_saved }
 import ../rules/breeds
 import ../rules/helpers
@@ -12,22 +15,12 @@ import ../rules/study { Study }
 
 with test_tabs
 
-const ask = "Could it be anything else?"
-const nothing_else = "Nothing else fits your notebook."
-const another = "Another theory fits too. Count this pasture to tell them apart."
-
 fn reply(tab: BrowserTab) -> Text {
-  [nothing_else, another].filter(words => tab.is_visible(words)).join(" ")
-}
-
-// The spoken name of every square.
-fn pasture(tab: BrowserTab) -> Text {
-  tab.screen().lines().first_where(line => line.starts_with("[a7, ")) else panic("there's no board")
+  [nothing_else, another_fits].filter(words => tab.is_visible(words)).join(" ")
 }
 
 fn expect_sharp_eye(tab: BrowserTab) {
-  tab.click("Test my theory")
-  tab.click(css("dialog button", text: "Bring the flock home"))
+  test_and_go_home(tab)
   expect tab.count(css(".sharp_eye.won")) == 1
 }
 
@@ -39,16 +32,16 @@ test "asking leads from the Butterfoot's step to its slide, and keeps Sharp eye"
 
   expect is_offered(tab)
   tab.click(ask)
-  offered = pasture(tab)
-  expect reply(tab) == another and (drawn(tab, "clover"), drawn(tab, "fence")) == ("d5", "")
-  expect tab.is_visible("How many squares can the sheep reach?")
+  offered = board_shown(tab)
+  expect reply(tab) == another_fits and (drawn(tab, "clover"), drawn(tab, "fence")) == ("d5", "")
+  expect tab.is_visible(uncounted)
   expect tab.texts(css(".note .count")) == ["4", "3", "4"]
-  expect tab.texts(css(".sentence")) == ["It sets off straight and goes one square."]
+  expect theory(tab) == first_theory
 
   tab.click("Undo")
   expect reply(tab) == "" and (drawn(tab, "clover"), drawn(tab, "fence")) == ("", "d6")
   tab.click(ask)
-  expect pasture(tab) == offered
+  expect board_shown(tab) == offered
   tab.click("Count")
   expect tab.is_visible("It goes against 1 of your notes.")
   expect reply(tab) == "" and not is_offered(tab)
@@ -77,7 +70,7 @@ fn open_invited() -> BrowserTab {
   fit(tab, "heading", "Diagonally")
   fit(tab, "gait", "Any distance")
   tab.click(ask)
-  expect reply(tab) == another
+  expect reply(tab) == another_fits
   tab
 }
 
@@ -101,8 +94,8 @@ test "three sheep that have given the same count get the same pasture, whatever 
     }
 
     tab.click(ask)
-    expect reply(tab) == another and tab.texts(css(".note .count")) == ["8"]
-    pastures.add(pasture(tab))
+    expect reply(tab) == another_fits and tab.texts(css(".note .count")) == ["8"]
+    pastures.add(board_shown(tab))
 
     fit(open_tab("/sheep/{id}"), "heading", "Uphill")
     expect reply(tab) == ""
@@ -120,7 +113,7 @@ test "a reply goes for good when any tab changes the theory or the notebook, or 
   match each(Change.all) {
     :theory => {
       fit(actor, "gait", "Two squares")
-      actor.click("Undo theory change")
+      actor.click(undo_theory)
     }
     :notebook => for target in [square("b1"), "Count", "Undo"] { actor.click(target) }
     :solve => {
@@ -139,7 +132,7 @@ test "only the invitation goes with its pasture, and a clue ends neither reply" 
     for label in ["Ask the shepherd", "Ask"] { tab.click(label) }
   }
 
-  expect (reply(sure), reply(invited)) == (nothing_else, another)
+  expect (reply(sure), reply(invited)) == (nothing_else, another_fits)
   for target in [square("b1"), "Undo"] {
     for tab in [sure, invited] { tab.click(target) }
     expect (reply(sure), reply(invited)) == (nothing_else, "")
@@ -163,7 +156,7 @@ test "every breed can be made sure of within thirty counts, which wins Sharp eye
   for counts in 1..=30 {
     for label in ["Count", ask] { tab.click(label) }
     expect tab.count(css(".note")) == counts
-    if reply(tab) != another { break }
+    if reply(tab) != another_fits { break }
   }
 
   expect reply(tab) == nothing_else

@@ -1,5 +1,5 @@
 import test_tabs { BrowserTab, css, open_blank_tab, open_tab, wait }
-import ../player { drawn, pick, square }
+import ../player { drawn, pick, square, uncounted }
 
 with test_tabs
 
@@ -116,7 +116,7 @@ test "a pasture that hasn't been counted yet outlasts a reload" {
   pick(tab, "a1 b2 d4 f6")
   tab.reload()
   expect drawn(tab, "fence") == "a1 b2" and tab.name_of(square("f6")) == "f6, the sheep"
-  expect tab.is_visible("How many squares can the sheep reach?") and tab.count(css(".note")) == 1
+  expect tab.is_visible(uncounted) and tab.count(css(".note")) == 1
 }
 
 test "a drag that takes pieces away leaves the other kind, and is undone as one step" {

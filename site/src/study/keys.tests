@@ -1,6 +1,8 @@
 // The study's keys, as the player meets them.
 import test_tabs { BrowserTab, css, open_tab }
-import ../player { drawn, fit, pick, solve_butterfoot, square }
+import ../player {
+  ask, drawn, find_butterfoot_rule, fit, pick, put_back, solve_butterfoot, square, undo_theory,
+}
 import ../tabs { open_saved, saved_text }
 
 with test_tabs
@@ -16,7 +18,7 @@ test "the keys work on a page that has just loaded, after asking, and not in a d
   tab = open_tab("/sheep/butterfoot")
   tab.press("c")
   expect tab.texts(css(".note .count")) == ["4"]
-  tab.click("Could it be anything else?")
+  tab.click(ask)
   expect drawn(tab, "clover") == "d5"
   tab.press("c")
   expect tab.is_visible("The sheep can reach 4 squares, 0 with clover.")
@@ -79,7 +81,7 @@ test "the keys work when the button that had the focus has been disabled or remo
   tab = open_tab("/sheep/butterfoot")
   for target in [square("a1"), "Count"] { tab.click(target) }
   fit(tab, "heading", "Uphill")
-  for at, label in ["Undo theory change", "Clear the pasture", "Remove note 1", "Put it back"] {
+  for at, label in [undo_theory, "Clear the pasture", "Remove note 1", put_back] {
     tab.click(label)
     tab.press(["2", "3", "4", "1"][at])
     expect tool(tab) == ["Companion", "Sheep", "Clover", "Fence"][at]
@@ -111,11 +113,7 @@ test "the keys do nothing in any dialog, and work again once it's shut" {
   set_time_limit(2m)
   tab = open_uncounted()
   opener = each("Ask the shepherd", "Forget this breed", "Test my theory")
-  if opener == "Forget this breed" {
-    fit(tab, "gait", "Until blocked")
-    tab.click("Test my theory")
-    tab.press("escape")
-  }
+  if opener == "Forget this breed" { find_butterfoot_rule(tab) }
 
   tab.click(opener)
   saved = saved_text(tab)

@@ -1,17 +1,17 @@
 import test_tabs { css, open_tab, wait }
-import ../player { drawn, fit, is_offered, pick, put }
+import ../player { drawn, fit, is_offered, pick, put, uncounted }
 
 with test_tabs
 
 test "the count is hidden until it's asked for, and again when the pasture changes" {
   tab = open_tab("/sheep/catercorner")
-  expect tab.is_visible("How many squares can the sheep reach?")
+  expect tab.is_visible(uncounted)
   tab.click("Count")
   expect tab.is_visible("The sheep can reach 12 squares.")
   expect tab.texts(css(".bubble")) == ["12"]
 
   pick(tab, "f6")
-  expect tab.is_visible("How many squares can the sheep reach?")
+  expect tab.is_visible(uncounted)
   expect tab.count(css(".bubble")) == 0
   tab.click("Count")
   expect tab.is_visible("The sheep can reach 10 squares.")
@@ -136,7 +136,7 @@ test "pastures that differ only in clover are separate notes, and a rejection ha
   tab.click("Count")
   expect tab.is_visible("The sheep can reach 4 squares.")
   put(tab, "Clover", "d5")
-  expect tab.is_visible("How many squares can the sheep reach?")
+  expect tab.is_visible(uncounted)
   tab.click("Count")
   expect tab.is_visible("The sheep can reach 4 squares, 0 with clover.")
   expect tab.count(css(".note")) == 2

@@ -1,14 +1,13 @@
 // Removing a note and putting it back, as the player meets it.
 import test_tabs { BrowserTab, css, open_blank_tab, open_tab, wait }
-import ../player { drawn, fit, is_in_window, is_offered, pick, put, square }
+import ../player {
+  another_fits, ask, drawn, find_butterfoot_rule, fit, is_in_window, is_offered, nothing_else, pick,
+  put, put_back, square, theory, uncounted, undo_theory,
+}
 import ../tabs { fall_behind, saved_text }
 import ../rules/board
 
 with test_tabs
-
-const ask = "Could it be anything else?"
-const put_back = "Put it back"
-const uncounted = "How many squares can the sheep reach?"
 
 fn count_three(tab: BrowserTab) {
   tab.visit("/sheep/butterfoot")
@@ -53,10 +52,10 @@ test "a removed note leaves every tab for good, and the board and the theory sta
   for each_tab in [tab, other] {
     expect notes(each_tab) == ["bare 4", "d6 4"] and drawn(each_tab, "fence") == "d6"
     expect each_tab.is_visible("The sheep can reach 4 squares.")
-    expect each_tab.texts(css(".sentence")) == ["It sets off straight and goes two squares."]
+    expect theory(each_tab) == "It sets off straight and goes two squares."
   }
 
-  for label in ["Undo", "Undo theory change"] { tab.click(label) }
+  for label in ["Undo", undo_theory] { tab.click(label) }
   expect notes(tab) == ["bare 4", "d6 4"] and drawn(tab, "fence") == ""
   expect offers(tab) and not offers(other)
   tab.reload()
@@ -89,7 +88,6 @@ test "the last note that was removed goes back to its place, once" {
 }
 
 test "a note that's put back goes against the theory again, and ends an answer" {
-  another = "Another theory fits too. Count this pasture to tell them apart."
   tab = open_tab("/sheep/butterfoot")
   for target in ["Count", "Clover", square("d5"), "Count"] { tab.click(target) }
   expect tab.texts(css(".note :is(.count, .with-clover, .fit)"))
@@ -97,9 +95,9 @@ test "a note that's put back goes against the theory again, and ends an answer" 
   tab.click("Remove note 2")
   expect tab.is_visible("It fits everything in your notebook.")
   tab.click(ask)
-  expect tab.is_visible(another)
+  expect tab.is_visible(another_fits)
   tab.click(put_back)
-  expect not tab.is_visible(another) and tab.is_visible("It goes against 1 of your notes.")
+  expect not tab.is_visible(another_fits) and tab.is_visible("It goes against 1 of your notes.")
 }
 
 test "a rejection's note comes back with its square, even one that the tab hadn't heard of" {
@@ -118,9 +116,7 @@ test "the offer outlasts all that leaves the notebook alone" {
   tab.click("Remove note 2")
   other.click("Count")
   for target in ["Count", square("a1"), "Ask the shepherd", "Ask"] { tab.click(target) }
-  fit(tab, "gait", "Until blocked")
-  tab.click("Test my theory")
-  tab.press("escape")
+  find_butterfoot_rule(tab)
   tab.click(put_back)
   expect notes(tab) == ["bare 4", "d5 3", "d6 4"] and tab.is_visible("You've found its rule")
 }
@@ -150,9 +146,7 @@ test "the offer ends on leaving the screen, and for good when the breed is forgo
   set_time_limit(2m)
   tab = open_tab("/sheep/butterfoot")
   tab.click("Count")
-  fit(tab, "gait", "Until blocked")
-  tab.click("Test my theory")
-  tab.press("escape")
+  find_butterfoot_rule(tab)
   tab.click("Remove note 1")
   expect offers(tab)
   (actor, steps): (BrowserTab, List<Text>) = each(
@@ -172,9 +166,9 @@ test "the question, the fit and the advice go by the notes that are left" {
   fit(tab, "gait", "Any distance")
   for number in [2, 1] {
     tab.click(ask)
-    expect tab.is_visible("Nothing else fits your notebook.")
+    expect tab.is_visible(nothing_else)
     tab.click("Remove note {number}")
-    expect not tab.is_visible("Nothing else fits your notebook.")
+    expect not tab.is_visible(nothing_else)
   }
 
   expect tab.is_visible("It's only a guess until you've counted.") and not is_offered(tab)
@@ -187,14 +181,14 @@ test "an answer goes even if the notebook is as it was by the time that the tab 
   tab = open_three()
   fit(tab, "gait", "Until blocked")
   for label in [ask, "Count", ask] { tab.click(label) }
-  expect tab.is_visible("Nothing else fits your notebook.")
+  expect tab.is_visible(nothing_else)
   count = tab.count(css(".note"))
   fall_behind(tab, other => {
     for target in [square("a1"), "Count", "Remove note {count + 1}"] { other.click(target) }
   })
 
   pick(tab, "b1")
-  expect tab.count(css(".note")) == count and not tab.is_visible("Nothing else fits your notebook.")
+  expect tab.count(css(".note")) == count and not tab.is_visible(nothing_else)
 }
 
 test "a tab that's behind removes just the note that it showed" {
@@ -256,9 +250,7 @@ test "a rule stays found without its notes, and Sharp eye is neither lost nor wo
     for label in ["Test my theory", "Think again"] { tab.click(label) }
   }
 
-  fit(tab, "gait", "Until blocked")
-  tab.click("Test my theory")
-  tab.press("escape")
+  find_butterfoot_rule(tab)
   tab.click("Remove note 1")
   for _ in 0..2 {
     expect notes(tab) == [] and tab.is_visible("You've found its rule")

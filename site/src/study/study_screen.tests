@@ -1,6 +1,6 @@
 import random { Rng }
 import test_tabs { BrowserTab, css, open_tab }
-import ../player { drawn, fit, pick, square }
+import ../player { drawn, fit, pick, play_shown, put_back, square, undo_theory }
 import ../tabs { come_back, saved_text }
 import ../rules/board
 import ../rules/judge
@@ -89,7 +89,7 @@ fn take_step(tab: BrowserTab, step: Step, edit rng: Rng) {
     :add_way => if tab.is_visible("Add a second way") { tab.click("Add a second way") }
     :undo_theory => {
       fit(tab, "turn", "90° right")
-      tab.click("Undo theory change")
+      tab.click(undo_theory)
     }
     :ask_shepherd => {
       tab.click(css("aside button"))
@@ -97,15 +97,8 @@ fn take_step(tab: BrowserTab, step: Step, edit rng: Rng) {
     }
     :test_theory => for label in ["Test my theory", "Think again"] { tab.click(label) }
     :recount_note => for label in ["Remove note 1", "Count"] { tab.click(label) }
-    :put_note_back => for label in ["Remove note 1", "Put it back"] { tab.click(label) }
+    :put_note_back => for label in ["Remove note 1", put_back] { tab.click(label) }
   }
-}
-
-// What's on each square, the theory and the notes.
-fn handiwork(tab: BrowserTab) -> List<Text> {
-  [squares] = tab.screen().lines().filter(line => line.starts_with("[a7, "))
-    else panic("the board should be showing")
-  ["{squares}"] + tab.texts(css(".sentence, .note"))
 }
 
 test "whatever a player has made is still there when they come back" {
@@ -118,7 +111,7 @@ test "whatever a player has made is still there when they come back" {
     for _ in 0..3 { take_step(tab, Step.all[rng.below(Step.all.size)], edit rng) }
     for step in [Step.place, last] { take_step(tab, step, edit rng) }
 
-    made = handiwork(tab)
+    made = play_shown(tab)
     if is_reload {
       tab.reload()
     } else {
@@ -126,7 +119,7 @@ test "whatever a player has made is still there when they come back" {
       tab.click(css(".breed", showing: "Gryphon"))
     }
 
-    expect handiwork(tab) == made
+    expect play_shown(tab) == made
   }
 }
 

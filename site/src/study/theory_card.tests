@@ -1,5 +1,7 @@
-import test_tabs { BrowserTab, css, open_tab }
-import ../player { drawn, fit, pick }
+import test_tabs { css, open_tab }
+import ../player {
+  drawn, first_theory, fit, forget_breed, pick, test_and_go_home, theory, undo_theory,
+}
 import ../tabs { come_back, fall_behind, go_away }
 
 with test_tabs
@@ -76,24 +78,19 @@ test "a tab that hasn't yet heard of another's part doesn't take it out again" {
   tab = open_tab("/sheep/catercorner")
   fall_behind(tab, other => fit(other, "gait", "Any distance"))
   fit(tab, "heading", "Diagonally")
-  expect tab.texts(css(".sentence")) == ["It sets off diagonally and goes any distance."]
+  expect theory(tab) == "It sets off diagonally and goes any distance."
 }
-
-const undo = "Undo theory change"
-const first_theory = "It sets off straight and goes one square."
-
-fn theory(tab: BrowserTab) -> Text { tab.texts(css(".sentence"))[0] }
 
 test "Undo brings back a second way with its parts, and then takes back a change at a time" {
   tab = open_tab("/sheep/old-riddle")
   tab.click("Add a second way")
   fit(tab, "gait", "Two squares", in_second_way: true)
   tab.click("Remove the second way")
-  tab.click(undo)
+  tab.click(undo_theory)
   expect theory(tab)
     == "{first_theory} Or it sets off straight and goes two squares, jumping nothing on the way."
-  for _ in 0..2 { tab.click(undo) }
-  expect theory(tab) == first_theory and tab.is_disabled(undo)
+  for _ in 0..2 { tab.click(undo_theory) }
+  expect theory(tab) == first_theory and tab.is_disabled(undo_theory)
 }
 
 test "Undo brings back a turn with its leg, but not the ribbon that a rejection cost" {
@@ -101,29 +98,28 @@ test "Undo brings back a turn with its leg, but not the ribbon that a rejection 
   fit(tab, "turn", "90° right")
   fit(tab, "next_gait", "Until blocked")
   fit(tab, "turn", "Never")
-  for label in ["Test my theory", "Think again", undo] { tab.click(label) }
+  for label in ["Test my theory", "Think again", undo_theory] { tab.click(label) }
 
   words = "{first_theory} Then it turns 90° right and slides until it's blocked, jumping nothing on the way."
   expect theory(tab) == words and tab.count(css(".note .refused")) == 1
   tab.reload()
-  expect theory(tab) == words and tab.is_disabled(undo)
+  expect theory(tab) == words and tab.is_disabled(undo_theory)
 
   fit(tab, "gait", "Two squares")
   fit(tab, "jump", "Anything")
   fit(tab, "turn", "90° either way")
   fit(tab, "next_gait", "One square")
-  tab.click("Test my theory")
-  tab.click(css("dialog button", text: "Bring the flock home"))
+  test_and_go_home(tab)
   expect tab.count(css(".sharp_eye")) == 1 and tab.count(css(".won")) == 0
 }
 
 test "choosing the part that's already there is nothing to undo" {
   tab = open_tab("/sheep/paladin")
   fit(tab, "heading", "Straight")
-  expect tab.is_disabled(undo)
+  expect tab.is_disabled(undo_theory)
   for _ in 0..2 { fit(tab, "heading", "Uphill") }
-  tab.click(undo)
-  expect theory(tab) == first_theory and tab.is_disabled(undo)
+  tab.click(undo_theory)
+  expect theory(tab) == first_theory and tab.is_disabled(undo_theory)
 }
 
 test "the theory's Undo and the pasture's each leave the other's work alone" {
@@ -133,7 +129,7 @@ test "the theory's Undo and the pasture's each leave the other's work alone" {
   pick(tab, "b1 c1")
   for key in ["u", "control+z"] { tab.press(key) }
   expect drawn(tab, "fence") == "a1" and theory(tab) == "It sets off uphill and goes one square."
-  tab.click(undo)
+  tab.click(undo_theory)
   expect drawn(tab, "fence") == "a1" and theory(tab) == first_theory
 }
 
@@ -142,9 +138,9 @@ test "each breed has its own steps, which outlast a visit to the guide" {
   fit(tab, "heading", "Uphill")
   tab.click("Field guide")
   tab.click("Meet the Catercorner")
-  expect tab.is_disabled(undo)
+  expect tab.is_disabled(undo_theory)
   for _ in 0..2 { tab.back() }
-  tab.click(undo)
+  tab.click(undo_theory)
   expect theory(tab) == first_theory
 }
 
@@ -153,13 +149,14 @@ test "another tab's change to the theory ends this tab's steps, and its other wo
   fit(first, "heading", "Diagonally")
   second.click("Count")
   fit(second, "heading", "Diagonally")
-  expect first.is_enabled(undo) and second.is_disabled(undo)
+  expect first.is_enabled(undo_theory) and second.is_disabled(undo_theory)
 
   fit(second, "gait", "Two squares")
-  expect first.is_disabled(undo)
-  second.click(undo)
+  expect first.is_disabled(undo_theory)
+  second.click(undo_theory)
   for tab in [first, second] {
-    expect theory(tab) == "It sets off diagonally and goes one square." and tab.is_disabled(undo)
+    expect theory(tab) == "It sets off diagonally and goes one square."
+      and tab.is_disabled(undo_theory)
   }
 }
 
@@ -171,31 +168,30 @@ test "a tab that's behind doesn't undo another's theory, even one that was chang
   if each(false, true) { fit(other, "heading", "Diagonally") }
 
   come_back(tab, other, is_heard: false)
-  tab.click(undo)
-  expect theory(tab) == theory(other) and tab.is_disabled(undo)
+  tab.click(undo_theory)
+  expect theory(tab) == theory(other) and tab.is_disabled(undo_theory)
 }
 
 test "Undo is gone once the rule is found, and has no steps when the breed is studied afresh" {
   set_time_limit(2m)
   tabs = [open_tab("/sheep/butterfoot"), open_tab("/sheep/butterfoot")]
   fit(tabs[0], "gait", "Until blocked")
-  expect tabs[0].is_visible(undo)
+  expect tabs[0].is_visible(undo_theory)
   tabs[0].click("Test my theory")
   tabs[0].press("escape")
-  expect not tabs[0].is_visible(undo)
+  expect not tabs[0].is_visible(undo_theory)
 
-  forgetful = tabs[each(0, 1)]
-  for label in ["Forget this breed", "Forget"] { forgetful.click(label) }
-  expect tabs[0].is_disabled(undo)
+  forget_breed(tabs[each(0, 1)])
+  expect tabs[0].is_disabled(undo_theory)
   fit(tabs[1], "gait", "Until blocked")
-  expect tabs[0].is_disabled(undo)
+  expect tabs[0].is_disabled(undo_theory)
 }
 
 test "Undo stays under the pointer as the parts come and go" {
   tab = open_tab("/sheep/old-riddle")
   tab.resize(each(340, 900, 1280), 1600)
-  place = tab.bounding_box(undo)
+  place = tab.bounding_box(undo_theory)
   tab.click("Add a second way")
   fit(tab, "turn", "90° right")
-  expect tab.bounding_box(undo) == place
+  expect tab.bounding_box(undo_theory) == place
 }
