@@ -1,8 +1,9 @@
-// Forgetting a breed, as the player meets it in another tab.
+// Forgetting a breed, as the player meets it in this tab and in others.
 import test_tabs { BrowserTab, css, open_blank_tab, open_tab }
 import ./player {
   ask, assemble, drawn, find_butterfoot_rule, first_theory, fit, forget_breed, nothing_else,
-  overtaken, pick, put_back, solve_butterfoot, square, tally, theory, undo_theory, unsaved,
+  offers_put_back, overtaken, pick, put_back, solve_butterfoot, square, tally, theory, undo_theory,
+  unsaved,
 }
 import ./tabs { come_back, go_away, saved_text }
 import ./rules/strays
@@ -12,6 +13,41 @@ with test_tabs
 fn forget_butterfoot(tab: BrowserTab) {
   if not tab.is_visible("You've found its rule") { find_butterfoot_rule(tab) }
   forget_breed(tab)
+}
+
+test "a breed can be forgotten, which leaves the others alone" {
+  tab = open_tab("/sheep/catercorner")
+  tab.click("Count")
+  solve_butterfoot(tab)
+  tab.click("Study")
+  forget_breed(tab)
+  expect tab.is_visible(first_theory) and tab.is_disabled("Homecoming")
+  tab.visit("/sheep/catercorner")
+  expect tab.texts(css(".note .count")) == ["12"]
+}
+
+test "forgetting ends another tab's offer to put a note back, for good" {
+  set_time_limit(2m)
+  tab = open_tab("/sheep/butterfoot")
+  tab.click("Count")
+  find_butterfoot_rule(tab)
+  tab.click("Remove note 1")
+  expect offers_put_back(tab)
+
+  other = open_tab("/sheep/butterfoot")
+  forget_breed(other)
+  for label in ["Count", "Remove note 1"] { other.click(label) }
+  expect tab.count(css(".note")) == 0 and not offers_put_back(tab)
+}
+
+test "the theory's Undo has no steps when the breed is studied afresh, whichever tab forgot it" {
+  set_time_limit(2m)
+  tabs = [open_tab("/sheep/butterfoot"), open_tab("/sheep/butterfoot")]
+  find_butterfoot_rule(tabs[0])
+  forget_breed(tabs[each(0, 1)])
+  expect tabs[0].is_disabled(undo_theory)
+  fit(tabs[1], "gait", "Until blocked")
+  expect tabs[0].is_disabled(undo_theory)
 }
 
 test "a forgotten note can't be put back by a tab that was away" {
@@ -208,4 +244,12 @@ test "a forgotten stray leaves the guide, whatever a tab that's behind tries to 
   tab.click("Count")
   tab.click("Field guide")
   expect tab.count(css(".pen a")) == 1
+}
+
+test "a tab that's behind doesn't list a forgotten stray again" {
+  tab = open_tab("/sheep/stray-8")
+  tab.click("Count")
+  tab.store(:local, "sheep", `{"studies":{}}`, is_heard: false)
+  tab.click("Remove note 1")
+  expect tab.count(css(".note")) == 0 and not saved_text(tab).contains("stray-8")
 }

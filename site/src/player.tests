@@ -78,6 +78,11 @@ pub fn is_in_window(tab: BrowserTab, target: Str, height: Int) -> Bool {
 // The notebook's advice has these words too, so this looks for the button.
 pub fn is_offered(tab: BrowserTab) -> Bool { tab.is_visible(role(:button, ask)) }
 
+pub fn offers_put_back(tab: BrowserTab) -> Bool {
+  expect tab.is_visible("Note removed") == tab.is_visible(put_back)
+  tab.is_visible(put_back)
+}
+
 // Opens one of the theory's slots, and puts a part in it.
 pub fn fit(tab: BrowserTab, place: Str, part: Str, in_second_way: Bool = false) {
   way = if in_second_way { ".second-way" } else { ":not(.second-way)" }
@@ -127,3 +132,6 @@ pub fn forget_breed(tab: BrowserTab) {
 
 // What the page says of play that it hasn't saved.
 pub fn unsaved(tab: BrowserTab) -> Text { tab.texts(css("#unsaved")).join(" ") }
+
+// What it says of saved progress that couldn't be read.
+pub fn loss_notice(tab: BrowserTab) -> List<Text> { tab.texts(css("[role=alert] p")) }

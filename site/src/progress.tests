@@ -1,40 +1,8 @@
-import test_tabs { BrowserTab, css, open_tab }
-import ./player { drawn, square }
-import ./tabs { open_saved, saved_text }
+import test_tabs { css, open_tab }
+import ./player { drawn, loss_notice, square }
+import ./tabs { first_release, open_saved, saved_text, with_unknown_part }
 
 with test_tabs
-
-// The first release saved this. It has to go on meaning the same game.
-const first_release = `
-  {"studies":{
-    "butterfoot":{
-      "notes":[
-        {"pasture":"..........#...........o..S.......................","disputed":[]},
-        {"pasture":"........................S........................","disputed":[18]}
-      ],
-      "theory":{"first":{"heading":"straight","leg":{"gait":"slide","jump":"nothing"}}},
-      "is_solved":true,
-      "clues":0,
-      "journey":{
-        "moves":[{"from":33,"to":47},{"from":39,"to":46}],
-        "was_helped":true,"has_come_home":false,"has_found_shortest":false
-      }
-    },
-    "stray-8":{
-      "notes":[{"pasture":"........................S........................","disputed":[]}],
-      "theory":{
-        "first":{
-          "heading":"straight","leg":{"gait":"one","jump":"nothing"},
-          "bend":{"turn":"right","leg":{"gait":"one","jump":"nothing"}}
-        },
-        "second":{"heading":"straight","leg":{"gait":"one","jump":"nothing"}}
-      },
-      "is_solved":false,
-      "clues":1,
-      "journey":{"moves":[],"was_helped":false,"has_come_home":false,"has_found_shortest":false}
-    }
-  }}
-  `
 
 test "a game that the first release saved comes back as it was left" {
   set_time_limit(2m)
@@ -59,7 +27,7 @@ test "removing the first release's newest note keeps its board, and its rejectio
     first_release.replace(`.","disputed":[18]`, `#","disputed":[18]`),
     "/sheep/butterfoot",
   )
-  expect notice(tab) == [] and drawn(tab, "fence") == "g1"
+  expect loss_notice(tab) == [] and drawn(tab, "fence") == "g1"
   tab.click("Remove note 2")
   tab.reload()
   expect tab.count(css(".note")) == 1 and drawn(tab, "fence") == "g1"
@@ -136,23 +104,25 @@ test "text that has no studies to read gives a fresh start, and is set aside" {
   expect tab.count(css(".note")) == 1 and tab.stored(:local, "sheep.unread") == text
 }
 
-fn notice(tab: BrowserTab) -> List<Text> { tab.texts(css("[role=alert] p")) }
-
-fn with_unknown_part(id: Str) -> Text {
-  first_release.replace("stray-8", id).replace(`"turn":"right"`, `"turn":"left"`)
+test "saved text that can't be read gives a fresh notebook" {
+  tab = open_tab("/")
+  tab.store(:local, "sheep", `{"studies": {"catercorner": {"notes": [{"pasture": "SS"}]}}}`)
+  tab.visit("/sheep/catercorner")
+  tab.click("Count")
+  expect tab.texts(css(".note .count")) == ["12"]
 }
 
 test "the guide names a breed whose progress can't be read, until that's dismissed" {
   tab = open_tab("/")
   tab.store(:local, "sheep", with_unknown_part("paladin"))
   tab.reload()
-  expect notice(tab)
+  expect loss_notice(tab)
     == ["Your saved progress with the Paladin couldn't be read, so it starts afresh."]
 
   tab.click("Dismiss")
-  expect notice(tab) == []
+  expect loss_notice(tab) == []
   tab.reload()
-  expect notice(tab) == []
+  expect loss_notice(tab) == []
   tab.visit("/sheep/butterfoot")
   expect tab.count(css(".note")) == 2
 }
@@ -168,9 +138,9 @@ test "whatever is wrong with a study, the player is told of that breed alone" {
   tab = open_tab("/")
   for damage in spoiled(json.encode(studies["paladin"])) {
     tab.store(:local, "sheep", save_with(studies, ["paladin"], damage))
-    expect notice(tab) == [paladin_is_lost]
+    expect loss_notice(tab) == [paladin_is_lost]
     tab.click("Dismiss")
-    expect notice(tab) == []
+    expect loss_notice(tab) == []
   }
 }
 
@@ -194,7 +164,7 @@ test "any loss is told on every screen and in every tab, through play, until it'
   tab = open_saved(text, "/")
   for address in ["/", "/nowhere", "/sheep/goat", "/sheep/clingwool"] {
     tab.visit(address)
-    expect notice(tab) == [words]
+    expect loss_notice(tab) == [words]
   }
 
   // The text is left as it was until there's something to save.
@@ -202,31 +172,12 @@ test "any loss is told on every screen and in every tab, through play, until it'
 
   tab.click("Count")
   other = open_tab("/")
-  expect notice(tab) == [words] and notice(other) == [words]
+  expect loss_notice(tab) == [words] and loss_notice(other) == [words]
 
   other.click("Dismiss")
-  expect notice(tab) == [] and notice(other) == []
+  expect loss_notice(tab) == [] and loss_notice(other) == []
   tab.reload()
-  expect notice(tab) == [] and tab.count(css(".note")) == 1
-}
-
-test "a notice that's dismissed before any play doesn't return, even with no room to save" {
-  set_time_limit(2m)
-  (text, key) = each((with_unknown_part("paladin"), "sheep.replaced"), ("oops", "sheep.unread"))
-  is_full = each(false, true)
-  tab = open_saved(text, "/sheep/clingwool")
-  tab.set_storage_full(is_full)
-  tab.click("Dismiss")
-  expect not tab.is_visible(css(".alert.warning"))
-
-  // The dismissal is saved along with the next change that can be.
-  if is_full {
-    tab.set_storage_full(false)
-    tab.click("Count")
-  }
-
-  tab.reload()
-  expect notice(tab) == [] and tab.stored(:local, key) == text
+  expect loss_notice(tab) == [] and tab.count(css(".note")) == 1
 }
 
 test "a loss is told even by a tab that saves before it has heard of it" {
@@ -235,18 +186,18 @@ test "a loss is told even by a tab that saves before it has heard of it" {
   tab.store(:local, "sheep", text, is_heard: false)
   tab.click("Count")
   tab.reload()
-  expect notice(tab) == [words]
+  expect loss_notice(tab) == [words]
 }
 
 test "a second loss is told with the first, or alone if that has been dismissed" {
   is_dismissed = each(false, true)
   tab = open_saved(with_unknown_part("paladin"), "/sheep/butterfoot?stage=homecoming")
   tab.click("Start over")
-  expect notice(tab) == [paladin_is_lost]
+  expect loss_notice(tab) == [paladin_is_lost]
   if is_dismissed { tab.click("Dismiss") }
 
   tab.store(:local, "sheep", saved_text(tab).replace("slide", "glide"))
-  expect notice(tab) == [
+  expect loss_notice(tab) == [
     if is_dismissed {
       paladin_is_lost.replace("Paladin", "Butterfoot")
     } else {
@@ -259,33 +210,26 @@ test "a loss isn't dismissed before it has been shown" {
   tab = open_saved(with_unknown_part("paladin"), "/")
   tab.store(:local, "sheep", with_unknown_part("gryphon"), is_heard: false)
   tab.click("Dismiss")
-  expect notice(tab) == [paladin_is_lost.replace("Paladin", "Heather Gryphon")]
+  expect loss_notice(tab) == [paladin_is_lost.replace("Paladin", "Heather Gryphon")]
 }
 
 test "a tab that still has the game when its text goes bad saves it again, and tells of no loss" {
   tab = open_saved(first_release, "/sheep/butterfoot")
   tab.store(:local, "sheep", "oops")
-  expect notice(tab) == []
+  expect loss_notice(tab) == []
   tab.click(square("a1"))
   tab.reload()
-  expect notice(tab) == [] and tab.count(css(".note")) == 2
+  expect loss_notice(tab) == [] and tab.count(css(".note")) == 2
 }
 
 test "there's no notice on a first visit, or when no sheep has lost anything" {
   tab = open_tab("/sheep/clingwool")
-  expect notice(tab) == []
+  expect loss_notice(tab) == []
   tab.click("Count")
-  expect notice(tab) == []
+  expect loss_notice(tab) == []
   for text in [first_release, `{"studies":{}}`, `{"studies":{"goat":7,"stray-07":7}}`] {
     tab.store(:local, "sheep", text)
     tab.reload()
-    expect notice(tab) == []
+    expect loss_notice(tab) == []
   }
-}
-
-test "play goes on when there's no room to save it" {
-  tab = open_saved(each(first_release, "oops"), "/sheep/catercorner")
-  tab.set_storage_full(true)
-  for target in ["Count", square("c3"), "Count"] { tab.click(target) }
-  expect tab.texts(css(".note .count")) == ["9", "12"]
 }

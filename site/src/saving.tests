@@ -2,8 +2,10 @@
 import random { Rng }
 import test_tabs { BrowserTab, becomes_true, css, open_tab, role }
 import ./player {
-  drawn, fit, is_in_window, no_room, overtaken, pick, play_shown, solve_butterfoot, square, unsaved,
+  drawn, fit, is_in_window, loss_notice, no_room, overtaken, pick, play_shown, solve_butterfoot,
+  square, unsaved,
 }
+import ./tabs { first_release, open_saved, with_unknown_part }
 import ./rules/board
 
 with test_tabs
@@ -27,6 +29,13 @@ fn open_with_two_unsaved() -> BrowserTab {
   }
 
   tab
+}
+
+test "play goes on when there's no room to save it" {
+  tab = open_saved(each(first_release, "oops"), "/sheep/catercorner")
+  tab.set_storage_full(true)
+  for target in ["Count", square("c3"), "Count"] { tab.click(target) }
+  expect tab.texts(css(".note .count")) == ["9", "12"]
 }
 
 test "unsaved play is told of until there's room, and the next change then saves it all" {
@@ -59,6 +68,25 @@ test "once another tab has saved, its work is kept, and this tab says what a rel
   count_with(tab, "d5")
   for each_tab in [tab, other] { each_tab.reload() }
   expect counts(tab) == "4 3" and drawn(other, "fence") == "a1"
+}
+
+test "a notice that's dismissed before any play doesn't return, even with no room to save" {
+  set_time_limit(2m)
+  (text, key) = each((with_unknown_part("paladin"), "sheep.replaced"), ("oops", "sheep.unread"))
+  is_full = each(false, true)
+  tab = open_saved(text, "/sheep/clingwool")
+  tab.set_storage_full(is_full)
+  tab.click("Dismiss")
+  expect not tab.is_visible(css(".alert.warning"))
+
+  // The dismissal is saved along with the next change that can be.
+  if is_full {
+    tab.set_storage_full(false)
+    tab.click("Count")
+  }
+
+  tab.reload()
+  expect loss_notice(tab) == [] and tab.stored(:local, key) == text
 }
 
 // The first four change the game, and the last is a change in another tab.

@@ -1,6 +1,43 @@
 // Tabs that begin with a saved game, or fall behind it, for the page tests to share.
 import test_tabs { BrowserTab, open_blank_tab }
 
+// The first release saved this. It has to go on meaning the same game.
+pub const first_release = `
+  {"studies":{
+    "butterfoot":{
+      "notes":[
+        {"pasture":"..........#...........o..S.......................","disputed":[]},
+        {"pasture":"........................S........................","disputed":[18]}
+      ],
+      "theory":{"first":{"heading":"straight","leg":{"gait":"slide","jump":"nothing"}}},
+      "is_solved":true,
+      "clues":0,
+      "journey":{
+        "moves":[{"from":33,"to":47},{"from":39,"to":46}],
+        "was_helped":true,"has_come_home":false,"has_found_shortest":false
+      }
+    },
+    "stray-8":{
+      "notes":[{"pasture":"........................S........................","disputed":[]}],
+      "theory":{
+        "first":{
+          "heading":"straight","leg":{"gait":"one","jump":"nothing"},
+          "bend":{"turn":"right","leg":{"gait":"one","jump":"nothing"}}
+        },
+        "second":{"heading":"straight","leg":{"gait":"one","jump":"nothing"}}
+      },
+      "is_solved":false,
+      "clues":1,
+      "journey":{"moves":[],"was_helped":false,"has_come_home":false,"has_found_shortest":false}
+    }
+  }}
+  `
+
+// The same, but its second study has this id, and can't be read.
+pub fn with_unknown_part(id: Str) -> Text {
+  first_release.replace("stray-8", id).replace(`"turn":"right"`, `"turn":"left"`)
+}
+
 pub fn saved_text(tab: BrowserTab) -> Text {
   tab.stored(:local, "sheep") else panic("nothing's saved")
 }

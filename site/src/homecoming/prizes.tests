@@ -1,7 +1,5 @@
 import test_tabs { css, open_tab }
-import ../player {
-  butterfoot_way, drawn, first_theory, forget_breed, pick, ribbons_won, solve_butterfoot, tally,
-}
+import ../player { butterfoot_way, drawn, pick, ribbons_won, solve_butterfoot, tally }
 
 with test_tabs
 
@@ -66,15 +64,4 @@ test "the guide shows the ribbons, and only the rules that have been found" {
   expect tab.texts(css(".score")) == ["1 of 12 flocks home, and 2 of 36 ribbons won"]
   expect tab.texts(css(".breed:has(.won) h3")) == ["Butterfoot"]
   expect tab.texts(css(".breed .known")) == ["It sets off straight and slides until it's blocked."]
-}
-
-test "a breed can be forgotten, which leaves the others alone" {
-  tab = open_tab("/sheep/catercorner")
-  tab.click("Count")
-  solve_butterfoot(tab)
-  tab.click("Study")
-  forget_breed(tab)
-  expect tab.is_visible(first_theory) and tab.is_disabled("Homecoming")
-  tab.visit("/sheep/catercorner")
-  expect tab.texts(css(".note .count")) == ["12"]
 }

@@ -1,7 +1,14 @@
 import test_tabs { becomes_true, css, open_tab }
-import ../player { solve_butterfoot, square }
+import ../player { drawn, solve_butterfoot, square }
 
 with test_tabs
+
+test "the arrow keys cross the board, and stop at its edge" {
+  tab = open_tab("/sheep/catercorner")
+  tab.focus(square("f6"))
+  for key in ["right", "right", "up", "enter", "down", "left", "space"] { tab.press(key) }
+  expect drawn(tab, "fence") == "f6 g7"
+}
 
 test "Alt+Left, which is the browser's Back, doesn't move the focus as Left does" {
   tab = open_tab("/sheep/catercorner")

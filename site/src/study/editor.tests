@@ -69,26 +69,6 @@ test "clearing the pasture can be undone" {
   expect drawn(tab, "fence") == "a1 g2"
 }
 
-test "the arrow keys cross the board, and stop at its edge" {
-  tab = open_tab("/sheep/catercorner")
-  tab.focus(square("f6"))
-  for key in ["right", "right", "up", "enter", "down", "left", "space"] { tab.press(key) }
-  expect drawn(tab, "fence") == "f6 g7"
-}
-
-test "tools, Count and Undo have keys, so the focus can stay on the board" {
-  tab = open_tab("/sheep/clingwool")
-  tab.focus(square("d4"))
-  for key in ["2", "up", "enter", "1", "up", "enter", "c"] { tab.press(key) }
-  expect (drawn(tab, "companion"), drawn(tab, "fence")) == ("d5", "d6")
-  expect tab.is_visible("The sheep can reach 0 squares.")
-
-  for key in ["u", "c"] { tab.press(key) }
-  expect tab.is_visible("The sheep can reach 1 square.")
-  for key in ["control+z", "3", "enter"] { tab.press(key) }
-  expect drawn(tab, "companion") == "" and tab.name_of(square("d6")) == "d6, the sheep"
-}
-
 test "two fingers on the board, as for a pinch, aren't a drag from one to the other" {
   tab = open_blank_tab()
   tab.add_touch_screen()

@@ -13,6 +13,19 @@ fn state(tab: BrowserTab) -> List<Text> {
     + [drawn(tab, "fence"), drawn(tab, "companion")]
 }
 
+test "tools, Count and Undo have keys, so the focus can stay on the board" {
+  tab = open_tab("/sheep/clingwool")
+  tab.focus(square("d4"))
+  for key in ["2", "up", "enter", "1", "up", "enter", "c"] { tab.press(key) }
+  expect (drawn(tab, "companion"), drawn(tab, "fence")) == ("d5", "d6")
+  expect tab.is_visible("The sheep can reach 0 squares.")
+
+  for key in ["u", "c"] { tab.press(key) }
+  expect tab.is_visible("The sheep can reach 1 square.")
+  for key in ["control+z", "3", "enter"] { tab.press(key) }
+  expect drawn(tab, "companion") == "" and tab.name_of(square("d6")) == "d6, the sheep"
+}
+
 test "the keys work on a page that has just loaded, after asking, and not in a dialog" {
   set_time_limit(2m)
   tab = open_tab("/sheep/butterfoot")

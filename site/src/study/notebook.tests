@@ -63,14 +63,6 @@ test "two tabs add to the same notebook" {
   expect second.texts(css(".note .count")) == ["9", "12"]
 }
 
-test "saved text that can't be read gives a fresh notebook" {
-  tab = open_tab("/")
-  tab.store(:local, "sheep", `{"studies": {"catercorner": {"notes": [{"pasture": "SS"}]}}}`)
-  tab.visit("/sheep/catercorner")
-  tab.click("Count")
-  expect tab.texts(css(".note .count")) == ["12"]
-}
-
 test "two tabs that are each rejected keep one another's notes, squares and clues" {
   (first, second) = (open_tab("/sheep/catercorner"), open_tab("/sheep/catercorner"))
   pick(first, "c3")

@@ -1,10 +1,10 @@
 // Removing a note and putting it back, as the player meets it.
 import test_tabs { BrowserTab, css, open_blank_tab, open_tab, wait }
 import ../player {
-  another_fits, ask, drawn, find_butterfoot_rule, fit, is_in_window, is_offered, nothing_else, pick,
-  put, put_back, square, theory, uncounted, undo_theory,
+  another_fits, ask, drawn, find_butterfoot_rule, fit, is_in_window, is_offered, nothing_else,
+  offers_put_back, pick, put, put_back, square, theory, uncounted, undo_theory,
 }
-import ../tabs { fall_behind, saved_text }
+import ../tabs { fall_behind }
 import ../rules/board
 
 with test_tabs
@@ -39,11 +39,6 @@ fn notes(tab: BrowserTab) -> List<Text> {
   found
 }
 
-fn offers(tab: BrowserTab) -> Bool {
-  expect tab.is_visible("Note removed") == tab.is_visible(put_back)
-  tab.is_visible(put_back)
-}
-
 test "a removed note leaves every tab for good, and the board and the theory stay" {
   set_time_limit(2m)
   (tab, other) = (open_three(), open_tab("/sheep/butterfoot"))
@@ -57,9 +52,9 @@ test "a removed note leaves every tab for good, and the board and the theory sta
 
   for label in ["Undo", undo_theory] { tab.click(label) }
   expect notes(tab) == ["bare 4", "d6 4"] and drawn(tab, "fence") == ""
-  expect offers(tab) and not offers(other)
+  expect offers_put_back(tab) and not offers_put_back(other)
   tab.reload()
-  expect notes(tab) == ["bare 4", "d6 4"] and not offers(tab)
+  expect notes(tab) == ["bare 4", "d6 4"] and not offers_put_back(tab)
 }
 
 test "a removed note's count is hidden again, and counting makes it the newest" {
@@ -70,7 +65,7 @@ test "a removed note's count is hidden again, and counting makes it the newest" 
   expect tab.count(css(".bubble")) == 0
   tab.click("Count")
   expect tab.is_visible("The sheep can reach 3 squares.")
-  expect notes(tab) == ["bare 4", "d6 4", "d5 3"] and not offers(tab)
+  expect notes(tab) == ["bare 4", "d6 4", "d5 3"] and not offers_put_back(tab)
 }
 
 test "the last note that was removed goes back to its place, once" {
@@ -81,7 +76,7 @@ test "the last note that was removed goes back to its place, once" {
   for label in ["Remove note 1", "Remove note 2"] { tab.click(label) }
   expect notes(tab) == ["d5 3"]
   tab.click(put_back)
-  expect notes(tab) == ["d5 3", "d6 4"] and not offers(tab)
+  expect notes(tab) == ["d5 3", "d6 4"] and not offers_put_back(tab)
   expect tab.is_visible("The sheep can reach 4 squares.")
   tab.reload()
   expect notes(tab) == ["d5 3", "d6 4"]
@@ -139,23 +134,20 @@ test "another tab's change to the notebook ends the offer, heard of or not, and 
     tab.click(put_back)
   }
 
-  expect notes(tab) == left and not offers(tab)
+  expect notes(tab) == left and not offers_put_back(tab)
 }
 
-test "the offer ends on leaving the screen, and for good when the breed is forgotten" {
+test "the offer ends on leaving the screen" {
   set_time_limit(2m)
   tab = open_tab("/sheep/butterfoot")
   tab.click("Count")
   find_butterfoot_rule(tab)
   tab.click("Remove note 1")
-  expect offers(tab)
-  (actor, steps): (BrowserTab, List<Text>) = each(
-    (tab, ["Homecoming", "Study"]),
-    (tab, ["Field guide", css(".breed", showing: "Butterfoot")]),
-    (open_tab("/sheep/butterfoot"), ["Forget this breed", "Forget", "Count", "Remove note 1"]),
-  )
-  for target in steps { actor.click(target) }
-  expect notes(tab) == [] and not offers(tab)
+  expect offers_put_back(tab)
+  steps =
+    each<List<Text>>(["Homecoming", "Study"], ["Field guide", css(".breed", showing: "Butterfoot")])
+  for target in steps { tab.click(target) }
+  expect notes(tab) == [] and not offers_put_back(tab)
 }
 
 test "the question, the fit and the advice go by the notes that are left" {
@@ -173,7 +165,7 @@ test "the question, the fit and the advice go by the notes that are left" {
 
   expect tab.is_visible("It's only a guess until you've counted.") and not is_offered(tab)
   expect tab.is_visible("Each pasture that you count is kept here. A bare one makes a good start.")
-  expect offers(tab)
+  expect offers_put_back(tab)
 }
 
 test "an answer goes even if the notebook is as it was by the time that the tab hears" {
@@ -198,16 +190,16 @@ test "a tab that's behind removes just the note that it showed" {
   fall_behind(tab, other => other.click("Remove note 1"))
   tab.click("Remove note {number}")
   expect notes(tab) == left and notes(open_tab("/sheep/butterfoot")) == left
-  expect offers(tab) == (number == 2)
+  expect offers_put_back(tab) == (number == 2)
 }
 
 test "of two tabs that each remove a note, only the later offers to put one back" {
   (first, second) = (open_three(), open_tab("/sheep/butterfoot"))
   for tab in [second, first] { tab.click("Remove note 1") }
   expect notes(first) == ["d6 4"] and notes(second) == ["d6 4"]
-  expect offers(first) and not offers(second)
+  expect offers_put_back(first) and not offers_put_back(second)
   first.click(put_back)
-  expect notes(second) == ["d5 3", "d6 4"] and not offers(second)
+  expect notes(second) == ["d5 3", "d6 4"] and not offers_put_back(second)
 }
 
 test "a note can be removed and put back by keyboard, and the focus stays in the notebook" {
@@ -262,14 +254,6 @@ test "a rule stays found without its notes, and Sharp eye is neither lost nor wo
   }
 }
 
-test "a tab that's behind doesn't list a forgotten stray again" {
-  tab = open_tab("/sheep/stray-8")
-  tab.click("Count")
-  tab.store(:local, "sheep", `{"studies":{}}`, is_heard: false)
-  tab.click("Remove note 1")
-  expect notes(tab) == [] and not saved_text(tab).contains("stray-8")
-}
-
 test "on a phone, Remove covers nothing, and a tap on a sketch only opens its note" {
   set_time_limit(2m)
   tab = open_blank_tab()
@@ -288,7 +272,7 @@ test "on a phone, Remove covers nothing, and a tap on a sketch only opens its no
   }
 
   tab.tap("Remove note 4")
-  expect offers(tab) and not tab.overflows_horizontally(css("html"))
+  expect offers_put_back(tab) and not tab.overflows_horizontally(css("html"))
   tab.tap(css(".entry:nth-child(2) .note > svg"))
   expect notes(tab) == ["bare 4", "d5 3", "d6 4"] and drawn(tab, "fence") == "d5"
 }

@@ -1,7 +1,5 @@
 import test_tabs { css, open_tab }
-import ../player {
-  drawn, first_theory, fit, forget_breed, pick, test_and_go_home, theory, undo_theory,
-}
+import ../player { drawn, first_theory, fit, pick, test_and_go_home, theory, undo_theory }
 import ../tabs { come_back, fall_behind, go_away }
 
 with test_tabs
@@ -172,19 +170,13 @@ test "a tab that's behind doesn't undo another's theory, even one that was chang
   expect theory(tab) == theory(other) and tab.is_disabled(undo_theory)
 }
 
-test "Undo is gone once the rule is found, and has no steps when the breed is studied afresh" {
-  set_time_limit(2m)
-  tabs = [open_tab("/sheep/butterfoot"), open_tab("/sheep/butterfoot")]
-  fit(tabs[0], "gait", "Until blocked")
-  expect tabs[0].is_visible(undo_theory)
-  tabs[0].click("Test my theory")
-  tabs[0].press("escape")
-  expect not tabs[0].is_visible(undo_theory)
-
-  forget_breed(tabs[each(0, 1)])
-  expect tabs[0].is_disabled(undo_theory)
-  fit(tabs[1], "gait", "Until blocked")
-  expect tabs[0].is_disabled(undo_theory)
+test "Undo is gone once the rule is found" {
+  tab = open_tab("/sheep/butterfoot")
+  fit(tab, "gait", "Until blocked")
+  expect tab.is_visible(undo_theory)
+  tab.click("Test my theory")
+  tab.press("escape")
+  expect not tab.is_visible(undo_theory)
 }
 
 test "Undo stays under the pointer as the parts come and go" {
