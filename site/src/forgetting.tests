@@ -2,8 +2,8 @@
 import test_tabs { BrowserTab, css, open_blank_tab, open_tab }
 import ./player {
   ask, assemble, drawn, find_butterfoot_rule, first_theory, fit, forget_breed, nothing_else,
-  offers_put_back, overtaken, pick, put_back, solve_butterfoot, square, tally, theory, undo_theory,
-  unsaved,
+  offers_put_back, overtaken, pick, put_back, ribbons_won, solve_butterfoot, square, tally, theory,
+  undo_theory, unsaved,
 }
 import ./tabs { come_back, go_away, saved_text }
 import ./rules/strays
@@ -93,6 +93,25 @@ test "a forgotten move can't be brought back by a tab that was away" {
   expect tab.is_disabled("Undo")
   other.click("Undo")
   expect drawn(other, "sheep") == "e1 f3" and tally(other)[1] == "1"
+}
+
+test "a breed that has been forgotten twice can be played afresh, with every kind of Undo" {
+  set_time_limit(2m)
+  tab = open_tab("/sheep/butterfoot")
+  for _ in 0..2 { forget_butterfoot(tab) }
+  for label in ["Count", "Remove note 1", put_back] { tab.click(label) }
+  expect tab.texts(css(".note .count")) == ["4"]
+  fit(tab, "heading", "Uphill")
+  tab.click(undo_theory)
+  expect theory(tab) == first_theory
+
+  find_butterfoot_rule(tab)
+  for target in ["Homecoming", square("f3"), square("f1"), "Start over", "Undo"] {
+    tab.click(target)
+  }
+
+  expect drawn(tab, "sheep") == "e2 f1" and tally(tab)[1] == "1"
+  expect ribbons_won(tab) == ["sharp_eye"]
 }
 
 test "forgetting one breed ends nothing for another" {

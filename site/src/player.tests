@@ -18,6 +18,9 @@ pub const no_room = "Your latest play isn't saved, since the browser's storage i
 
 pub const overtaken = "Your latest play isn't saved, and the saved game has since changed outside this tab. A reload will drop the unsaved play and start saving again."
 
+pub const paladin_is_lost =
+  "Your saved progress with the Paladin couldn't be read, so it starts afresh."
+
 pub fn square(name: Str) -> Text { css("#square-{name}") }
 
 // `names` is a list of squares, such as "c5 e3".

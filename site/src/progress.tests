@@ -1,5 +1,7 @@
 import test_tabs { css, open_tab }
-import ./player { drawn, loss_notice, square }
+import ./player {
+  drawn, fit, loss_notice, offers_put_back, paladin_is_lost, put_back, square, theory,
+}
 import ./tabs { first_release, open_saved, saved_text, with_unknown_part }
 
 with test_tabs
@@ -127,9 +129,6 @@ test "the guide names a breed whose progress can't be read, until that's dismiss
   expect tab.count(css(".note")) == 2
 }
 
-const paladin_is_lost =
-  "Your saved progress with the Paladin couldn't be read, so it starts afresh."
-
 const all_is_lost = "Your saved progress couldn't be read, so every breed and stray starts afresh."
 
 test "whatever is wrong with a study, the player is told of that breed alone" {
@@ -232,4 +231,25 @@ test "there's no notice on a first visit, or when no sheep has lost anything" {
     tab.reload()
     expect loss_notice(tab) == []
   }
+}
+
+// A lost study leaves no number behind, so the fresh one comes to the same revisions.
+test "no offer outlasts a study that's lost, even if the fresh one comes to be just like it" {
+  set_time_limit(2m)
+  tab = open_tab("/sheep/butterfoot")
+  for target in [square("d5"), "Count", "Remove note 1"] { tab.click(target) }
+  for part in ["Diagonally", "Uphill"] { fit(tab, "heading", part) }
+  expect offers_put_back(tab) and tab.is_enabled(player.undo_theory)
+  tab.store(:local, "sheep", `{"studies":{"butterfoot":7}}`)
+  expect loss_notice(tab) == [paladin_is_lost.replace("Paladin", "Butterfoot")]
+
+  other = open_tab("/sheep/butterfoot")
+  for label in ["Count", "Remove note 1"] { other.click(label) }
+  for part in ["Any way", "Uphill"] { fit(other, "heading", part) }
+  expect not offers_put_back(tab)
+  expect tab.is_disabled(player.undo_theory)
+
+  for label in [put_back, player.undo_theory] { other.click(label) }
+  expect other.texts(css(".note .count")) == ["4"]
+  expect theory(other) == "It sets off in any direction and goes one square."
 }

@@ -2,8 +2,8 @@
 import random { Rng }
 import test_tabs { BrowserTab, becomes_true, css, open_tab, role }
 import ./player {
-  drawn, fit, is_in_window, loss_notice, no_room, overtaken, pick, play_shown, solve_butterfoot,
-  square, unsaved,
+  drawn, find_butterfoot_rule, fit, forget_breed, is_in_window, loss_notice, no_room, overtaken,
+  paladin_is_lost, pick, play_shown, ribbons_won, solve_butterfoot, square, tally, unsaved,
 }
 import ./tabs { first_release, open_saved, with_unknown_part }
 import ./rules/board
@@ -87,6 +87,61 @@ test "a notice that's dismissed before any play doesn't return, even with no roo
 
   tab.reload()
   expect loss_notice(tab) == [] and tab.stored(:local, key) == text
+}
+
+test "a forgetting that can't be saved is dropped by a reload, or saved with the next change" {
+  set_time_limit(2m)
+  tab = open_tab("/sheep/butterfoot")
+  tab.click("Count")
+  find_butterfoot_rule(tab)
+  tab.set_storage_full(true)
+  forget_breed(tab)
+  expect counts(tab) == "" and tab.is_disabled("Homecoming") and unsaved(tab) == no_room
+
+  is_saved = each(false, true)
+  if is_saved {
+    tab.set_storage_full(false)
+    pick(tab, "a1")
+    expect unsaved(tab) == ""
+  }
+
+  tab.reload()
+  expect (drawn(tab, "fence"), counts(tab)) == if is_saved { ("a1", "") } else { ("", "4") }
+  expect tab.is_visible("You've found its rule") == not is_saved
+  expect tab.count(role(:alert)) == 0
+}
+
+test "ribbons that were won with no room are saved by an Undo, once there's room" {
+  set_time_limit(2m)
+  tab = open_tab("/")
+  solve_butterfoot(tab)
+  tab.set_storage_full(true)
+  pick(tab, "f3 f1 e2 e1 e1 b1 f1 c1 b1 b7 c1 c7")
+  expect tab.is_visible("Home in 6 moves") and ribbons_won(tab).size == 3
+  expect unsaved(tab) == no_room
+
+  tab.set_storage_full(false)
+  tab.click("Undo")
+  expect unsaved(tab) == ""
+  tab.reload()
+  expect drawn(tab, "sheep") == "b7 c1" and tally(tab)[1] == "5" and ribbons_won(tab).size == 3
+}
+
+test "the notice of unsaved play is above that of a loss, and Dismiss ends only the loss's" {
+  set_time_limit(2m)
+  tab = open_saved(`{"studies":{"paladin":7}}`, "/sheep/butterfoot")
+  tab.set_storage_full(true)
+  tab.click("Count")
+  expect counts(tab) == "4" and (unsaved(tab), loss_notice(tab)) == (no_room, [paladin_is_lost])
+  expect tab.bounding_box(css("#unsaved")).y < tab.bounding_box(css(".alert.warning")).y
+  tab.click("Dismiss")
+  expect unsaved(tab) == no_room and loss_notice(tab) == []
+
+  tab.set_storage_full(false)
+  pick(tab, "a1")
+  expect tab.count(role(:alert)) == 0
+  tab.reload()
+  expect counts(tab) == "4" and tab.count(role(:alert)) == 0
 }
 
 // The first four change the game, and the last is a change in another tab.

@@ -1,7 +1,7 @@
 // The study's keys, as the player meets them.
 import test_tabs { BrowserTab, css, open_tab }
 import ../player {
-  ask, drawn, find_butterfoot_rule, fit, pick, put_back, solve_butterfoot, square, undo_theory,
+  ask, drawn, find_butterfoot_rule, fit, pick, put, put_back, solve_butterfoot, square, undo_theory,
 }
 import ../tabs { open_saved, saved_text }
 
@@ -49,6 +49,49 @@ test "the keys work on a page that has just loaded, after asking, and not in a d
   tab.click("Test my theory")
   for key in ["c", "u", "1", "escape"] { tab.press(key) }
   expect state(tab) == before
+}
+
+test "U takes a rejection's pasture off the board, and leaves its note" {
+  set_time_limit(2m)
+  tab = open_tab("/sheep/butterfoot")
+  put(tab, "Clover", "d7")
+  put(tab, "Fence", "b4")
+  tab.click("Count")
+  counted = "The sheep can reach 4 squares, 1 with clover."
+  expect tab.is_visible(counted)
+  tab.click("Test my theory")
+  expect tab.is_visible("Here your theory lets the sheep reach d5, but it can't.")
+  tab.click("Think again")
+  expect (drawn(tab, "clover"), drawn(tab, "fence"), drawn(tab, "refused")) == ("", "", "d5")
+
+  tab.press("u")
+  expect (drawn(tab, "clover"), drawn(tab, "fence")) == ("d7", "b4")
+  expect tab.is_visible(counted) and tab.count(css(".note")) == 2
+}
+
+test "the sheep, clover and a companion are each taken up by a key, and counted by C" {
+  set_time_limit(2m)
+  tab = open_tab("/sheep/catercorner")
+  for (key, names, told, predicted) in [
+    ("3", "a1", "6 squares", "2"),
+    ("4", "g7 a2", "6 squares, 1 with clover", "2, and 1 with clover"),
+    ("2", "b2", "0 squares, 0 with clover", "2, and 1 with clover"),
+  ] {
+    tab.press(key)
+    pick(tab, names)
+    tab.press("c")
+    expect tab.is_visible("The sheep can reach {told}.")
+    expect tab.texts(css(".prediction")) == ["Your theory says {predicted}."]
+  }
+
+  expect tab.texts(css(".note .fit")) == List.filled(3, "your theory says 2")
+}
+
+test "each tip names its button's key" {
+  tab = open_tab("/sheep/catercorner")
+  labels = ["Fence", "Companion", "Sheep", "Clover", "Count", "Undo"]
+  expect labels.filter_map(label => tab.attribute(label, "data-tip-keys")).join(" ")
+    == "1 2 3 4 C U"
 }
 
 fn tool(tab: BrowserTab) -> Text { tab.texts(css(".tools [aria-pressed=true]")).join(" ") }
