@@ -230,7 +230,7 @@ pub fn submit(specimen: Specimen) -> Outcome {
   save(it => specimen.submit(edit it.study(specimen.id)))
 }
 
-// These two return none if the breed has been forgotten, and otherwise the journey's own answer.
+// These two return none if the breed has been forgotten, and otherwise the journey's own result.
 pub fn make_move(breed: Breed, puzzle: Puzzle, move: Move) -> Bool? {
   carry_on(breed.id, it => it.journey.make(puzzle, move))
 }

@@ -22,6 +22,6 @@ pub proof fn no_move_comes_back(forgotten: Study, fresh: Study, abandoned: Aband
 }
 
 pub proof fn no_answer_stands(forgotten: Study, fresh: Study, asked: Asked, was_shown: Pasture) {
-  require fresh.is_past(forgotten) and asked.standing_reply(forgotten, was_shown) is not none
-  claim every shown: Pasture { asked.standing_reply(fresh, shown) is none }
+  require fresh.is_past(forgotten) and asked.standing_answer(forgotten, was_shown) is not none
+  claim every shown: Pasture { asked.standing_answer(fresh, shown) is none }
 }

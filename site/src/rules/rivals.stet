@@ -9,12 +9,12 @@ import ./parts { Rule }
 import ./pasture { Pasture }
 import ./reach { move_alike, total, with_clover }
 import ./specimen { Entry }
-import ./study { Answer, Note, Study }
+import ./study { Note, Reading, Study }
 
 part proofs/rivals
 
-// The rival stays in this file, so that no view can show it.
-pub type Reply = nothing_else | count_this(Pasture)
+// What the player is told. The rival stays in this file, so that no view can show it.
+pub type Answer = nothing_else | count_this(Pasture)
 
 pub spec fn is_rival(rule: Rule, region: Region, theory: Rule, entries: [Entry]) -> Bool {
   region.has_parts_for(rule) and fits_notebook(rule, entries) and not move_alike(theory, rule)
@@ -40,7 +40,7 @@ pub fn may_ask(theory: Rule, entries: [Entry]) -> Bool {
   not entries.is_empty() and entries.all(entry => entry.note.fits(theory, entry.told))
 }
 
-pub fn ask(region: Region, theory: Rule, entries: [Entry]) -> Reply {
+pub fn ask(region: Region, theory: Rule, entries: [Entry]) -> Answer {
   claim match result {
     :nothing_else => every rule: Rule { not is_rival(rule, region, theory, entries) }
     :count_this(pasture) => any rival: Rule {
@@ -101,7 +101,7 @@ pub proof fn sure_theories_are_accepted(
 }
 
 // Whichever sheep is then counted, the new note can't suit both theories.
-pub proof fn counting_rules_one_out(pasture: Pasture, theory: Rule, rival: Rule, told: Answer) {
+pub proof fn counting_rules_one_out(pasture: Pasture, theory: Rule, rival: Rule, told: Reading) {
   require tells_apart(pasture, theory, rival)
   claim not Note { pasture }.fits(theory, told) or not Note { pasture }.fits(rival, told)
 }
@@ -129,18 +129,18 @@ fn telling_apart(theory: Rule, rival: Rule, dispute: Dispute) -> Pasture {
   pasture
 }
 
-// A reply, with what it was about. It isn't saved.
+// An answer, with what it was about. It isn't saved.
 pub type Asked {
-  pub readonly reply: Reply,
+  pub readonly answer: Answer,
   theory: Rule,
   revision: Size,
   notes: List<Note>,
   notebook_revision: Size,
 }
 
-pub fn Asked.new(reply: Reply, study: Study) -> Asked {
+pub fn Asked.new(answer: Answer, study: Study) -> Asked {
   Asked {
-    reply,
+    answer,
     theory: study.theory,
     revision: study.revision,
     notes: study.notes,
@@ -148,11 +148,11 @@ pub fn Asked.new(reply: Reply, study: Study) -> Asked {
   }
 }
 
-// The reply, for as long as it applies. `shown` is the pasture that's on the board.
-pub fn Asked.standing_reply(self, study: Study, shown: Pasture) -> Reply? {
+// The answer, for as long as it applies. `shown` is the pasture that's on the board.
+pub fn Asked.standing_answer(self, study: Study, shown: Pasture) -> Answer? {
   if study.is_solved { return none }
   if study.notes != @notes or study.notebook_revision != @notebook_revision { return none }
   if study.theory != @theory or study.revision != @revision { return none }
-  if @reply is :count_this(pasture) and pasture != shown { return none }
-  @reply
+  if @answer is :count_this(pasture) and pasture != shown { return none }
+  @answer
 }

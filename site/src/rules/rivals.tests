@@ -7,7 +7,7 @@ import ./study { Note }
 
 fn entry(truth: Rule, pasture: Pasture) -> Entry {
   note = Note { pasture }
-  Entry { note, told: note.answer(truth) }
+  Entry { note, told: note.reading(truth) }
 }
 
 // Both numbers, by the plain walk.
@@ -57,7 +57,7 @@ test "a rival has to fit the disputed squares too" {
 
   // One of these is in the sheep's reach, and the other in the rival's.
   note = Note { pasture: Pasture.empty(), disputed: [each(0, 3)] }
-  expect ask(:meadow, truth, [Entry { note, told: note.answer(truth) }]) == :nothing_else
+  expect ask(:meadow, truth, [Entry { note, told: note.reading(truth) }]) == :nothing_else
 }
 
 // Every rule that has one way, in all of its spellings.
@@ -76,7 +76,7 @@ fn one_way_rules() -> List<Rule> {
   rules
 }
 
-test "the reply matches a plain search, which walks every rule that has one way" (
+test "the answer matches a plain search, which walks every rule that has one way" (
   way: Way,
   seed: u32,
 ) {

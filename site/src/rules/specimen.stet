@@ -8,7 +8,7 @@ import ./moves { can_reach }
 import ./parts { Rule }
 import ./pasture { Pasture }
 import ./reach
-import ./study { Answer, Note, Study }
+import ./study { Note, Reading, Study }
 import ./wording
 
 pub type Specimen {
@@ -28,8 +28,8 @@ pub fn Specimen.new(breed: Breed) -> Specimen {
   Specimen { id, name, region, coat, rule, lore }
 }
 
-// A note, with the true rule's answer to it.
-pub data Entry { note: Note, told: Answer }
+// A note, with its reading under the true rule.
+pub data Entry { note: Note, told: Reading }
 
 // Whether a sheep with this rule would have given both numbers, and each ruling.
 pub spec fn Entry.admits(self, rule: Rule) -> Bool {
@@ -41,7 +41,8 @@ pub spec fn Entry.admits(self, rule: Rule) -> Bool {
 
 // That's just what the notebook means by "fits".
 pub proof fn admits_what_fits(note: Note, truth: Rule, rule: Rule) {
-  claim Entry { note, told: note.answer(truth) }.admits(rule) == note.fits(rule, note.answer(truth))
+  claim Entry { note, told: note.reading(truth) }.admits(rule)
+    == note.fits(rule, note.reading(truth))
 }
 
 // As much of the rule as the shepherd has told.
@@ -56,7 +57,7 @@ pub data Findings { study: Study, entries: List<Entry>, clue: Clue?, discovery: 
 pub fn Specimen.findings(self, study: Study) -> Findings {
   claim result.study == study and result.entries.size == study.notes.size
   claim every at, it in result.entries {
-    it.note == study.notes[at] and it.told == it.note.answer(@rule)
+    it.note == study.notes[at] and it.told == it.note.reading(@rule)
   }
 
   claim every it in result.entries { it.admits(@rule) }
@@ -65,7 +66,7 @@ pub fn Specimen.findings(self, study: Study) -> Findings {
 
   Findings {
     study,
-    entries: study.notes.map(note => Entry { note, told: note.answer(@rule) }),
+    entries: study.notes.map(note => Entry { note, told: note.reading(@rule) }),
     clue: if study.clues > 0 { clue(wording.clauses(@rule, @region), study.clues) } else { none },
     discovery: if study.is_solved { @discovery() } else { none },
   }

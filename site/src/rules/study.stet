@@ -8,20 +8,20 @@ import ./parts { Rule }
 import ./pasture { Pasture }
 
 // A pasture whose count the player has been told. If it refuted a theory, they've also been told
-// whether the sheep can reach the `disputed` squares. The answers aren't stored, but worked out
-// from the true rule whenever they're shown.
+// whether the sheep can reach the `disputed` squares. What they were told isn't stored, but worked
+// out from the true rule whenever it's shown.
 pub data Note { pasture: Pasture, disputed: List<Square> = [] }
 
 // What a rule says about a note: the count, how many of those squares have clover, and whether each
 // disputed square can be reached.
-pub data Answer { count: Int, with_clover: Int, rulings: List<(Square, Bool)> }
+pub data Reading { count: Int, with_clover: Int, rulings: List<(Square, Bool)> }
 
-pub fn Note.answer(self, rule: Rule) -> Answer {
+pub fn Note.reading(self, rule: Rule) -> Reading {
   claim result.count == moves.count(rule, @pasture) and result.rulings.size == @disputed.size
   claim result.with_clover == moves.count_clover(rule, @pasture)
   claim every at, to in @disputed { result.rulings[at] == (to, can_reach(rule, @pasture, to)) }
 
-  Answer {
+  Reading {
     count: moves.count(rule, @pasture),
     with_clover: moves.count_clover(rule, @pasture),
     rulings: @disputed.map(to => (to, can_reach(rule, @pasture, to))),
@@ -29,11 +29,11 @@ pub fn Note.answer(self, rule: Rule) -> Answer {
 }
 
 // Whether a theory agrees with all that the player was told about this note.
-pub fn Note.fits(self, theory: Rule, told: Answer) -> Bool { @answer(theory) == told }
+pub fn Note.fits(self, theory: Rule, told: Reading) -> Bool { @reading(theory) == told }
 
 // The notebook never turns a player away from a theory that would be accepted.
 pub proof fn right_theories_fit(note: Note, theory: Rule, truth: Rule) {
-  claim if judge.judge(theory, truth) is :accepted { note.fits(theory, note.answer(truth)) }
+  claim if judge.judge(theory, truth) is :accepted { note.fits(theory, note.reading(truth)) }
 }
 
 pub type Study {

@@ -4,11 +4,11 @@ test "a rejected theory stops fitting the notebook, even when its counts are rig
   truth = plain(:diagonal, :one)
   var study = Study()
   study.note_down(Pasture.empty())
-  expect study.notes[0].fits(study.theory, study.notes[0].answer(truth))
+  expect study.notes[0].fits(study.theory, study.notes[0].reading(truth))
 
   for _ in 0..2 { expect study.submit(truth) != :accepted }
   expect study.notes.size == 1 and study.notes[0].disputed.size == 1
-  told = study.notes[0].answer(truth)
+  told = study.notes[0].reading(truth)
   expect not study.notes[0].fits(study.theory, told)
   expect study.notes[0].fits(truth, told)
 }

@@ -15,7 +15,7 @@ import ../rules/study { Study }
 
 with test_tabs
 
-fn reply(tab: BrowserTab) -> Text {
+fn answer(tab: BrowserTab) -> Text {
   [nothing_else, another_fits].filter(words => tab.is_visible(words)).join(" ")
 }
 
@@ -33,25 +33,25 @@ test "asking leads from the Butterfoot's step to its slide, and keeps Sharp eye"
   expect is_offered(tab)
   tab.click(ask)
   offered = board_shown(tab)
-  expect reply(tab) == another_fits and (drawn(tab, "clover"), drawn(tab, "fence")) == ("d5", "")
+  expect answer(tab) == another_fits and (drawn(tab, "clover"), drawn(tab, "fence")) == ("d5", "")
   expect tab.is_visible(uncounted)
   expect tab.texts(css(".note .count")) == ["4", "3", "4"]
   expect theory(tab) == first_theory
 
   tab.click("Undo")
-  expect reply(tab) == "" and (drawn(tab, "clover"), drawn(tab, "fence")) == ("", "d6")
+  expect answer(tab) == "" and (drawn(tab, "clover"), drawn(tab, "fence")) == ("", "d6")
   tab.click(ask)
   expect board_shown(tab) == offered
   tab.click("Count")
   expect tab.is_visible("It goes against 1 of your notes.")
-  expect reply(tab) == "" and not is_offered(tab)
+  expect answer(tab) == "" and not is_offered(tab)
 
   fit(tab, "gait", "Until blocked")
   tab.click(ask)
-  expect reply(tab) == nothing_else and not tab.is_visible("You've found its rule")
+  expect answer(tab) == nothing_else and not tab.is_visible("You've found its rule")
   expect_sharp_eye(tab)
   tab.click("Study")
-  expect reply(tab) == "" and not is_offered(tab)
+  expect answer(tab) == "" and not is_offered(tab)
 }
 
 fn open_sure() -> BrowserTab {
@@ -60,7 +60,7 @@ fn open_sure() -> BrowserTab {
   fit(tab, "gait", "Any distance")
   expect not is_offered(tab)
   for label in ["Count", ask] { tab.click(label) }
-  expect reply(tab) == nothing_else
+  expect answer(tab) == nothing_else
   tab
 }
 
@@ -70,7 +70,7 @@ fn open_invited() -> BrowserTab {
   fit(tab, "heading", "Diagonally")
   fit(tab, "gait", "Any distance")
   tab.click(ask)
-  expect reply(tab) == another_fits
+  expect answer(tab) == another_fits
   tab
 }
 
@@ -79,7 +79,7 @@ test "one count makes sure of the Summit Shag, and two of the Catercorner" {
 
   tab = open_invited()
   for label in ["Count", ask] { tab.click(label) }
-  expect reply(tab) == nothing_else and tab.texts(css(".note .count")) == ["12", "12"]
+  expect answer(tab) == nothing_else and tab.texts(css(".note .count")) == ["12", "12"]
 }
 
 test "three sheep that have given the same count get the same pasture, whatever the shepherd told" {
@@ -94,11 +94,11 @@ test "three sheep that have given the same count get the same pasture, whatever 
     }
 
     tab.click(ask)
-    expect reply(tab) == another_fits and tab.texts(css(".note .count")) == ["8"]
+    expect answer(tab) == another_fits and tab.texts(css(".note .count")) == ["8"]
     pastures.add(board_shown(tab))
 
     fit(open_tab("/sheep/{id}"), "heading", "Uphill")
-    expect reply(tab) == ""
+    expect answer(tab) == ""
   }
 
   expect pastures.size == 1
@@ -106,7 +106,7 @@ test "three sheep that have given the same count get the same pasture, whatever 
 
 type Change = theory | notebook | solve
 
-test "a reply goes for good when any tab changes the theory or the notebook, or finds the rule" {
+test "an answer goes for good when any tab changes the theory or the notebook, or finds the rule" {
   set_time_limit(3m)
   tab = if each(false, true) { open_sure() } else { open_invited() }
   actor = if each(false, true) { tab } else { open_tab(tab.address()) }
@@ -123,19 +123,19 @@ test "a reply goes for good when any tab changes the theory or the notebook, or 
     }
   }
 
-  expect reply(tab) == ""
+  expect answer(tab) == ""
 }
 
-test "only the invitation goes with its pasture, and a clue ends neither reply" {
+test "only the invitation goes with its pasture, and a clue ends neither answer" {
   (sure, invited) = (open_sure(), open_invited())
   for tab in [sure, invited] {
     for label in ["Ask the shepherd", "Ask"] { tab.click(label) }
   }
 
-  expect (reply(sure), reply(invited)) == (nothing_else, another_fits)
+  expect (answer(sure), answer(invited)) == (nothing_else, another_fits)
   for target in [square("b1"), "Undo"] {
     for tab in [sure, invited] { tab.click(target) }
-    expect (reply(sure), reply(invited)) == (nothing_else, "")
+    expect (answer(sure), answer(invited)) == (nothing_else, "")
   }
 }
 
@@ -143,7 +143,7 @@ test "a tab that's behind doesn't vouch for a theory that another has changed" {
   tab = open_sure()
   fall_behind(tab, other => fit(other, "gait", "One square"))
   tab.click(ask)
-  expect reply(tab) == "" and tab.is_visible("It goes against 1 of your notes.")
+  expect answer(tab) == "" and tab.is_visible("It goes against 1 of your notes.")
 }
 
 test "every breed can be made sure of within thirty counts, which wins Sharp eye" {
@@ -156,10 +156,10 @@ test "every breed can be made sure of within thirty counts, which wins Sharp eye
   for counts in 1..=30 {
     for label in ["Count", ask] { tab.click(label) }
     expect tab.count(css(".note")) == counts
-    if reply(tab) != another_fits { break }
+    if answer(tab) != another_fits { break }
   }
 
-  expect reply(tab) == nothing_else
+  expect answer(tab) == nothing_else
   expect_sharp_eye(tab)
 }
 
@@ -192,7 +192,7 @@ test "a newcomer meets clover and the question in the guide, and beside each of 
 
 // A test's clock is simulated, so time this one with `stet profile`. Of 2,000 strays on the Moor,
 // this took the longest to be sure of.
-test "on the Moor, a notebook of over thirty notes gets its reply" {
+test "on the Moor, a notebook of over thirty notes gets its answer" {
   set_time_limit(3m)
   breed = breeds.find("stray-8396") else panic("it's a stray")
   var study = Study(), rng = random.new(1)
@@ -204,5 +204,5 @@ test "on the Moor, a notebook of over thirty notes gets its reply" {
   tab = open_saved("\{\"studies\":\{\"{breed.id}\":{json.encode(study)}}}", "/sheep/{breed.id}")
   expect tab.count(css(".note")) == study.notes.size
   tab.click(ask)
-  expect reply(tab) == nothing_else
+  expect answer(tab) == nothing_else
 }

@@ -8,12 +8,12 @@ import ../rules/board
 import ../rules/coat { Coat }
 import ../rules/pasture { Pasture }
 import ../rules/routes { Route }
-import ../rules/study { Answer }
+import ../rules/study { Reading }
 import ./workbench { Tool, Workbench }
 
-// `answer` is what the player has been told about this pasture, and `predicted` has the theory's
+// `reading` is what the player has been told about this pasture, and `predicted` has the theory's
 // moves in it.
-pub view Editor(edit bench: Workbench, coat: Coat, answer: Answer?, predicted: [Route]) {
+pub view Editor(edit bench: Workbench, coat: Coat, reading: Reading?, predicted: [Route]) {
   live pasture = @bench.pasture
   live contents = board.all_squares().map(square => {
     if square == @pasture.sheep { return "the sheep" }
@@ -39,9 +39,9 @@ pub view Editor(edit bench: Workbench, coat: Coat, answer: Answer?, predicted: [
     >
       <Shadow/>
       <Sheep coat={coat}/>
-      if answer is some(told) { <Bubble count={told.count}/> }
+      if reading is some(told) { <Bubble count={told.count}/> }
     </g>
-    if answer is some(told) {
+    if reading is some(told) {
       for (square, can_reach) in told.rulings key square {
         <Ruling square={square} can_reach={can_reach}/>
       }

@@ -7,7 +7,7 @@ import ../rules/board
 import ../rules/parts { Rule }
 import ../rules/pasture { Pasture }
 import ../rules/specimen { Findings, Specimen }
-import ../rules/study { Answer, Note, Removal }
+import ../rules/study { Note, Reading, Removal }
 
 table next_step(notes: Size) -> Str? {
   0    => "Each pasture that you count is kept here. A bare one makes a good start."
@@ -78,7 +78,7 @@ pub view Notebook(specimen: Specimen, findings: Findings, shown: Pasture, on.ope
   </section>
 }
 
-view NoteCard(number: Int, note: Note, told: Answer, theory: Rule, is_shown: Bool, on.open) {
+view NoteCard(number: Int, note: Note, told: Reading, theory: Rule, is_shown: Bool, on.open) {
   <button class="plain note" aria-current={is_shown} on.click={on.open()}>
     <span class="sr-only">"Note {number}: "</span>
     <Sketch pasture={note.pasture} told={told}/>
@@ -87,7 +87,7 @@ view NoteCard(number: Int, note: Note, told: Answer, theory: Rule, is_shown: Boo
       <span class="sr-only">", "</span>
       <span class="with-clover">"{told.with_clover} with clover"</span>
     }
-    if objection(told, note.answer(theory)) is some(words) {
+    if objection(told, note.reading(theory)) is some(words) {
       <span class="fit wrong"><Icon name={icons.x}/>{words}</span>
     } else {
       <span class="fit"><Icon name={icons.check}/>"fits"</span>
@@ -96,7 +96,7 @@ view NoteCard(number: Int, note: Note, told: Answer, theory: Rule, is_shown: Boo
 }
 
 // The first thing that the theory has wrong, if there is one.
-fn objection(told: Answer, predicted: Answer) -> Text? {
+fn objection(told: Reading, predicted: Reading) -> Text? {
   if predicted.count != told.count { return "your theory says {predicted.count}" }
   if predicted.with_clover != told.with_clover {
     return "your theory says {predicted.with_clover} with clover"
@@ -110,7 +110,7 @@ const four_leaves =
   "M -22 -22 a 23 23 0 1 1 44 0 a 23 23 0 1 1 0 44 a 23 23 0 1 1 -44 0 a 23 23 0 1 1 0 -44 z"
 
 // The figures would be smudges at this size, so a sketch uses plain shapes.
-view Sketch(pasture: Pasture, told: Answer) {
+view Sketch(pasture: Pasture, told: Reading) {
   <svg viewBox="0 0 {ground.width} {ground.width}" aria-hidden="true">
     <Grass/>
     for square in board.all_squares() {

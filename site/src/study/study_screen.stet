@@ -9,7 +9,7 @@ import ../rules/pasture { Pasture }
 import ../rules/rivals { Asked }
 import ../rules/routes { Route }
 import ../rules/specimen { Outcome, Specimen }
-import ../rules/study { Answer, Note }
+import ../rules/study { Note, Reading }
 import ./editor { Editor }
 import ./notebook { Notebook }
 import ./theory_card { TheoryCard }
@@ -55,12 +55,12 @@ pub view StudyScreen(specimen: Specimen, on.go_home) {
   var judged: (Rule, Outcome)? = none
 
   var asked: Asked? = none
-  live reply = @asked?.standing_reply(@study, @bench.pasture)
+  live answer = @asked?.standing_answer(@study, @bench.pasture)
 
   // The count is a secret until it's asked for.
-  live answer = @study.note_on(@bench.pasture).map(at => @findings.entries[at].told)
+  live reading = @study.note_on(@bench.pasture).map(at => @findings.entries[at].told)
   live predicted = moves.moves(@study.theory, @bench.pasture)
-  live prediction = Note { pasture: @bench.pasture }.answer(@study.theory)
+  live prediction = Note { pasture: @bench.pasture }.reading(@study.theory)
   live tracks: List<Route> = if @shows_tracks { @predicted } else { [] }
 
   // Just looking at a sheep saves nothing, or every stray that was passed over would be listed.
@@ -70,11 +70,11 @@ pub view StudyScreen(specimen: Specimen, on.go_home) {
     if @bench.pasture != @study.pasture() { progress.lay_out(specimen, @bench.pasture) }
   }
 
-  // A reply that has gone doesn't come back with an Undo.
-  task drop_old_reply {
-    restart on @reply
+  // An answer that has gone doesn't come back with an Undo.
+  task drop_old_answer {
+    restart on @answer
 
-    if @reply is none { @asked = none }
+    if @answer is none { @asked = none }
   }
 
   fn submit() {
@@ -111,7 +111,7 @@ pub view StudyScreen(specimen: Specimen, on.go_home) {
 
   fn ask() {
     @asked = progress.ask_for_rival(specimen)
-    if @asked?.reply is some(:count_this(pasture)) {
+    if @asked?.answer is some(:count_this(pasture)) {
       show(pasture)
 
       // A low window hasn't room for all of the bench.
@@ -125,12 +125,12 @@ pub view StudyScreen(specimen: Specimen, on.go_home) {
     aria-label="Lay out a pasture"
     on.keydown={if @listener.press(event, bench_commands) is some(shortcut) { run(shortcut) }}
   >
-    <Editor bench={edit @bench} coat={specimen.coat} answer={@answer} predicted={@tracks}/>
+    <Editor bench={edit @bench} coat={specimen.coat} reading={@reading} predicted={@tracks}/>
     <Counter
-      answer={@answer}
+      reading={@reading}
       predicted={@prediction}
       has_clover={@bench.pasture.has_clover()}
-      is_invited={@reply is some(:count_this(_))}
+      is_invited={@answer is some(:count_this(_))}
       on.count={progress.count(specimen, @bench.pasture)}
     />
   </section>
@@ -139,7 +139,7 @@ pub view StudyScreen(specimen: Specimen, on.go_home) {
       specimen={specimen}
       findings={@findings}
       shows_tracks={edit @shows_tracks}
-      is_sure={@reply == :nothing_else}
+      is_sure={@answer == :nothing_else}
       on.ask={ask()}
       on.submit={submit()}
       on.go_home={on.go_home()}
@@ -170,7 +170,7 @@ pub view StudyScreen(specimen: Specimen, on.go_home) {
 }
 
 // The button is never disabled, since that would drop the keyboard's focus as it's pressed.
-view Counter(answer: Answer?, predicted: Answer, has_clover: Bool, is_invited: Bool, on.count) {
+view Counter(reading: Reading?, predicted: Reading, has_clover: Bool, is_invited: Bool, on.count) {
   <div id="counter" class="counter">
     <p class="invitation" role="status">
       if is_invited {
@@ -179,7 +179,7 @@ view Counter(answer: Answer?, predicted: Answer, has_clover: Bool, is_invited: B
     </p>
     <div>
       <p role="status">
-        if answer is some(told) {
+        if reading is some(told) {
           "The sheep can reach " <strong>{told.count.with_noun("square", "squares")}</strong>
           if has_clover { ", " <strong>"{told.with_clover} with clover"</strong> }
           "."
@@ -199,7 +199,7 @@ view Counter(answer: Answer?, predicted: Answer, has_clover: Bool, is_invited: B
       </p>
     </div>
     <button
-      class.primary={answer is none}
+      class.primary={reading is none}
       data-tip="Each square counts once, however many ways lead there."
       data-tip-keys="C"
       on.click={on.count()}
