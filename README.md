@@ -266,7 +266,7 @@ also compare each shortest way with a separate search, which moves by the square
 | rules/specimen.stet | All that the study screen may know of a rule |
 | rules/rivals.stet | "Could it be anything else?", which uses candidates, survey and squares |
 | rules/forgetting.stet | Why no offer or answer outlasts a forgetting |
-| rules/ways.stet | What the claims mean by a way home |
+| rules/solutions.stet | What the claims mean by a way home |
 | rules/proofs/ | Why the solver finds the shortest way, and the search misses no rival |
 | progress.stet | What's saved |
 | layout.stet | The notices of unsaved play and lost progress, above every screen |

@@ -126,7 +126,7 @@ pub fn solve_butterfoot(tab: BrowserTab) {
 }
 
 // The clicks that then get its flock home in six moves.
-pub const butterfoot_way = "f3 f1 e2 e1 b1 f1 c1 b1 b7 c1 c7"
+pub const butterfoot_solution = "f3 f1 e2 e1 b1 f1 c1 b1 b7 c1 c7"
 
 // Only a breed whose rule has been found can be forgotten.
 pub fn forget_breed(tab: BrowserTab) {

@@ -1,7 +1,7 @@
 import random { Rng }
 import test_tabs { BrowserTab, css, open_tab, wait }
 import ../player {
-  butterfoot_way, drawn, fit, pick, solve_butterfoot, square, tally, test_and_go_home,
+  butterfoot_solution, drawn, fit, pick, solve_butterfoot, square, tally, test_and_go_home,
 }
 import ../tabs { come_back, go_away, saved_text }
 
@@ -36,7 +36,7 @@ test "the board shows the puzzle, and the chosen sheep's moves" {
 
 test "the flock gets home by stopping against each other, and then stays there" {
   tab = open_homecoming()
-  pick(tab, butterfoot_way.replace(" c1 c7", ""))
+  pick(tab, butterfoot_solution.replace(" c1 c7", ""))
   expect tally(tab) == ["1 of 2", "5", "6"]
   pick(tab, "c1 c7")
   expect tab.is_visible("Everyone's home!") and tab.is_disabled("Hint")

@@ -1,5 +1,5 @@
 import test_tabs { css, open_tab }
-import ../player { butterfoot_way, drawn, pick, ribbons_won, solve_butterfoot, tally }
+import ../player { butterfoot_solution, drawn, pick, ribbons_won, solve_butterfoot, tally }
 
 with test_tabs
 
@@ -7,7 +7,7 @@ test "a perfect game wins three ribbons, and leads on to the next breed" {
   tab = open_tab("/")
   solve_butterfoot(tab)
   expect ribbons_won(tab) == ["sharp_eye"]
-  pick(tab, butterfoot_way)
+  pick(tab, butterfoot_solution)
   expect ribbons_won(tab) == ["sharp_eye", "all_home", "shortest"]
   expect tab.is_visible("Home in 6 moves") and tab.is_visible("There's no shorter way.")
   tab.click("Meet the Clingwool")
@@ -18,12 +18,12 @@ test "a wrong theory and a long way round each cost their ribbon" {
   tab = open_tab("/sheep/butterfoot")
   tab.click("Test my theory")
   solve_butterfoot(tab)
-  pick(tab, "f1 f3 {butterfoot_way}")
+  pick(tab, "f1 f3 {butterfoot_solution}")
   expect ribbons_won(tab) == ["all_home"]
   expect tab.is_visible("Home in 8 moves") and tab.is_visible("It can be done in 6.")
 
   tab.click("Start over")
-  pick(tab, butterfoot_way)
+  pick(tab, butterfoot_solution)
   expect ribbons_won(tab) == ["all_home", "shortest"]
 }
 
@@ -33,7 +33,7 @@ test "a clue and a hint each cost their ribbon" {
   tab.click("Ask")
   solve_butterfoot(tab)
   tab.click("Hint")
-  pick(tab, butterfoot_way)
+  pick(tab, butterfoot_solution)
   expect ribbons_won(tab) == ["all_home"]
 }
 
@@ -59,7 +59,7 @@ test "the guide shows the ribbons, and only the rules that have been found" {
   expect tab.is_visible("Meet the Catercorner") and tab.count(css(".won")) == 0
   solve_butterfoot(tab)
   tab.click("Hint")
-  pick(tab, butterfoot_way)
+  pick(tab, butterfoot_solution)
   tab.click("Field guide")
   expect tab.texts(css(".score")) == ["1 of 12 flocks home, and 2 of 36 ribbons won"]
   expect tab.texts(css(".breed:has(.won) h3")) == ["Butterfoot"]

@@ -3,7 +3,7 @@ import ./board { Field, Square, Tile }
 import ./moves
 import ./parts { Rule }
 import ./pasture { Pasture }
-import ./ways
+import ./solutions
 
 pub data Move { from: Square, to: Square }
 
@@ -46,7 +46,7 @@ pub fn Flock.around(self, sheep: Square) -> Pasture {
 }
 
 pub fn Flock.allows(self, rule: Rule, move: Move) -> Bool {
-  claim result == ways.is_allowed(rule, @field, @squares, move)
+  claim result == solutions.is_allowed(rule, @field, @squares, move)
 
   @squares.has(move.from) and moves.can_reach(rule, @around(move.from), move.to)
 }
@@ -72,9 +72,9 @@ pub fn Flock.after(self, rule: Rule, move: Move) -> Flock {
 }
 
 // The flock once each of the moves has been tried in turn.
-pub spec fn Flock.after_all(self, rule: Rule, way: [Move]) -> Flock {
-  last = way.last() else return self
-  @after_all(rule, way[..way.size - 1]).after(rule, last)
+pub spec fn Flock.after_all(self, rule: Rule, tried: [Move]) -> Flock {
+  last = tried.last() else return self
+  @after_all(rule, tried[..tried.size - 1]).after(rule, last)
 }
 
 pub fn Flock.count_in(self, fold: [Square]) -> Int { @squares.count(square => fold.has(square)) }

@@ -3,8 +3,8 @@
 import json { Json }
 import ./flock { Flock, Move }
 import ./puzzle { Puzzle }
+import ./solutions
 import ./solver
-import ./ways
 
 pub type Journey {
   pub readonly moves: List<Move> = [],
@@ -80,9 +80,11 @@ pub fn Journey.make(edit self, puzzle: Puzzle, move: Move) -> Bool {
 
   // Nobody wins the Shortest way ribbon when there's a shorter way.
   claim if @has_found_shortest and not old @has_found_shortest {
-    every way: List<Move> {
-      if ways.is_way_home(way, puzzle.rule, puzzle.start.field, puzzle.start.squares, puzzle.fold) {
-        @moves.size <= way.size
+    every other: List<Move> {
+      if solutions.is_solution(
+        other, puzzle.rule, puzzle.start.field, puzzle.start.squares, puzzle.fold,
+      ) {
+        @moves.size <= other.size
       }
     }
   }
@@ -140,7 +142,7 @@ pub fn Journey.bring_back(edit self, abandoned: Abandoned) {
   @revision += 1
 }
 
-// The first move of a shortest way home, or none if the flock is home or can't get there.
+// The first move of a shortest solution, or none if the flock is home or can't get there.
 pub fn Journey.hint(edit self, puzzle: Puzzle) -> Move? {
   claim @moves == old @moves and @was_helped == (old @was_helped or result is not none)
 
@@ -148,14 +150,14 @@ pub fn Journey.hint(edit self, puzzle: Puzzle) -> Move? {
   claim match result {
     some(hinted) => any best: List<Move> {
       best.first() == hinted
-        and ways.is_shortest(best, puzzle.rule, now.field, now.squares, puzzle.fold)
+        and solutions.is_shortest(best, puzzle.rule, now.field, now.squares, puzzle.fold)
     }
     none => now.is_in(puzzle.fold)
-      or not ways.can_get_home(puzzle.rule, now.field, now.squares, puzzle.fold)
+      or not solutions.can_get_home(puzzle.rule, now.field, now.squares, puzzle.fold)
   }
 
-  way = try solver.shortest_way(puzzle.rule, @flock(puzzle), puzzle.fold)
-  move = try way.first()
+  solution = try solver.shortest_solution(puzzle.rule, @flock(puzzle), puzzle.fold)
+  move = try solution.first()
   @was_helped = true
   @revision += 1
   move

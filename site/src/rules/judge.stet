@@ -96,6 +96,6 @@ fn pasture_for(route: Route, others: [Route], sheep: Square) -> Pasture? {
     }
   }
 
-  rivals = others.filter(rival => rival.to == route.to)
-  Pasture(try search.field_blocking(rivals, route.bans + routes.only(sheep, :grass)), sheep)
+  to_block = others.filter(other => other.to == route.to)
+  Pasture(try search.field_blocking(to_block, route.bans + routes.only(sheep, :grass)), sheep)
 }

@@ -3,8 +3,8 @@ import ./board { Square }
 import ./flock { Flock, Move }
 import ./parts { Rule }
 import ./pasture
+import ./solutions { is_solution }
 import ./solver
-import ./ways { is_way_home }
 
 pub type Puzzle {
   pub readonly rule: Rule,
@@ -13,15 +13,15 @@ pub type Puzzle {
   pub readonly solution: List<Move>,
 }
   claim brings_home(@solution, @rule, @start, @fold)
-  claim ways.is_shortest(@solution, @rule, @start.field, @start.squares, @fold)
+  claim solutions.is_shortest(@solution, @rule, @start.field, @start.squares, @fold)
 
 // Plays the moves in turn, just as a player's are played.
 fn brings_home(solution: [Move], rule: Rule, take flock: Flock, fold: [Square]) -> Bool {
-  claim result == is_way_home(solution, rule, (old flock).field, (old flock).squares, fold)
+  claim result == is_solution(solution, rule, (old flock).field, (old flock).squares, fold)
 
   for at, move in solution {
-    invariant is_way_home(solution, rule, flock.field, (old flock).squares, fold)
-      == is_way_home(solution[at..], rule, flock.field, flock.squares, fold)
+    invariant is_solution(solution, rule, flock.field, (old flock).squares, fold)
+      == is_solution(solution[at..], rule, flock.field, flock.squares, fold)
 
     if not flock.make(rule, move) { return false }
   }
@@ -36,10 +36,10 @@ pub fn Puzzle.new(rule: Rule, take start: Flock, take fold: List<Square>) -> Puz
   }
 
   claim if result is none {
-    not ways.can_get_home(rule, (old start).field, (old start).squares, old fold)
+    not solutions.can_get_home(rule, (old start).field, (old start).squares, old fold)
   }
 
-  solution = try solver.shortest_way(rule, start, fold)
+  solution = try solver.shortest_solution(rule, start, fold)
   if not brings_home(solution, rule, start, fold) { return none }
   Puzzle { rule, start, fold, solution }
 }
@@ -60,7 +60,7 @@ pub fn Puzzle.from_map(rule: Rule, map: Str) -> Puzzle? {
   claim if result is none and pasture.field_from(pasture.symbols_in(map)) is some(field) {
     sheep = pasture.squares_marked(pasture.symbols_in(map), 'S')
     fold = pasture.squares_marked(pasture.symbols_in(map), 'H')
-    not ways.can_get_home(rule, field, sheep, fold)
+    not solutions.can_get_home(rule, field, sheep, fold)
   }
 
   symbols = pasture.symbols_in(map)

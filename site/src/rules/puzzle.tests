@@ -39,7 +39,7 @@ test "sheep can't start on a fence, or on each other" {
   expect Flock(field, [1, 2, 1]) is none
 }
 
-test "the solver's way is never longer than one found by wandering" (rule: Rule, seed: u32) {
+test "the solver's solution is never longer than one found by wandering" (rule: Rule, seed: u32) {
   var rng = random.new(seed)
   field = helpers.random_pasture(edit rng).field
   start = Flock(field, rng.sample(board.all_squares().filter(at => field[at] == :grass), 2))

@@ -26,32 +26,32 @@ fn obstacle_for(square: Square, bans: [Ban]) -> Tile? {
   none
 }
 
-// Returns a field that obeys the bans and blocks every rival, or none if there's no such field.
-pub fn field_blocking(rivals: [Route], bans: [Ban]) -> Field? {
+// Returns a field that obeys the bans and blocks every one of these routes, if any field does.
+pub fn field_blocking(to_block: [Route], bans: [Ban]) -> Field? {
   decreases freedom(bans, board.square_count)
   claim terminates
   claim if result is some(field) {
-    obeys(field, bans) and rivals.all(it => not it.is_open(field))
+    obeys(field, bans) and to_block.all(it => not it.is_open(field))
   }
 
   claim if result is none {
     every field: Field {
-      not obeys(field, bans) or rivals.any(it => it.is_open(field))
+      not obeys(field, bans) or to_block.any(it => it.is_open(field))
     }
   }
 
   field = try plainest_field(bans)
 
-  // Any open rival would do, but the one with the fewest weak points makes the search shortest.
-  open = rivals.filter(rival => rival.is_open(field))
-  rival = open.min_by(it => it.bans.count(ban => not bans.has(ban))) else return field
+  // Any open route would do, but the one with the fewest weak points makes the search shortest.
+  open = to_block.filter(route => route.is_open(field))
+  route = open.min_by(it => it.bans.count(ban => not bans.has(ban))) else return field
 
   // To block a route is to break one of its bans, so each is tried in turn.
-  for at, broken in rival.bans {
+  for at, broken in route.bans {
     invariant every other: Field {
       not obeys(other, bans)
-        or obeys(other, rival.bans[..at])
-        or rivals.any(it => it.is_open(other))
+        or obeys(other, route.bans[..at])
+        or to_block.any(it => it.is_open(other))
     }
 
     if bans.has(broken) { continue }
@@ -60,7 +60,7 @@ pub fn field_blocking(rivals: [Route], bans: [Ban]) -> Field? {
     // That bans the tile which is there now, so the search can't go on for ever.
     spec added = Ban { square: broken.square, tile: field[broken.square] }
     proof bans_narrow(bans, forced, added, board.square_count)
-    if field_blocking(rivals, bans + forced) is some(found) { return found }
+    if field_blocking(to_block, bans + forced) is some(found) { return found }
   }
 
   none

@@ -3,8 +3,8 @@ import ./board { Field, Square, Tile }
 import ./flock { Flock, Move }
 import ./parts { Rule }
 import ./routes { Route }
-import ./ways {
-  are_alike, are_home, has_open_route, is_allowed, is_way_home, moved, order_is_ignored,
+import ./solutions {
+  are_alike, are_home, has_open_route, is_allowed, is_solution, moved, order_is_ignored,
 }
 
 part proofs/solver
@@ -97,39 +97,46 @@ fn open_moves(routes_at: [List<Route>], take field: Field, squares: [Square]) ->
 }
 
 // The fewest moves that bring every sheep into the fold, or none if that can't be done.
-pub fn shortest_way(rule: Rule, start: Flock, fold: [Square]) -> List<Move>? {
+pub fn shortest_solution(rule: Rule, start: Flock, fold: [Square]) -> List<Move>? {
   claim match result {
-    some(it) => ways.is_shortest(it, rule, start.field, start.squares, fold)
-    none => not ways.can_get_home(rule, start.field, start.squares, fold)
+    some(it) => solutions.is_shortest(it, rule, start.field, start.squares, fold)
+    none => not solutions.can_get_home(rule, start.field, start.squares, fold)
   }
 
   visits = explore(rule, start, squares => squares.all(square => fold.has(square)))
   var at = visits.size - 1
   spec last = visits[at]
   prove every other: List<Move> {
-    if is_way_home(other, rule, start.field, start.squares, fold) {
+    if is_solution(other, rule, start.field, start.squares, fold) {
       are_home(last.squares, fold) and last.moves_taken <= other.size
     }
   } by {
     order_is_ignored(other, rule, start.field, start.squares, visits[0].squares, fold)
-    no_way_is_missed(other, visits[0], visits, rule, start.field, fold)
+    no_solution_is_missed(other, visits[0], visits, rule, start.field, fold)
   }
 
   if not visits[at].squares.all(square => fold.has(square)) { return none }
 
-  var way = List<Move>()
+  var backward = List<Move>()
   while visits[at].arrival is some((earlier, move)) {
-    invariant 0 <= at < visits.size and way.size + visits[at].moves_taken == last.moves_taken
-    invariant is_way_home(way.reversed(), rule, start.field, visits[at].squares, fold)
+    invariant 0 <= at < visits.size and backward.size + visits[at].moves_taken == last.moves_taken
+    invariant is_solution(backward.reversed(), rule, start.field, visits[at].squares, fold)
 
-    spec rest = way.reversed()
+    spec rest = backward.reversed()
     spec landed = moved(visits[earlier].squares, move)
     proof order_is_ignored(rest, rule, start.field, visits[at].squares, landed, fold)
-    way.push(move)
-    prove way.reversed()[0] == move and way.reversed()[1..] == rest
+    backward.push(move)
+    prove backward.reversed()[0] == move and backward.reversed()[1..] == rest
     at = earlier
   }
 
-  proof order_is_ignored(way.reversed(), rule, start.field, visits[at].squares, start.squares, fold)
-  way.reversed()
+  proof order_is_ignored(
+    backward.reversed(),
+    rule,
+    start.field,
+    visits[at].squares,
+    start.squares,
+    fold,
+  )
+  backward.reversed()
 }

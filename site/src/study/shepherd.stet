@@ -10,13 +10,13 @@ pub view Shepherd(specimen: Specimen, study: Study, clue: Clue?) {
 
   fn ask() {
     if study.is_unaided() {
-      is_sure = await dialog.confirm(
+      is_confirmed = await dialog.confirm(
         "Ask the shepherd?",
         detail: "You'll be told one part of the rule, but you won't win the Sharp eye ribbon for this breed.",
         accept: "Ask",
       )
 
-      if not is_sure { return }
+      if not is_confirmed { return }
     }
 
     progress.take_clue(specimen)

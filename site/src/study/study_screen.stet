@@ -139,7 +139,7 @@ pub view StudyScreen(specimen: Specimen, on.go_home) {
       specimen={specimen}
       findings={@findings}
       shows_tracks={edit @shows_tracks}
-      is_sure={@answer == :nothing_else}
+      nothing_else_fits={@answer == :nothing_else}
       on.ask={ask()}
       on.submit={submit()}
       on.go_home={on.go_home()}

@@ -8,12 +8,12 @@ import ../rules/wording
 import ./builder { Builder }
 import ./shepherd { Shepherd }
 
-// `is_sure` says that the player has asked, and that nothing else fits.
+// `nothing_else_fits` is true only once the player has asked.
 pub view TheoryCard(
   specimen: Specimen,
   findings: Findings,
   edit shows_tracks: Bool,
-  is_sure: Bool,
+  nothing_else_fits: Bool,
   on.ask,
   on.submit,
   on.go_home,
@@ -70,7 +70,7 @@ pub view TheoryCard(
         <div class="doubt">
           <button on.click={on.ask()}>"Could it be anything else?"</button>
           <p role="status">
-            if is_sure { "Nothing else fits your notebook." }
+            if nothing_else_fits { "Nothing else fits your notebook." }
           </p>
         </div>
       }
@@ -80,14 +80,14 @@ pub view TheoryCard(
 }
 
 fn forget(specimen: Specimen) {
-  is_sure = await dialog.confirm(
+  is_confirmed = await dialog.confirm(
     "Forget the {specimen.name}?",
     detail: "Its notes, its rule and its ribbons will be gone, and you can study it afresh.",
     accept: "Forget",
     is_destructive: true,
   )
 
-  if is_sure { progress.forget(specimen) }
+  if is_confirmed { progress.forget(specimen) }
 }
 
 view Agreement(entries: [Entry], theory: Rule) {

@@ -1,4 +1,4 @@
-// Why the search finds a shortest way home.
+// Why the search finds a shortest solution.
 part of solver
 
 // The first visit is the start, and each other is one allowed move on from an earlier one.
@@ -60,28 +60,28 @@ spec fn miss_nothing(visits: [Visit], ends_at_goal: Bool, rule: Rule, field: Fie
   }
 }
 
-// A way home from any visit can be followed from one visit to the next, so it's no shorter than the
-// way to the last.
-proof fn no_way_is_missed(
-  way: [Move],
+// A solution from any visit can be followed from one visit to the next, so it takes no fewer moves
+// than the last visit did.
+proof fn no_solution_is_missed(
+  moves: [Move],
   from: Visit,
   visits: [Visit],
   rule: Rule,
   field: Field,
   fold: [Square],
 ) {
-  require visits.has(from) and is_way_home(way, rule, field, from.squares, fold)
+  require visits.has(from) and is_solution(moves, rule, field, from.squares, fold)
   require every at in 0..visits.size - 1 { not are_home(visits[at].squares, fold) }
   require miss_nothing(visits, are_home(visits[visits.size - 1].squares, fold), rule, field)
-  decreases way.size
+  decreases moves.size
   claim are_home(visits[visits.size - 1].squares, fold)
-  claim visits[visits.size - 1].moves_taken <= from.moves_taken + way.size
+  claim visits[visits.size - 1].moves_taken <= from.moves_taken + moves.size
 
-  first = way.first() else return
+  first = moves.first() else return
   landed = moved(from.squares, first)
   near = visits.filter(it => it.moves_taken <= from.moves_taken + 1)
   if near.first_where(it => are_alike(it.squares, landed)) is some(next) {
-    order_is_ignored(way[1..], rule, field, landed, next.squares, fold)
-    no_way_is_missed(way[1..], next, visits, rule, field, fold)
+    order_is_ignored(moves[1..], rule, field, landed, next.squares, fold)
+    no_solution_is_missed(moves[1..], next, visits, rule, field, fold)
   }
 }

@@ -1,5 +1,6 @@
-// What the claims mean by a way home. None of this runs. It's proved to agree with the moves that a
-// player makes, in flock.stet, and with those that are searched, in solver.stet.
+// What the claims mean by a homecoming's solution, which the page calls a way home. None of this
+// runs. It's proved to agree with the moves that a player makes, in flock.stet, and with those that
+// are searched, in solver.stet.
 import ./board { Field, Square, Tile }
 import ./flock { Move }
 import ./parts { Rule }
@@ -33,38 +34,38 @@ pub spec fn are_alike(sheep: [Square], others: [Square]) -> Bool {
 pub spec fn are_home(sheep: [Square], fold: [Square]) -> Bool { sheep.all(it => fold.has(it)) }
 
 // Whether each move is allowed in its turn, and the last leaves every sheep in the fold.
-pub spec fn is_way_home(
-  way: [Move],
+pub spec fn is_solution(
+  moves: [Move],
   rule: Rule,
   field: Field,
   sheep: [Square],
   fold: [Square],
 ) -> Bool {
-  decreases way.size
+  decreases moves.size
 
-  first = way.first() else return are_home(sheep, fold)
+  first = moves.first() else return are_home(sheep, fold)
   is_allowed(rule, field, sheep, first)
-    and is_way_home(way[1..], rule, field, moved(sheep, first), fold)
+    and is_solution(moves[1..], rule, field, moved(sheep, first), fold)
 }
 
 pub spec fn can_get_home(rule: Rule, field: Field, sheep: [Square], fold: [Square]) -> Bool {
-  any way: List<Move> { is_way_home(way, rule, field, sheep, fold) }
+  any moves: List<Move> { is_solution(moves, rule, field, sheep, fold) }
 }
 
 pub spec fn is_shortest(
-  way: [Move],
+  moves: [Move],
   rule: Rule,
   field: Field,
   sheep: [Square],
   fold: [Square],
 ) -> Bool {
-  is_way_home(way, rule, field, sheep, fold) and every other: List<Move> {
-    if is_way_home(other, rule, field, sheep, fold) { way.size <= other.size }
+  is_solution(moves, rule, field, sheep, fold) and every other: List<Move> {
+    if is_solution(other, rule, field, sheep, fold) { moves.size <= other.size }
   }
 }
 
 pub proof fn order_is_ignored(
-  way: [Move],
+  moves: [Move],
   rule: Rule,
   field: Field,
   sheep: [Square],
@@ -72,10 +73,11 @@ pub proof fn order_is_ignored(
   fold: [Square],
 ) {
   require are_alike(sheep, others)
-  decreases way.size
-  claim is_way_home(way, rule, field, sheep, fold) == is_way_home(way, rule, field, others, fold)
+  decreases moves.size
+  claim is_solution(moves, rule, field, sheep, fold)
+    == is_solution(moves, rule, field, others, fold)
 
-  if way.first() is some(first) {
-    order_is_ignored(way[1..], rule, field, moved(sheep, first), moved(others, first), fold)
+  if moves.first() is some(first) {
+    order_is_ignored(moves[1..], rule, field, moved(sheep, first), moved(others, first), fold)
   }
 }
