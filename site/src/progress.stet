@@ -214,7 +214,7 @@ fn step_theory(id: Str, step: pure fn(edit TheorySteps, edit Study)) {
 }
 
 // A study that's lost and begun again could come to the same theory and revision as it had before.
-fn drop_stale_steps() { @steps.retain((id, it) => it.lead_to(saved_study(id))) }
+fn drop_stale_steps() { @steps.retain((id, it) => it.applies_to(saved_study(id))) }
 
 // Nothing is saved. It's none if another tab has meanwhile left nothing to ask.
 pub fn ask_for_rival(specimen: Specimen) -> Asked? {

@@ -22,7 +22,7 @@ pub view HomecomingScreen(breed: Breed) {
   live puzzle = breed.homecoming()
   live study = progress.study_of(breed)
   live journey = @study.journey
-  live can_bring_back = @abandoned is some(it) and @journey.can_bring_back(it)
+  live can_bring_back = @abandoned is some(it) and it.applies_to(@journey)
   live flock = @journey.flock(@puzzle)
   live is_home = @flock.is_in(@puzzle.fold)
   live chosen_square = @flock.squares[@chosen]

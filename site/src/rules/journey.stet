@@ -2,6 +2,7 @@
 // found by playing them, so nothing that's saved can put a sheep where its rule couldn't.
 import json { Json }
 import ./flock { Flock, Move }
+import ./offers { Version }
 import ./puzzle { Puzzle }
 import ./solutions
 import ./solver
@@ -14,7 +15,7 @@ pub type Journey {
   pub readonly has_come_home: Bool = false,
   pub readonly has_found_shortest: Bool = false,
 
-  // How often the journey has changed, by which a tab can tell that another has been at it.
+  // How often it has changed, by which a tab can tell that its offer has ended (offers.stet).
   pub readonly revision: Size = 0,
 }
   // A ribbon is never taken away, and only a move can win one.
@@ -34,14 +35,24 @@ pub type Journey {
 
 pub Journey is Json
 
-// What starting over dropped, and the revision that it left. It isn't saved.
-pub type Abandoned { moves: List<Move>, was_helped: Bool, revision: Size }
+// All that starting over drops.
+data Attempt { moves: List<Move> = [], was_helped: Bool = false }
+
+// The offer to undo "Start over". It has the attempt from before, and the journey that was left.
+pub type Abandoned { before: Attempt, journey: Version<Attempt> }
+  claim @journey.value == Attempt {}
+
+pub fn Abandoned.applies_to(self, journey: Journey) -> Bool { @journey == journey.version() }
 
 pub fn Journey.new(first_revision: Size = 0) -> Journey {
   claim result.moves.is_empty() and result.revision == first_revision
   claim not (result.was_helped or result.has_come_home or result.has_found_shortest)
 
   Journey { revision: first_revision }
+}
+
+fn Journey.version(self) -> Version<Attempt> {
+  Version { value: Attempt { moves: @moves, was_helped: @was_helped }, revision: @revision }
 }
 
 pub fn Journey.is_at_same_point(self, other: Journey) -> Bool {
@@ -111,34 +122,29 @@ pub fn Journey.undo(edit self) {
 pub fn Journey.start_over(edit self) -> ignorable Abandoned? {
   claim @moves.is_empty() and not @was_helped
   claim match result {
-    some(it) => it.moves == old @moves and it.was_helped == old @was_helped and @can_bring_back(it)
+    some(it) => it.before.moves == old @moves
+      and it.before.was_helped == old @was_helped
+      and it.applies_to(self)
     none => identical(self, old self)
   }
 
   if @is_fresh() { return none }
   @revision += 1
-  Abandoned {
-    moves: replace(edit @moves, []),
-    was_helped: replace(edit @was_helped, false),
-    revision: @revision,
-  }
-}
-
-pub fn Journey.can_bring_back(self, abandoned: Abandoned) -> Bool {
-  @revision == abandoned.revision and @is_fresh()
+  before = Attempt { moves: replace(edit @moves, []), was_helped: replace(edit @was_helped, false) }
+  Abandoned { before, journey: @version() }
 }
 
 pub fn Journey.bring_back(edit self, abandoned: Abandoned) {
-  claim if (old self).can_bring_back(abandoned) {
-    @moves == abandoned.moves and @was_helped == abandoned.was_helped
+  claim if abandoned.applies_to(old self) {
+    @moves == abandoned.before.moves and @was_helped == abandoned.before.was_helped
   }
 
   // No move or hint since starting over is lost, whichever tab it came from.
-  claim if old @revision != abandoned.revision { identical(self, old self) }
+  claim if old @revision != abandoned.journey.revision { identical(self, old self) }
 
-  if not @can_bring_back(abandoned) { return }
-  @moves = abandoned.moves
-  @was_helped = abandoned.was_helped
+  if not abandoned.applies_to(self) { return }
+  @moves = abandoned.before.moves
+  @was_helped = abandoned.before.was_helped
   @revision += 1
 }
 

@@ -5,6 +5,7 @@ import ./breed { Region }
 import ./candidates { Shortlist, fits_notebook, rule_of }
 import ./judge { Dispute }
 import ./moves
+import ./offers { Version }
 import ./parts { Rule }
 import ./pasture { Pasture }
 import ./reach { move_alike, total, with_clover }
@@ -129,30 +130,16 @@ fn telling_apart(theory: Rule, rival: Rule, dispute: Dispute) -> Pasture {
   pasture
 }
 
-// An answer, with what it was about. It isn't saved.
-pub type Asked {
-  pub readonly answer: Answer,
-  theory: Rule,
-  revision: Size,
-  notes: List<Note>,
-  notebook_revision: Size,
-}
+// An answer is an offer too, though there's nothing to take up. It has what it was about.
+pub type Asked { pub readonly answer: Answer, theory: Version<Rule>, notebook: Version<List<Note>> }
 
 pub fn Asked.new(answer: Answer, study: Study) -> Asked {
-  Asked {
-    answer,
-    theory: study.theory,
-    revision: study.revision,
-    notes: study.notes,
-    notebook_revision: study.notebook_revision,
-  }
+  Asked { answer, theory: study.theory_version(), notebook: study.notebook_version() }
 }
 
-// The answer, for as long as it applies. `shown` is the pasture that's on the board.
-pub fn Asked.standing_answer(self, study: Study, shown: Pasture) -> Answer? {
-  if study.is_solved { return none }
-  if study.notes != @notes or study.notebook_revision != @notebook_revision { return none }
-  if study.theory != @theory or study.revision != @revision { return none }
-  if @answer is :count_this(pasture) and pasture != shown { return none }
-  @answer
+// `shown` is the pasture that's on the board.
+pub fn Asked.applies_to(self, study: Study, shown: Pasture) -> Bool {
+  if study.is_solved { return false }
+  if @answer is :count_this(pasture) and pasture != shown { return false }
+  @theory == study.theory_version() and @notebook == study.notebook_version()
 }

@@ -4,6 +4,7 @@ import ./board { Square }
 import ./journey { Journey }
 import ./judge { Dispute, Verdict }
 import ./moves { can_reach }
+import ./offers { Version }
 import ./parts { Rule }
 import ./pasture { Pasture }
 
@@ -48,10 +49,8 @@ pub type Study {
   // The pasture that was last laid out, which may not have been counted.
   pub readonly layout: Pasture? = none,
 
-  // How often the theory has changed, by which a tab can tell that another has been at it.
-  pub readonly revision: Size = 0,
-
-  // The same for the notebook.
+  // How often each has changed, by which a tab can tell that its offer has ended (offers.stet).
+  pub readonly theory_revision: Size = 0,
   pub readonly notebook_revision: Size = 0,
 
   // A rejection still counts as help once its note has gone.
@@ -76,7 +75,8 @@ pub type Study {
 
   // No change to the theory goes uncounted.
   claim every method {
-    @revision >= old @revision and (@theory == old @theory or @revision > old @revision)
+    @theory_revision >= old @theory_revision
+      and (@theory == old @theory or @theory_revision > old @theory_revision)
   }
 
   // Every change to the notebook is counted, and nothing else is.
@@ -97,29 +97,39 @@ spec fn keeps_notes(before: [Note], after: [Note]) -> Bool {
 
 spec fn has_dispute(notes: [Note]) -> Bool { notes.any(note => not note.disputed.is_empty()) }
 
-pub Study is Json
+pub Study is Json { theory_revision as "revision" }
 
-// The notebook on either side of a removal, and the revision that it left. It isn't saved.
-pub type Removal { before: List<Note>, after: List<Note>, notebook_revision: Size }
-  claim @after.size < @before.size and every note in @after { @before.has(note) }
+// The offer to put a note back. It has the notes from before, and the notebook that was left.
+pub type Removal { before: List<Note>, notebook: Version<List<Note>> }
+  claim @notebook.value.size < @before.size and every note in @notebook.value { @before.has(note) }
+
+pub fn Removal.applies_to(self, study: Study) -> Bool { @notebook == study.notebook_version() }
 
 pub fn Study.new(first_revision: Size = 0) -> Study {
   claim result.notes.is_empty() and result.clues == 0 and not result.is_solved
 
   Study {
-    revision: first_revision,
+    theory_revision: first_revision,
     notebook_revision: first_revision,
     journey: Journey(first_revision: first_revision),
   }
 }
 
+pub fn Study.theory_version(self) -> Version<Rule> {
+  Version { value: @theory, revision: @theory_revision }
+}
+
+pub fn Study.notebook_version(self) -> Version<List<Note>> {
+  Version { value: @notes, revision: @notebook_revision }
+}
+
 // A study that takes this one's place begins here, so that no revision ever comes round again.
 pub fn Study.unused_revision(self) -> Size {
-  max(@revision, max(@notebook_revision, @journey.revision)) + 1
+  max(@theory_revision, max(@notebook_revision, @journey.revision)) + 1
 }
 
 pub spec fn Study.is_past(self, earlier: Study) -> Bool {
-  @revision > earlier.revision
+  @theory_revision > earlier.theory_revision
     and @notebook_revision > earlier.notebook_revision
     and @journey.revision > earlier.journey.revision
 }
@@ -170,7 +180,7 @@ pub fn Study.note_down(edit self, pasture: Pasture) -> ignorable Size {
 pub fn Study.remove_note(edit self, pasture: Pasture) -> Removal? {
   claim @notes == (old @notes).filter(note => note.pasture != pasture)
   claim match result {
-    some(it) => it.before == old @notes and @can_put_back(it)
+    some(it) => it.before == old @notes and it.applies_to(self)
     none => identical(self, old self)
   }
 
@@ -193,23 +203,18 @@ pub fn Study.remove_note(edit self, pasture: Pasture) -> Removal? {
   before = copy @notes
   @notes.retain(note => note.pasture != pasture)
   @notebook_revision += 1
-  Removal { before, after: @notes, notebook_revision: @notebook_revision }
-}
-
-// This is false once the notebook has changed, even if it has been changed back.
-pub fn Study.can_put_back(self, removal: Removal) -> Bool {
-  @notebook_revision == removal.notebook_revision and @notes == removal.after
+  Removal { before, notebook: @notebook_version() }
 }
 
 pub fn Study.put_back(edit self, removal: Removal) {
-  claim if (old self).can_put_back(removal) { @notes == removal.before }
-  claim @is_alike_but_for_notes(old self) and not @can_put_back(removal)
+  claim if removal.applies_to(old self) { @notes == removal.before }
+  claim @is_alike_but_for_notes(old self) and not removal.applies_to(self)
 
   // No note is lost, and no change since the removal is undone, whichever tab it came from.
   claim every note in old @notes { @notes.has(note) }
-  claim if old @notebook_revision != removal.notebook_revision { identical(self, old self) }
+  claim if old @notebook_revision != removal.notebook.revision { identical(self, old self) }
 
-  if not @can_put_back(removal) { return }
+  if not removal.applies_to(self) { return }
   @notes = removal.before
   @notebook_revision += 1
 }
@@ -230,17 +235,17 @@ fn after_removal_and_putting_back(study: Study, pasture: Pasture) -> Study {
 }
 
 pub spec fn Study.is_alike_but_for_theory(self, other: Study) -> Bool {
-  identical(self, Study { ..other, theory: @theory, revision: @revision })
+  identical(self, Study { ..other, theory: @theory, theory_revision: @theory_revision })
 }
 
 pub fn Study.set_theory(edit self, theory: Rule) {
   claim @is_alike_but_for_theory(old self)
   claim @is_solved or @theory == theory
-  claim if @theory == old @theory { @revision == old @revision }
+  claim if @theory == old @theory { @theory_revision == old @theory_revision }
 
   if @is_solved or theory == @theory { return }
   @theory = theory
-  @revision += 1
+  @theory_revision += 1
 }
 
 pub fn Study.take_clue(edit self) {

@@ -68,7 +68,7 @@ test "of two tabs, each can put back just its own removal, until the notebook ch
     }
 
     for tab, removal in removals {
-      expect (removal is some(it) and study.can_put_back(it)) == (offer.map(it => it.0) == tab)
+      expect (removal is some(it) and it.applies_to(study)) == (offer.map(it => it.0) == tab)
     }
 
     expect study.is_unaided() == not was_rejected

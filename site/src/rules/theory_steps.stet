@@ -1,28 +1,26 @@
-// The changes that one tab has made to a theory, and can take back. They aren't saved.
+// The changes that one tab has made to a theory, and can take back.
 import extra/undo { History }
+import ./offers { Version }
 import ./parts { Rule }
 import ./ribbons { Ribbon }
 import ./slots { Change }
 import ./study { Study }
 
-// `theory` and `revision` are the study's, as these steps left them.
-pub type TheorySteps { history: History<Rule>, theory: Rule, revision: Size }
+// The offer to undo a change. It has the theories from before, and the one that was left.
+pub type TheorySteps { history: History<Rule>, theory: Version<Rule> }
   claim @history.max_steps == Size.largest()
 
 pub fn TheorySteps.new(study: Study) -> TheorySteps {
-  claim result.lead_to(study) and not result.can_undo(study)
+  claim result.applies_to(study) and not result.can_undo(study)
 
   history = History<Rule>.new(max_steps: Size.largest())
-  TheorySteps { history, theory: study.theory, revision: study.revision }
+  TheorySteps { history, theory: study.theory_version() }
 }
 
-// This is false once anything else has changed the theory, even if it has been changed back.
-pub fn TheorySteps.lead_to(self, study: Study) -> Bool {
-  @theory == study.theory and @revision == study.revision
-}
+pub fn TheorySteps.applies_to(self, study: Study) -> Bool { @theory == study.theory_version() }
 
 pub fn TheorySteps.can_undo(self, study: Study) -> Bool {
-  @history.can_undo() and @lead_to(study) and not study.is_solved
+  @history.can_undo() and @applies_to(study) and not study.is_solved
 }
 
 pub fn TheorySteps.change(edit self, edit study: Study, change: Change) {
@@ -32,8 +30,8 @@ pub fn TheorySteps.change(edit self, edit study: Study, change: Change) {
   // Choosing the part that's already there is no step.
   claim if study.theory == old study.theory { @can_undo(study) == (old self).can_undo(old study) }
 
-  if not @lead_to(study) { self = TheorySteps(study) }
-  @history.change(edit @theory, it => it = slots.changed(it, change))
+  if not @applies_to(study) { self = TheorySteps(study) }
+  @history.change(edit @theory.value, it => it = slots.changed(it, change))
   @save_to(edit study)
 }
 
@@ -43,16 +41,16 @@ pub fn TheorySteps.undo(edit self, edit study: Study) {
   claim every ribbon: Ribbon { ribbon.is_won_by(study) == ribbon.is_won_by(old study) }
 
   // Another tab's change to the theory is never undone.
-  claim if old study.revision != old @revision { identical(study, old study) }
+  claim if old study.theory_revision != old @theory.revision { identical(study, old study) }
 
   if not @can_undo(study) { return }
-  @history.undo(edit @theory)
+  @history.undo(edit @theory.value)
   @save_to(edit study)
 }
 
 fn TheorySteps.save_to(edit self, edit study: Study) {
-  study.set_theory(@theory)
-  @revision = study.revision
+  study.set_theory(@theory.value)
+  @theory.revision = study.theory_revision
 }
 
 pub proof fn undo_takes_back_a_change(steps: TheorySteps, study: Study, change: Change) {

@@ -25,7 +25,7 @@ pub view Notebook(specimen: Specimen, findings: Findings, shown: Pasture, on.ope
   live theory = findings.study.theory
 
   var removal: Removal? = none
-  live can_put_back = @removal is some(it) and @study.can_put_back(it)
+  live can_put_back = @removal is some(it) and it.applies_to(@study)
 
   // A study that's lost and begun again could come to the same notes and revision as it had before.
   task drop_old_removal {

@@ -55,7 +55,11 @@ pub view StudyScreen(specimen: Specimen, on.go_home) {
   var judged: (Rule, Outcome)? = none
 
   var asked: Asked? = none
-  live answer = @asked?.standing_answer(@study, @bench.pasture)
+  live answer = if @asked is some(it) and it.applies_to(@study, @bench.pasture) {
+    some(it.answer)
+  } else {
+    none
+  }
 
   // The count is a secret until it's asked for.
   live reading = @study.note_on(@bench.pasture).map(at => @findings.entries[at].told)
