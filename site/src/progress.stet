@@ -1,6 +1,7 @@
 // The player's studies, which are saved in the browser and shared by its tabs.
 import json { Json }
 import storage
+import ./holder { holder }
 import ./rules/breed { Breed }
 import ./rules/breeds
 import ./rules/flock { Move }
@@ -33,13 +34,7 @@ const storage_key = "sheep"
 
 // After a failed save, the slot keeps this tab's game and takes in no other tab's. It saves again
 // only if the storage still has the text that it had then.
-live saved = storage.slot(
-  storage_key,
-  Saved {},
-  from_text: read_saved,
-  shows_notice: false,
-  on.outside_change: drop_stale_steps(),
-)
+live saved = storage.slot(storage_key, Saved {}, from_text: read_saved, shows_notice: false)
 
 live other_tabs = storage.watch(storage_key, on.outside_change: catch_up())
 
@@ -59,7 +54,7 @@ pub live unsaved: Unsaved? = if not @saved.has_failed {
 }
 
 // What this tab can undo of each breed's theory.
-var steps = Map<Text, TheorySteps>()
+live steps = holder<TheorySteps>((id, it) => it.applies_to(saved_study(id)))
 
 // A study that can't be read is left out, so that it costs no other breed its progress.
 fn read_saved(text: Str) -> Saved? {
@@ -200,21 +195,20 @@ pub fn undo_theory(specimen: Specimen) {
 }
 
 pub fn can_undo_theory(specimen: Specimen) -> Bool {
-  @steps.get(specimen.id)?.can_undo(saved_study(specimen.id)) else false
+  @steps.standing(specimen.id)?.can_undo(saved_study(specimen.id)) else false
 }
 
 // A save may run its closure twice, so each run has its own copy of the steps.
 fn step_theory(id: Str, step: pure fn(edit TheorySteps, edit Study)) {
-  before = @steps.get(id) else TheorySteps(saved_study(id))
-  @steps[id] = save(it => {
-    var after = before
-    step(edit after, edit it.study(id))
-    after
+  before = @steps.standing(id) else TheorySteps(saved_study(id))
+  after = save(it => {
+    var mine = before
+    step(edit mine, edit it.study(id))
+    mine
   })
-}
 
-// A study that's lost and begun again could come to the same theory and revision as it had before.
-fn drop_stale_steps() { @steps.retain((id, it) => it.applies_to(saved_study(id))) }
+  @steps.hold(id, after)
+}
 
 // Nothing is saved. It's none if another tab has meanwhile left nothing to ask.
 pub fn ask_for_rival(specimen: Specimen) -> Asked? {

@@ -17,6 +17,8 @@ pub view HomecomingScreen(breed: Breed) {
 
   // A remark is about the journey as it was then, and isn't shown once that has changed.
   var last_remark: (Journey, Remark)? = none
+
+  // This offer has no holder, since losing the study shuts the homecoming, and it goes with that.
   var abandoned: Abandoned? = none
 
   live puzzle = breed.homecoming()

@@ -2,6 +2,7 @@
 import icons { Icon }
 import ../art/ground { Grass }
 import ../art/tracks { Ruling }
+import ../holder { holder }
 import ../progress
 import ../rules/board
 import ../rules/parts { Rule }
@@ -24,24 +25,21 @@ pub view Notebook(specimen: Specimen, findings: Findings, shown: Pasture, on.ope
   live entries = findings.entries
   live theory = findings.study.theory
 
-  var removal: Removal? = none
-  live can_put_back = @removal is some(it) and it.applies_to(@study)
+  live removals = holder<Removal>((_, it) => it.applies_to(@study))
+  live removal = @removals.standing(specimen.id)
 
-  // A study that's lost and begun again could come to the same notes and revision as it had before.
-  task drop_old_removal {
-    restart on @can_put_back
-
-    if not @can_put_back { @removal = none }
+  fn remove(pasture: Pasture) {
+    @removals.hold(specimen.id, progress.remove_note(specimen, pasture))
   }
 
   // This takes the focus from a button that goes, and "Put it back" is then one Tab away.
   <section aria-label="Notebook" tabindex="-1">
-    <header class.offering={@can_put_back}>
+    <header class.offering={@removal is not none}>
       <h2>"Notebook"</h2>
       <p role="status">
-        if @can_put_back { "Note removed" }
+        if @removal is not none { "Note removed" }
       </p>
-      if @can_put_back and @removal is some(it) {
+      if @removal is some(it) {
         <button class="small" on.click={progress.put_note_back(specimen, it)}>"Put it back"</button>
       }
     </header>
@@ -60,7 +58,7 @@ pub view Notebook(specimen: Specimen, findings: Findings, shown: Pasture, on.ope
           <button
             class="ghost small remove"
             aria-label="Remove note {at + 1}"
-            on.click={@removal = progress.remove_note(specimen, note.pasture)}
+            on.click={remove(note.pasture)}
           >
             "Remove"
           </button>

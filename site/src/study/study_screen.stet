@@ -1,6 +1,7 @@
 // The first half of the game, in which a breed's rule is worked out.
 import browser
 import widgets/shortcuts { Command, Listener }
+import ../holder { holder }
 import ../progress
 import ../rules/board
 import ../rules/moves
@@ -54,12 +55,8 @@ pub view StudyScreen(specimen: Specimen, on.go_home) {
   // The theory is kept with its verdict, since another tab may change it while that's showing.
   var judged: (Rule, Outcome)? = none
 
-  var asked: Asked? = none
-  live answer = if @asked is some(it) and it.applies_to(@study, @bench.pasture) {
-    some(it.answer)
-  } else {
-    none
-  }
+  live asked = holder<Asked>((_, it) => it.applies_to(@study, @bench.pasture))
+  live answer = @asked.standing(specimen.id)?.answer
 
   // The count is a secret until it's asked for.
   live reading = @study.note_on(@bench.pasture).map(at => @findings.entries[at].told)
@@ -72,13 +69,6 @@ pub view StudyScreen(specimen: Specimen, on.go_home) {
     restart on @bench.pasture
 
     if @bench.pasture != @study.pasture() { progress.lay_out(specimen, @bench.pasture) }
-  }
-
-  // An answer that has gone doesn't come back with an Undo.
-  task drop_old_answer {
-    restart on @answer
-
-    if @answer is none { @asked = none }
   }
 
   fn submit() {
@@ -114,8 +104,9 @@ pub view StudyScreen(specimen: Specimen, on.go_home) {
   }
 
   fn ask() {
-    @asked = progress.ask_for_rival(specimen)
-    if @asked?.answer is some(:count_this(pasture)) {
+    latest = progress.ask_for_rival(specimen)
+    @asked.hold(specimen.id, latest)
+    if latest?.answer is some(:count_this(pasture)) {
       show(pasture)
 
       // A low window hasn't room for all of the bench.
