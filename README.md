@@ -268,7 +268,7 @@ also compare each shortest way with a separate search, which moves by the square
 | rules/forgetting.stet | Why no offer or answer outlasts a forgetting |
 | rules/solutions.stet | What the claims mean by a way home |
 | rules/proofs/ | Why the solver finds the shortest way, and the search misses no rival |
-| progress.stet | What's saved |
+| progress/ | What's saved, and the actions that change it |
 | layout.stet | The notices of unsaved play and lost progress, above every screen |
 | guide/, study/, homecoming/ | The three screens |
 | play/ | The frame and the board that a study and a homecoming share |

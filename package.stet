@@ -5,8 +5,8 @@ limits site
   may connect to self
 
   // The study's views can't look a breed up, or ask a specimen about notes that were never taken.
-  only site/src/rules/, site/src/guide/, site/src/play/breed_screen, site/src/progress may use site/src/rules/breeds.stet, site/src/rules/strays.stet
-  only site/src/homecoming/ may use site/src/progress.next_breed
-  only site/src/progress may use site/src/rules/specimen.Specimen.findings, site/src/rules/specimen.Specimen.submit
+  only site/src/rules/, site/src/guide/, site/src/play/breed_screen, site/src/progress/overview, site/src/progress/saved_game may use site/src/rules/breeds.stet, site/src/rules/strays.stet
+  only site/src/homecoming/ may use site/src/progress/overview.next_breed
+  only site/src/progress/studying may use site/src/rules/specimen.Specimen.findings, site/src/rules/specimen.Specimen.submit
 
 ui site/

@@ -1,13 +1,14 @@
 // What every screen has above it: a notice if play isn't saved, and one if saved progress has been
 // lost.
-import ./progress { Loss, Unsaved }
+import ./progress/saved_game { Loss }
+import ./progress/store { Unsaved }
 
 pub view Layout(children: view()) {
-  if progress.unsaved is some(why) { <UnsavedNotice why={why}/> }
-  if words_for(progress.loss) is some(words) {
+  if store.unsaved is some(why) { <UnsavedNotice why={why}/> }
+  if words_for(store.loss) is some(words) {
     <div class="alert warning" role="alert">
       <p>{words}</p>
-      <button class="small" on.click={progress.dismiss(progress.loss)}>"Dismiss"</button>
+      <button class="small" on.click={store.dismiss(store.loss)}>"Dismiss"</button>
     </div>
   }
   children()

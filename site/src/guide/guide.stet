@@ -3,7 +3,7 @@ import ../art/figures { Portrait }
 import ../art/hillside { Hillside }
 import ../art/rosette { Rosette }
 import ../layout { Layout }
-import ../progress
+import ../progress/overview
 import ../rules/breed { Breed, Region }
 import ../rules/breeds
 import ../rules/ribbons { Ribbon }
@@ -17,7 +17,7 @@ pub view Guide() at "/" in Layout {
     <p>
       "Every breed moves like a piece from a game that nobody knows. Find out how, by counting."
     </p>
-    if breeds.all().first_where(breed => not progress.is_home(breed)) is some(next) {
+    if breeds.all().first_where(breed => not overview.is_home(breed)) is some(next) {
       <a class="button primary" href="/sheep/{next.id}">"Meet the {next.name}"</a>
     }
     <Score/>
@@ -45,8 +45,8 @@ pub view Guide() at "/" in Layout {
 }
 
 view Score() {
-  live flocks = breeds.all().count(breed => progress.is_home(breed))
-  live won = breeds.all().sum(breed => ribbons.count_won(progress.study_of(breed)))
+  live flocks = breeds.all().count(breed => overview.is_home(breed))
+  live won = breeds.all().sum(breed => ribbons.count_won(overview.study_of(breed)))
 
   if @won > 0 {
     <p class="score">
@@ -73,7 +73,7 @@ view HowToPlay() {
 }
 
 view BreedCard(breed: Breed) {
-  live study = progress.study_of(breed)
+  live study = overview.study_of(breed)
 
   <a class="breed" href="/sheep/{breed.id}">
     <div class="picture"><Portrait coat={breed.coat}/></div>

@@ -1,7 +1,7 @@
 // The end of the field guide, where there's always another sheep.
 import router
 import ../art/figures { Portrait }
-import ../progress
+import ../progress/overview
 import ../rules/strays { Number }
 
 pub view StrayPen() {
@@ -11,7 +11,7 @@ pub view StrayPen() {
 
   <div class="pen">
     <button on.click={find_stray()}>"Find a stray"</button>
-    for number in progress.strays_met() { <StrayLink number={number}/> }
+    for number in overview.strays_met() { <StrayLink number={number}/> }
   </div>
 }
 

@@ -1,6 +1,7 @@
 // The second half of the game, in which the rule is used to get a flock home.
 import icons { Icon }
-import ../progress
+import ../progress/herding
+import ../progress/overview
 import ../rules/board { Square }
 import ../rules/breed { Breed }
 import ../rules/flock { Move }
@@ -22,7 +23,7 @@ pub view HomecomingScreen(breed: Breed) {
   var abandoned: Abandoned? = none
 
   live puzzle = breed.homecoming()
-  live study = progress.study_of(breed)
+  live study = overview.study_of(breed)
   live journey = @study.journey
   live can_bring_back = @abandoned is some(it) and it.applies_to(@journey)
   live flock = @journey.flock(@puzzle)
@@ -41,20 +42,20 @@ pub view HomecomingScreen(breed: Breed) {
 
   fn try_move(move: Move) {
     if @is_home { return }
-    is_made = progress.make_move(breed, @puzzle, move) else return
+    is_made = herding.make_move(breed, @puzzle, move) else return
     @last_remark = if is_made { none } else { (@journey, :out_of_reach(move)) }
   }
 
   fn undo() {
     if @can_bring_back and @abandoned is some(it) {
-      progress.bring_journey_back(breed, it)
+      herding.bring_back(breed, it)
     } else {
-      progress.undo_move(breed, @journey.moves)
+      herding.undo_move(breed, @journey.moves)
     }
   }
 
   fn ask_for_hint() {
-    hint = progress.hint_move(breed, @puzzle) else return
+    hint = herding.hint_move(breed, @puzzle) else return
     if hint is some(move) {
       @chosen = @flock.squares.find(move.from) else @chosen
       @last_remark = (@journey, :hint(move))
@@ -68,10 +69,7 @@ pub view HomecomingScreen(breed: Breed) {
       <button disabled={@journey.moves.is_empty() and not @can_bring_back} on.click={undo()}>
         <Icon name={icons.undo_2}/>"Undo"
       </button>
-      <button
-        disabled={@journey.is_fresh()}
-        on.click={@abandoned = progress.start_journey_over(breed)}
-      >
+      <button disabled={@journey.is_fresh()} on.click={@abandoned = herding.start_over(breed)}>
         <Icon name={icons.rotate_ccw}/>"Start over"
       </button>
       <button class="end" disabled={@is_home} on.click={ask_for_hint()}>

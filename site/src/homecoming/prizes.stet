@@ -1,7 +1,7 @@
 // What there is to win with this breed, and where to go once its flock is home.
 import ../art/figures { Portrait }
 import ../art/rosette { Rosette }
-import ../progress
+import ../progress/overview
 import ../rules/breed { Breed }
 import ../rules/puzzle { Puzzle }
 import ../rules/ribbons { Ribbon }
@@ -34,7 +34,7 @@ pub view Arrival(breed: Breed, puzzle: Puzzle, moves: Int) {
     <p>
       if moves > @fewest { "It can be done in {@fewest}." } else { "There's no shorter way." }
     </p>
-    if progress.next_breed(breed) is some(next) {
+    if overview.next_breed(breed) is some(next) {
       <a class="button primary" href="/sheep/{next.id}">"Meet the {next.name}"</a>
     } else {
       <a class="button primary" href="/">"Every flock in the guide is home"</a>

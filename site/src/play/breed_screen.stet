@@ -6,7 +6,7 @@ import widgets/tooltips
 import ../art/figures { Portrait }
 import ../homecoming/homecoming_screen { HomecomingScreen }
 import ../layout { Layout }
-import ../progress
+import ../progress/overview
 import ../rules/breed { Breed }
 import ../rules/breeds
 import ../rules/specimen { Specimen }
@@ -25,7 +25,7 @@ pub view BreedScreen(id: Text, edit stage: Stage = :study) at "/sheep/{id}" in L
 
 view Game(breed: Breed, edit stage: Stage) {
   // The homecoming shows the true moves, so it's shut until the player has found them.
-  live is_solved = progress.study_of(breed).is_solved
+  live is_solved = overview.study_of(breed).is_solved
   live shown = if @is_solved { @stage } else { Stage.study }
   live shut: List<Int> = if @is_solved { [] } else { [Int(Stage.homecoming)] }
 

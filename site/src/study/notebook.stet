@@ -3,7 +3,7 @@ import icons { Icon }
 import ../art/ground { Grass }
 import ../art/tracks { Ruling }
 import ../holder { holder }
-import ../progress
+import ../progress/studying
 import ../rules/board
 import ../rules/parts { Rule }
 import ../rules/pasture { Pasture }
@@ -29,7 +29,7 @@ pub view Notebook(specimen: Specimen, findings: Findings, shown: Pasture, on.ope
   live removal = @removals.standing(specimen.id)
 
   fn remove(pasture: Pasture) {
-    @removals.hold(specimen.id, progress.remove_note(specimen, pasture))
+    @removals.hold(specimen.id, studying.remove_note(specimen, pasture))
   }
 
   // This takes the focus from a button that goes, and "Put it back" is then one Tab away.
@@ -40,7 +40,7 @@ pub view Notebook(specimen: Specimen, findings: Findings, shown: Pasture, on.ope
         if @removal is not none { "Note removed" }
       </p>
       if @removal is some(it) {
-        <button class="small" on.click={progress.put_note_back(specimen, it)}>"Put it back"</button>
+        <button class="small" on.click={studying.put_note_back(specimen, it)}>"Put it back"</button>
       }
     </header>
     <ol>

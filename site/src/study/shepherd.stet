@@ -1,7 +1,7 @@
 // The way out for a player who's stuck. The shepherd tells the rule one part at a time.
 import icons { Icon }
 import widgets/dialog
-import ../progress
+import ../progress/studying
 import ../rules/specimen { Clue, Specimen }
 import ../rules/study { Study }
 
@@ -19,7 +19,7 @@ pub view Shepherd(specimen: Specimen, study: Study, clue: Clue?) {
       if not is_confirmed { return }
     }
 
-    progress.take_clue(specimen)
+    studying.take_clue(specimen)
   }
 
   <aside aria-label="The shepherd">

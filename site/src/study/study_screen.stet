@@ -2,7 +2,7 @@
 import browser
 import widgets/shortcuts { Command, Listener }
 import ../holder { holder }
-import ../progress
+import ../progress/studying
 import ../rules/board
 import ../rules/moves
 import ../rules/parts { Rule }
@@ -46,7 +46,7 @@ fn key_event(pressed: browser.KeyboardEvent) -> KeyEvent {
 }
 
 pub view StudyScreen(specimen: Specimen, on.go_home) {
-  live findings = progress.findings_on(specimen)
+  live findings = studying.findings_on(specimen)
   live study = @findings.study
   var bench = Workbench(@study.pasture())
   var shows_tracks = true
@@ -68,11 +68,11 @@ pub view StudyScreen(specimen: Specimen, on.go_home) {
   task save_pasture {
     restart on @bench.pasture
 
-    if @bench.pasture != @study.pasture() { progress.lay_out(specimen, @bench.pasture) }
+    if @bench.pasture != @study.pasture() { studying.lay_out(specimen, @bench.pasture) }
   }
 
   fn submit() {
-    outcome = progress.submit(specimen)
+    outcome = studying.submit(specimen)
     if outcome is :rejected(refutation) { @bench.lay_out(refutation.pasture) }
     @judged = (@study.theory, outcome)
   }
@@ -92,7 +92,7 @@ pub view StudyScreen(specimen: Specimen, on.go_home) {
   fn run(shortcut: Shortcut) {
     match shortcut {
       :take_up(tool) => @bench.tool = tool
-      :count => progress.count(specimen, @bench.pasture)
+      :count => studying.count(specimen, @bench.pasture)
       :undo => @bench.undo()
     }
   }
@@ -104,7 +104,7 @@ pub view StudyScreen(specimen: Specimen, on.go_home) {
   }
 
   fn ask() {
-    latest = progress.ask_for_rival(specimen)
+    latest = studying.ask_for_rival(specimen)
     @asked.hold(specimen.id, latest)
     if latest?.answer is some(:count_this(pasture)) {
       show(pasture)
@@ -126,7 +126,7 @@ pub view StudyScreen(specimen: Specimen, on.go_home) {
       predicted={@prediction}
       has_clover={@bench.pasture.has_clover()}
       is_invited={@answer is some(:count_this(_))}
-      on.count={progress.count(specimen, @bench.pasture)}
+      on.count={studying.count(specimen, @bench.pasture)}
     />
   </section>
   <div class="paper-side">

@@ -1,6 +1,7 @@
 import icons { Icon }
 import widgets/dialog
-import ../progress
+import ../progress/studying
+import ../progress/theory_edits
 import ../rules/parts { Rule }
 import ../rules/rivals
 import ../rules/specimen { Entry, Findings, Specimen }
@@ -39,8 +40,8 @@ pub view TheoryCard(
       if not @study.is_solved {
         <button
           class="ghost small"
-          disabled={not progress.can_undo_theory(specimen)}
-          on.click={progress.undo_theory(specimen)}
+          disabled={not theory_edits.can_undo(specimen)}
+          on.click={theory_edits.undo(specimen)}
         >
           <Icon name={icons.undo_2}/> "Undo theory change"
         </button>
@@ -50,7 +51,7 @@ pub view TheoryCard(
       <Builder
         theory={@theory}
         region={specimen.region}
-        on.change={progress.change_theory(specimen, value)}
+        on.change={theory_edits.make(specimen, value)}
       />
     }
     <p class="sentence">{wording.describe(@theory, specimen.region)}</p>
@@ -87,7 +88,7 @@ fn forget(specimen: Specimen) {
     is_destructive: true,
   )
 
-  if is_confirmed { progress.forget(specimen) }
+  if is_confirmed { studying.forget(specimen) }
 }
 
 view Agreement(entries: [Entry], theory: Rule) {

@@ -1,8 +1,9 @@
 import test_tabs { css, open_tab }
-import ./player {
-  drawn, fit, loss_notice, offers_put_back, paladin_is_lost, put_back, square, theory,
+import ../player {
+  drawn, fit, loss_notice, offers_put_back, paladin_is_lost, put_back, square, theory, undo_theory,
 }
-import ./tabs { first_release, open_saved, saved_text, with_unknown_part }
+import ../tabs { first_release, open_saved, saved_text, with_unknown_part }
+import ../rules/pasture { Pasture }
 
 with test_tabs
 
@@ -239,7 +240,7 @@ test "no offer outlasts a study that's lost, even if the fresh one comes to be j
   tab = open_tab("/sheep/butterfoot")
   for target in [square("d5"), "Count", "Remove note 1"] { tab.click(target) }
   for part in ["Diagonally", "Uphill"] { fit(tab, "heading", part) }
-  expect offers_put_back(tab) and tab.is_enabled(player.undo_theory)
+  expect offers_put_back(tab) and tab.is_enabled(undo_theory)
   tab.store(:local, "sheep", `{"studies":{"butterfoot":7}}`)
   expect loss_notice(tab) == [paladin_is_lost.replace("Paladin", "Butterfoot")]
 
@@ -247,9 +248,9 @@ test "no offer outlasts a study that's lost, even if the fresh one comes to be j
   for label in ["Count", "Remove note 1"] { other.click(label) }
   for part in ["Any way", "Uphill"] { fit(other, "heading", part) }
   expect not offers_put_back(tab)
-  expect tab.is_disabled(player.undo_theory)
+  expect tab.is_disabled(undo_theory)
 
-  for label in [put_back, player.undo_theory] { other.click(label) }
+  for label in [put_back, undo_theory] { other.click(label) }
   expect other.texts(css(".note .count")) == ["4"]
   expect theory(other) == "It sets off in any direction and goes one square."
 }
