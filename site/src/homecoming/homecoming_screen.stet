@@ -42,8 +42,11 @@ pub view HomecomingScreen(breed: Breed) {
 
   fn try_move(move: Move) {
     if @is_home { return }
-    is_made = herding.make_move(breed, @puzzle, move) else return
-    @last_remark = if is_made { none } else { (@journey, :out_of_reach(move)) }
+    match herding.make_move(breed, @puzzle, move) {
+      :made => @last_remark = none
+      :refused => @last_remark = (@journey, :out_of_reach(move))
+      :study_gone => {}
+    }
   }
 
   fn undo() {
@@ -55,12 +58,13 @@ pub view HomecomingScreen(breed: Breed) {
   }
 
   fn ask_for_hint() {
-    hint = herding.hint_move(breed, @puzzle) else return
-    if hint is some(move) {
-      @chosen = @flock.squares.find(move.from) else @chosen
-      @last_remark = (@journey, :hint(move))
-    } else {
-      @last_remark = (@journey, :dead_end)
+    match herding.hint_move(breed, @puzzle) {
+      :hinted(move) => {
+        @chosen = @flock.squares.find(move.from) else @chosen
+        @last_remark = (@journey, :hint(move))
+      }
+      :no_move_helps => @last_remark = (@journey, :dead_end)
+      :study_gone => {}
     }
   }
 

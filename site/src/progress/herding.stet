@@ -5,13 +5,19 @@ import ../rules/journey { Abandoned }
 import ../rules/puzzle { Puzzle }
 import ./store
 
-// These two return none if the breed has been forgotten, and otherwise the journey's own result.
-pub fn make_move(breed: Breed, puzzle: Puzzle, move: Move) -> Bool? {
-  store.change_shown(breed.id, it => it.journey.make(puzzle, move))
+pub type MoveOutcome = made | refused | study_gone
+
+pub fn make_move(breed: Breed, puzzle: Puzzle, move: Move) -> MoveOutcome {
+  is_made =
+    store.change_shown(breed.id, it => it.journey.make(puzzle, move)) else return :study_gone
+  if is_made { :made } else { :refused }
 }
 
-pub fn hint_move(breed: Breed, puzzle: Puzzle) -> Move?? {
-  store.change_shown(breed.id, it => it.journey.hint(puzzle))
+pub type HintOutcome = hinted(Move) | no_move_helps | study_gone
+
+pub fn hint_move(breed: Breed, puzzle: Puzzle) -> HintOutcome {
+  hint = store.change_shown(breed.id, it => it.journey.hint(puzzle)) else return :study_gone
+  if hint is some(move) { :hinted(move) } else { :no_move_helps }
 }
 
 // A tab that's behind doesn't take back a move that it hasn't shown.
