@@ -9,6 +9,7 @@ import ../rules/coat { Coat }
 import ../rules/pasture { Pasture }
 import ../rules/routes { Route }
 import ../rules/study { Reading }
+import ./keys
 import ./workbench { Tool, Workbench }
 
 // `reading` is what the player has been told about this pasture, and `predicted` has the theory's
@@ -66,7 +67,7 @@ view Toolbar(edit bench: Workbench, coat: Coat) {
         <button
           aria-pressed={@bench.tool == tool}
           data-tip={tool.advice}
-          data-tip-keys={tool.key}
+          data-tip-keys={keys.tip_for(:take_up(tool))}
           on.click={@bench.tool = tool}
         >
           <svg viewBox="-50 -45 100 90" aria-hidden="true">
@@ -85,7 +86,7 @@ view Toolbar(edit bench: Workbench, coat: Coat) {
       class="ghost icon"
       aria-label="Undo"
       data-tip="Undo"
-      data-tip-keys="U"
+      data-tip-keys={keys.tip_for(:undo)}
       disabled={not @bench.can_undo()}
       on.click={@bench.undo()}
     >

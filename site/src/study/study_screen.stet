@@ -1,6 +1,4 @@
 // The first half of the game, in which a breed's rule is worked out.
-import browser
-import widgets/shortcuts { Command, Listener }
 import ../holder { holder }
 import ../progress/studying
 import ../rules/board
@@ -12,45 +10,19 @@ import ../rules/routes { Route }
 import ../rules/specimen { Outcome, Specimen }
 import ../rules/study { Note, Reading }
 import ./editor { Editor }
+import ./keys
 import ./notebook { Notebook }
 import ./theory_card { TheoryCard }
 import ./verdict { Acceptance, Rejection }
-import ./workbench { Tool, Workbench }
-
-type Shortcut = take_up(Tool) | count | undo
-
-const tool_commands = Tool.all.map(tool => {
-  Command { id: Shortcut.take_up(tool), label: tool.label, keys: tool.key }
-})
-
-// These work wherever the focus is.
-const page_commands = tool_commands + [
-  Command { id: :count, label: "Count", keys: "c" },
-  Command { id: :undo, label: "Undo", keys: "u" },
-]
-
-// This works only on the board's side, since elsewhere it could be meant for the theory.
-const bench_commands = [Command { id: Shortcut.undo, label: "Undo", keys: "mod+z" }]
-
-fn key_event(pressed: browser.KeyboardEvent) -> KeyEvent {
-  KeyEvent {
-    key: pressed.key,
-    code: pressed.code,
-    shift: pressed.shift_key,
-    ctrl: pressed.ctrl_key,
-    alt: pressed.alt_key,
-    meta: pressed.meta_key,
-    repeat: pressed.repeat,
-    in_text_field: pressed.in_text_field,
-  }
-}
+import ./workbench { Workbench }
 
 pub view StudyScreen(specimen: Specimen, on.go_home) {
   live findings = studying.findings_on(specimen)
   live study = @findings.study
   var bench = Workbench(@study.pasture())
   var shows_tracks = true
-  var listener = Listener()
+  live keyboard =
+    keys.listen(on.take_up: @bench.tool = value, on.count: count(), on.undo: @bench.undo())
 
   // The theory is kept with its verdict, since another tab may change it while that's showing.
   var judged: (Rule, Outcome)? = none
@@ -71,30 +43,12 @@ pub view StudyScreen(specimen: Specimen, on.go_home) {
     if @bench.pasture != @study.pasture() { studying.lay_out(specimen, @bench.pasture) }
   }
 
+  fn count() { studying.count(specimen, @bench.pasture) }
+
   fn submit() {
     outcome = studying.submit(specimen)
     if outcome is :rejected(refutation) { @bench.lay_out(refutation.pasture) }
     @judged = (@study.theory, outcome)
-  }
-
-  // No element of this view has the header or the notices in it, so a handler would miss keys
-  // there.
-  task hear_page_keys {
-    document.on_keydown(pressed => {
-      if document.query_selector("dialog[open]") is not none { return }
-      if @listener.press(key_event(pressed), page_commands) is some(shortcut) {
-        pressed.prevent_default()
-        run(shortcut)
-      }
-    })
-  }
-
-  fn run(shortcut: Shortcut) {
-    match shortcut {
-      :take_up(tool) => @bench.tool = tool
-      :count => studying.count(specimen, @bench.pasture)
-      :undo => @bench.undo()
-    }
   }
 
   // On a phone, the theory and the notebook are a long way below the board.
@@ -118,7 +72,7 @@ pub view StudyScreen(specimen: Specimen, on.go_home) {
     id="bench"
     class="board-side"
     aria-label="Lay out a pasture"
-    on.keydown={if @listener.press(event, bench_commands) is some(shortcut) { run(shortcut) }}
+    on.keydown={@keyboard.hear_on_bench(event)}
   >
     <Editor bench={edit @bench} coat={specimen.coat} reading={@reading} predicted={@tracks}/>
     <Counter
@@ -126,7 +80,7 @@ pub view StudyScreen(specimen: Specimen, on.go_home) {
       predicted={@prediction}
       has_clover={@bench.pasture.has_clover()}
       is_invited={@answer is some(:count_this(_))}
-      on.count={studying.count(specimen, @bench.pasture)}
+      on.count={count()}
     />
   </section>
   <div class="paper-side">
@@ -196,7 +150,7 @@ view Counter(reading: Reading?, predicted: Reading, has_clover: Bool, is_invited
     <button
       class.primary={reading is none}
       data-tip="Each square counts once, however many ways lead there."
-      data-tip-keys="C"
+      data-tip-keys={keys.tip_for(:count)}
       on.click={on.count()}
     >
       "Count"

@@ -3,11 +3,11 @@ import extra/undo { History }
 import ../rules/board { Square }
 import ../rules/pasture { Cover, Pasture }
 
-pub table Tool | label: Str  | key: Str | advice: Str {
-  fence        | "Fence"     | "1"      | "Choose a square to put up a fence, or to take one down."
-  companion    | "Companion" | "2"      | "Choose a square to add a companion, or to send one away."
-  sheep        | "Sheep"     | "3"      | "Choose a square of grass for the sheep to stand on."
-  clover       | "Clover"    | "4"      | "Choose a square to plant clover, or to pull it up. A count then also says how many clover squares are in reach."
+pub table Tool | label: Str  | advice: Str {
+  fence        | "Fence"     | "Choose a square to put up a fence, or to take one down."
+  companion    | "Companion" | "Choose a square to add a companion, or to send one away."
+  sheep        | "Sheep"     | "Choose a square of grass for the sheep to stand on."
+  clover       | "Clover"    | "Choose a square to plant clover, or to pull it up. A count then also says how many clover squares are in reach."
 }
 
 type Brush = add(Cover) | remove(Cover) | carry
