@@ -43,7 +43,8 @@ h1, h2, h3 { font-family: var(--font-heading); font-weight: 700; letter-spacing:
 .verdict > h2 { margin: 0; font-size: 1.6rem }
 .verdict > p { margin: 0 }
 
-/* A phone is this narrow when its text is large. Other style sheets go by the same width. */
+/* Large text on a phone. In a media query a rem is the browser's font size, so 21rem is 336 pixels
+   as a rule, and 504 with a font of 24. A query can't read a variable, so other sheets repeat it. */
 @media (width < 21rem) {
   button, .button { max-width: 100%; white-space: normal }
 }

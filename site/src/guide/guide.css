@@ -86,6 +86,7 @@ hgroup p { margin: 0; color: var(--muted-foreground) }
   .breeds { grid-template-columns: 1fr 1fr; gap: 0.7rem }
 }
 
+/* With large text on a phone (style.css), the cards take one column, and the button may grow. */
 @media (width < 21rem) {
   .breeds { grid-template-columns: 1fr }
   .hero > .button { height: auto; margin-inline: 1rem; padding: 0.6rem 1rem }

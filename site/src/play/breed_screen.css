@@ -7,6 +7,8 @@ hgroup p { margin: 0; font-size: 0.92rem; font-style: italic; line-height: 1.3; 
 
 /* The board is as large as it can be while its buttons stay in the window. */
 .sides {
+  /* The height of all else on its side, as measured: 5rem of header, 2.6 of toolbar, two gaps of 0.55
+     and 3.9 of counter, with 1.2 to spare below. Change this when one of those changes. */
   --around-board: 13.8rem;
   margin: 0;
   padding: 0;
@@ -16,6 +18,7 @@ hgroup p { margin: 0; font-size: 0.92rem; font-style: italic; line-height: 1.3; 
   align-items: start;
 }
 
+/* The notice of unsaved play takes 2.5rem more, when it's one line. */
 :global(#unsaved) ~ .game .sides { --around-board: 16.3rem }
 
 .game :global(.board-side) { display: grid; gap: 0.55rem }
@@ -34,6 +37,7 @@ hgroup p { margin: 0; font-size: 0.92rem; font-style: italic; line-height: 1.3; 
   .sides { grid-template-columns: minmax(0, 1fr) }
 }
 
+/* With large text on a phone (style.css), the breed's name gets a row of its own. */
 @media (width < 21rem) {
   hgroup { flex-basis: 100% }
 }

@@ -81,7 +81,9 @@
   .builder :global([role="tablist"]) { grid-template-columns: repeat(3, 1fr) }
 }
 
+/* With large text on a phone (style.css), slots and parts take two columns. `.builder` makes
+   the tray's selector as specific as the one for six parts, so this later one wins. */
 @media (width < 21rem) {
   .builder :global([role="tablist"]) { grid-template-columns: 1fr 1fr }
-  .builder .tray:has(> button) { grid-auto-flow: row; grid-template-columns: 1fr 1fr }
+  .builder .tray { grid-auto-flow: row; grid-template-columns: 1fr 1fr }
 }

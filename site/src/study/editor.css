@@ -31,6 +31,7 @@
   .tools svg { width: 2.1rem; height: 2.1rem }
 }
 
+/* With large text on a phone (style.css), Undo and Clear go below the tools, which may wrap. */
 @media (width < 21rem) {
   .toolbar { flex-wrap: wrap; justify-content: end }
   .tools { flex: 100%; flex-wrap: wrap }

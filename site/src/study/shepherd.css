@@ -11,6 +11,7 @@ aside {
 p { flex: 1; margin: 0; font: italic 1.05rem/1.35 var(--font-heading) }
 button { flex: none }
 
+/* With large text on a phone (style.css), the button goes below the shepherd's words. */
 @media (width < 21rem) {
   aside { flex-wrap: wrap }
   p { flex-basis: 100% }

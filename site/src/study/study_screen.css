@@ -29,6 +29,7 @@
 
 .counter button { height: 2.8rem; padding-inline: 1.6rem; font-size: 1.1rem; font-weight: 700 }
 
+/* With large text on a phone (style.css), Count goes below the numbers. */
 @media (width < 21rem) {
   .counter > div { flex-basis: 100%; margin-bottom: 0.4rem }
 }
