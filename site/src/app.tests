@@ -1,5 +1,8 @@
 import test_tabs { BrowserTab, becomes_true, css, open_blank_tab, open_tab, wait }
-import ./player { assemble, drawn, is_in_window, pick, solve_butterfoot, square }
+import ./player {
+  another_fits, ask, assemble, drawn, first_theory, fit, is_in_window, nothing_else, pick,
+  ribbons_won, solve_butterfoot, square, test_and_go_home, theory,
+}
 import ./rules/board
 import ./rules/breed { Breed }
 import ./rules/breeds
@@ -82,6 +85,31 @@ test "every breed can be played to its end, each leading on to the next" {
   tab.click("Every flock in the guide is home")
   expect tab.texts(css(".score")) == ["12 of 12 flocks home, and 36 of 36 ribbons won"]
   expect tab.texts(css(".known")) == breeds.all().map(it => wording.describe(it.rule, it.region))
+}
+
+test "the short game in README.md goes as it's told" {
+  set_time_limit(2m)
+  tab = open_tab("/")
+  for target in [css(".breed", showing: "Butterfoot"), "Count"] { tab.click(target) }
+  expect tab.is_visible("The sheep can reach 4 squares.") and theory(tab) == first_theory
+  for target in [square("d5"), "Count"] { tab.click(target) }
+  expect tab.is_visible("The sheep can reach 3 squares.")
+  expect tab.is_visible("It fits everything in your notebook.")
+
+  tab.click(ask)
+  expect tab.is_visible(another_fits) and drawn(tab, "clover") == "d5"
+  tab.click("Count")
+  expect tab.is_visible("The sheep can reach 4 squares, 0 with clover.")
+  fit(tab, "gait", "Until blocked")
+  for label in [ask, "Count"] { tab.click(label) }
+  expect drawn(tab, "clover") == "d7"
+  expect tab.is_visible("The sheep can reach 4 squares, 1 with clover.")
+  tab.click(ask)
+  expect tab.is_visible(nothing_else)
+
+  test_and_go_home(tab)
+  pick(tab, "f3 f1 e2 e1 e1 b1 f1 c1 b1 b7 c1 c7")
+  expect tab.is_visible("Home in 6 moves") and ribbons_won(tab).size == 3
 }
 
 test "a stray can be played to its end" {
