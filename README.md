@@ -227,6 +227,8 @@ or choosing the part that's already there, is no change.
 - Without a touch screen, plain text stays at 16 pixels, whatever the browser's font is.
 - An earlier release drops a forgotten breed's number when it saves. One from before notes could be
   removed may also give Sharp eye back, once a rejection's note has been removed.
+- A study that can't be read leaves no number behind. So a tab that was away for the loss may make an
+  old offer again, if the fresh study comes to look the same after as many changes.
 - A browser that's killed can lose its last minute of saves, and two tabs that save within a few
   milliseconds can lose one change.
 - A stray can take half a second or more to make up.

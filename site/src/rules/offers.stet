@@ -7,7 +7,7 @@
 //
 // Each keeps the Version of what it's about, and its `applies_to` asks whether that's still the
 // study's. forgetting.stet proves that none applies once the breed has been forgotten, and
-// ../holder.stet drops one that has ended.
+// ../holder.stet drops the three that the study screen shows, once they have ended.
 
 // One part of a study at one moment. Its revision counts its changes in every tab, so a part that
 // has been changed and changed back is a new version. The value is here too, since the count starts
